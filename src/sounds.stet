@@ -121,16 +121,23 @@ fn spell_ending(last: Syllable, is_alone: Bool) -> Text {
   }
 }
 
+// Spells a word that's one syllable said twice, so that it looks like one: "gaga", and not "gagga".
+fn spell_repeat(word: Word) -> Text? {
+  [first, second] = word else return none
+  is_same_vowel = first.vowel == second.vowel or (first.vowel is :a and second.vowel is :uh)
+  if not is_same_vowel or first.onset != second.onset { return none }
+  if not first.coda.is_empty() or not second.coda.is_empty() { return none }
+  vowel = if first.vowel is :ai { first.vowel.at_end } else { first.vowel.inside }
+  "{letters(first.onset)}{vowel}".repeat(2)
+}
+
 pub fn spell(word: Word) -> Text {
+  if spell_repeat(word) is some(repeated) { return repeated }
+
   var text = "", follows_short_vowel = false
   for at, syllable in word {
-    // A repeated syllable is written the same way twice: "gaga", and not "gagga".
-    is_repeat = at > 0
-      and syllable.onset == word[at - 1].onset
-      and syllable.coda.is_empty()
-      and (syllable.is_stressed or (syllable.vowel is :uh and word[at - 1].vowel is :a))
     text.add(match syllable.onset {
-      [only] if follows_short_vowel and not is_repeat => only.doubled()
+      [only] if follows_short_vowel => only.doubled()
       else => letters(syllable.onset)
     })
 

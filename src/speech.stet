@@ -1,0 +1,73 @@
+// How she talks at one age: which word she reaches for, and how it comes out.
+import ./habits { Habit }
+import ./sounds { Word }
+import ./things { Feature, Thing }
+
+// She uses `word` for everything that has `feature`.
+pub table Stretch | feature: Feature | word: Thing | scope: Str {
+  ball            | :round           | :ball       | "everything round"
+  dog             | :animal          | :dog        | "every animal"
+  cat             | :soft            | :cat        | "everything soft"
+  juice           | :drink           | :juice      | "every drink"
+  cookie          | :sweet           | :cookie     | "everything sweet"
+  car             | :wheels          | :car        | "everything on wheels"
+  hat             | :wear            | :hat        | "everything you can wear"
+  bird            | :flies           | :bird       | "everything that flies"
+  spoon           | :long            | :spoon      | "everything long"
+  popsicle        | :cold            | :popsicle   | "everything cold"
+  truck           | :noisy           | :truck      | "everything noisy"
+}
+
+pub data Speech { habits: List<Habit> = [], stretches: List<Stretch> = [] }
+
+// One change on the way from the adult's word to hers.
+pub data Step { form: Text, reason: Text }
+
+// If several stretches fit, the first wins. A word that she stretches still names its own thing.
+fn Speech.stretch_for(self, thing: Thing) -> Stretch? {
+  if @stretches.any(stretch => stretch.word == thing) { return none }
+  try @stretches.first_where(stretch => thing.has(stretch.feature))
+}
+
+// The adult word that she's trying to say when she names this thing.
+pub fn Speech.word_for(self, thing: Thing) -> Text {
+  if @stretch_for(thing) is some(stretch) { stretch.word.name } else { thing.name }
+}
+
+fn sounds_of(word: Str) -> Word {
+  thing = Thing.from_name(word) else panic("she only tries words that are in the dictionary")
+  sounds.parse(thing.sounds) else panic("the dictionary's notation is valid")
+}
+
+// How a word from the dictionary comes out. If no habit touches it, it keeps its usual spelling.
+pub fn Speech.pronounce(self, word: Str) -> Text {
+  adult = sounds_of(word)
+  var hers: Word = copy adult
+  for habit in Habit.all {
+    if @habits.has(habit) { habit.apply(edit hers) }
+  }
+
+  if hers == adult { word } else { sounds.spell(hers) }
+}
+
+// What she calls this thing.
+pub fn Speech.name_for(self, thing: Thing) -> Text { @pronounce(@word_for(thing)) }
+
+// The steps from a thing's name to what she calls it. There are none if she says it properly.
+pub fn Speech.explain(self, thing: Thing) -> List<Step> {
+  var steps = List<Step>()
+  word = @word_for(thing)
+  if @stretch_for(thing) is some(stretch) {
+    steps.push(Step { form: word, reason: "uses this word for {stretch.scope}" })
+  }
+
+  var so_far = Speech {}, form = copy word
+  for habit in Habit.all.filter(habit => @habits.has(habit)) {
+    so_far.habits.push(habit)
+    next = so_far.pronounce(word)
+    if next != form { steps.push(Step { form: next, reason: habit.description }) }
+    form = next
+  }
+
+  steps
+}

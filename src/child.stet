@@ -1,0 +1,114 @@
+// Generates a child: her name, and how she talks on each trip as she grows.
+import random { Rng }
+import ./habits { Habit }
+import ./speech { Speech, Stretch }
+import ./things { Thing }
+
+pub const trip_count = 8
+pub type TripIndex = Int where 0 <= it < trip_count
+
+// The trips are six weeks apart, starting on her second birthday.
+pub fn age_in_months(trip: TripIndex) -> Int { 24 + trip * 3 / 2 }
+
+// `gaga` is what she asks for first. `stages` has her speech for each trip.
+pub data Child { name: Text, gaga: Thing, stages: List<Speech> } where stages.size == trip_count
+
+const names: List<Text> = [
+  "Ada", "Bea", "Cleo", "Edie", "Freya", "Hana", "Imani", "Juno", "Lucia", "Mina", "Noor", "Priya",
+  "Rosa", "Suki", "Thea", "Wren", "Yara", "Zoe",
+]
+
+// Things that can come out as "gaga" under habits that a two-year-old may have.
+const gagas: List<Thing> = [
+  :avocado,
+  :cabbage,
+  :cactus,
+  :candy,
+  :carrot,
+  :chocolate,
+  :cracker,
+  :dragon,
+  :glasses,
+  :jacket,
+  :rocket,
+  :wagon,
+]
+
+const habit_counts = [4, 4, 4, 4, 3, 3, 3, 2]
+
+// The higher this is, the later a habit comes and goes.
+table maturity(habit: Habit) -> Int {
+  :doubling                                         => 0
+  :harmony or :no_endings or :voicing               => 1
+  :shortening or :simplifying or :no_beginning      => 2
+  :diminutive or :stopping or :fronting or :backing => 3
+  :swapping or :lisping or :gliding                 => 4
+}
+
+// In each pair, one habit would undo or hide the other, or together they'd leave too little to go
+// on.
+const clashes: List<(Habit, Habit)> = [
+  (:doubling, :diminutive),
+  (:doubling, :swapping),
+  (:doubling, :no_beginning),
+  (:no_beginning, :no_endings),
+  (:no_beginning, :harmony),
+  (:harmony, :swapping),
+  (:stopping, :lisping),
+  (:fronting, :backing),
+]
+
+fn fits(habit: Habit, others: [Habit]) -> Bool {
+  others.all(other => not clashes.has((habit, other)) and not clashes.has((other, habit)))
+}
+
+// Adds habits from `unused`, in its order, until there are `count`.
+fn pick_up(edit habits: List<Habit>, edit unused: List<Habit>, count: Int) {
+  while habits.size < count and unused.find_where(habit => fits(habit, habits)) is some(at) {
+    habits.push(unused.remove(at))
+  }
+}
+
+// Draws habits until they turn this thing into "gaga".
+fn first_speech(edit rng: Rng, gaga: Thing) -> Speech {
+  loop {
+    var unused = Habit.all.filter(habit => maturity(habit) < 4), speech = Speech {}
+    rng.shuffle(edit unused)
+    pick_up(edit speech.habits, edit unused, habit_counts[0])
+    if speech.name_for(gaga) == "gaga" { return speech }
+  }
+}
+
+// Three words that she'll stretch. None of them covers the gaga.
+fn draw_stretches(edit rng: Rng, gaga: Thing) -> List<Stretch> {
+  rng.sample(Stretch.all.filter(stretch => not gaga.has(stretch.feature)), 3)
+}
+
+// She stretches two words at first, and by the last two trips none.
+fn stretches_on(trip: TripIndex, drawn: [Stretch]) -> List<Stretch> {
+  match trip {
+    0..=1 => drawn[0..2]
+    2..=3 => drawn[1..3]
+    4..=5 => drawn[2..3]
+    else => []
+  }
+}
+
+// Before each trip she outgrows her most babyish habit for good, and may pick up one that's new.
+pub fn generate(edit rng: Rng) -> Child {
+  name = names[rng.below(names.size)]
+  gaga = gagas[rng.below(gagas.size)]
+  stretches = draw_stretches(edit rng, gaga)
+  var habits = first_speech(edit rng, gaga).habits
+  var unused = Habit.all.filter(habit => maturity(habit) >= 2 and not habits.has(habit))
+  rng.shuffle(edit unused)
+
+  var stages = List<Speech>()
+  for trip in 0..trip_count {
+    if trip > 0 and habits.find_min_by(maturity) is some(at) { _ = habits.remove(at) }
+    pick_up(edit habits, edit unused, habit_counts[trip])
+    stages.push(Speech { habits, stretches: stretches_on(trip, stretches) })
+  }
+
+  Child { name, gaga, stages }
+}

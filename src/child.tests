@@ -1,0 +1,31 @@
+fn child_of(seed: u32) -> Child {
+  var rng = random.new(seed)
+  generate(edit rng)
+}
+
+test "every child starts out asking for a gaga" (seed: u32) {
+  child = child_of(seed)
+  expect child.stages[0].name_for(child.gaga) == "gaga"
+}
+
+test "the search for habits ends for each possible gaga" {
+  var rng = random.new(1)
+  expect first_speech(edit rng, each(gagas)).habits.size == 4
+}
+
+test "she outgrows a habit before each trip, and never goes back to it" (seed: u32) {
+  stages = child_of(seed).stages
+  for trip in 1..trip_count {
+    outgrown = stages[trip - 1].habits.filter(habit => not stages[trip].habits.has(habit))
+    expect outgrown.size == 1
+    expect stages[trip..].all(later => not later.habits.has(outgrown[0]))
+    expect 2 <= stages[trip].habits.size <= stages[trip - 1].habits.size
+  }
+}
+
+test "old words change shape before every trip" (seed: u32) {
+  stages = child_of(seed).stages
+  for trip in 1..trip_count {
+    expect Thing.all.any(thing => stages[trip].name_for(thing) != stages[trip - 1].name_for(thing))
+  }
+}

@@ -30,7 +30,7 @@ const gagas: List<Thing> = [
   :dragon,
   :glasses,
   :jacket,
-  :rocket,
+
   :wagon,
 ]
 
@@ -54,6 +54,7 @@ const clashes: List<(Habit, Habit)> = [
   (:no_beginning, :no_endings),
   (:no_beginning, :harmony),
   (:harmony, :swapping),
+  (:diminutive, :swapping),
   (:stopping, :lisping),
   (:fronting, :backing),
 ]
@@ -69,14 +70,25 @@ fn pick_up(edit habits: List<Habit>, edit unused: List<Habit>, count: Int) {
   }
 }
 
-// Draws habits until they turn this thing into "gaga".
-fn first_speech(edit rng: Rng, gaga: Thing) -> Speech {
-  loop {
-    var unused = Habit.all.filter(habit => maturity(habit) < 4), speech = Speech {}
-    rng.shuffle(edit unused)
-    pick_up(edit speech.habits, edit unused, habit_counts[0])
-    if speech.name_for(gaga) == "gaga" { return speech }
+// Every set of habits that a child may start with.
+fn list_first_habits() -> List<List<Habit>> {
+  var sets: List<List<Habit>> = [[]]
+  for habit in Habit.all.filter(habit => maturity(habit) < 4) {
+    with_room = sets.filter(set => set.size < habit_counts[0] and fits(habit, set))
+    sets += with_room.map(set => set + [habit])
   }
+
+  sets.filter(set => set.size == habit_counts[0])
+}
+
+const first_habits: List<List<Habit>> = list_first_habits()
+
+// Draws one of the sets that turn this thing into "gaga".
+fn draw_first_habits(edit rng: Rng, gaga: Thing) -> List<Habit> {
+  var sets = copy first_habits
+  rng.shuffle(edit sets)
+  sets.first_where(habits => Speech { habits }.name_for(gaga) == "gaga")
+    else panic("each of the gagas has such a set")
 }
 
 // Three words that she'll stretch. None of them covers the gaga.
@@ -99,7 +111,7 @@ pub fn generate(edit rng: Rng) -> Child {
   name = names[rng.below(names.size)]
   gaga = gagas[rng.below(gagas.size)]
   stretches = draw_stretches(edit rng, gaga)
-  var habits = first_speech(edit rng, gaga).habits
+  var habits = draw_first_habits(edit rng, gaga)
   var unused = Habit.all.filter(habit => maturity(habit) >= 2 and not habits.has(habit))
   rng.shuffle(edit unused)
 

@@ -8,9 +8,9 @@ test "every child starts out asking for a gaga" (seed: u32) {
   expect child.stages[0].name_for(child.gaga) == "gaga"
 }
 
-test "the search for habits ends for each possible gaga" {
+test "each possible gaga has habits that make it one" {
   var rng = random.new(1)
-  expect first_speech(edit rng, each(gagas)).habits.size == 4
+  expect draw_first_habits(edit rng, each(gagas)).size == 4
 }
 
 test "she outgrows a habit before each trip, and never goes back to it" (seed: u32) {

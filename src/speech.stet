@@ -39,12 +39,21 @@ fn sounds_of(word: Str) -> Word {
   sounds.parse(thing.sounds) else panic("the dictionary's notation is valid")
 }
 
+// Habits can turn a harmless word into a slur or an obscenity. A habit that would do so leaves that
+// word alone. These are the ones that today's words and habits can reach.
+const offensive: List<Text> = ["gook", "kock", "porn", "twat", "wank", "wog", "wop"]
+
+fn is_offensive(form: Str) -> Bool { offensive.any(part => form.contains(part)) }
+
 // How a word from the dictionary comes out. If no habit touches it, it keeps its usual spelling.
 pub fn Speech.pronounce(self, word: Str) -> Text {
   adult = sounds_of(word)
   var hers: Word = copy adult
   for habit in Habit.all {
-    if @habits.has(habit) { habit.apply(edit hers) }
+    if not @habits.has(habit) { continue }
+    var changed: Word = copy hers
+    habit.apply(edit changed)
+    if not is_offensive(sounds.spell(changed)) { hers = changed }
   }
 
   if hers == adult { word } else { sounds.spell(hers) }

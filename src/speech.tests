@@ -33,3 +33,8 @@ test "a word is explained step by step, without the habits that don't touch it" 
 test "an explanation ends with what she really says" (speech: Speech, thing: Thing) {
   expect (speech.explain(thing).last()?.form else thing.name) == speech.name_for(thing)
 }
+
+test "a habit that would make a word offensive leaves it alone" {
+  expect Speech { habits: [:harmony] }.name_for(:rocket) == "rocket"
+  expect Speech { habits: [:harmony, :fronting] }.name_for(:rocket) == "rottat"
+}

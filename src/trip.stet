@@ -1,0 +1,243 @@
+// The rules of one shopping trip: what each move tells the player, and what it costs her.
+import ./route { Stop }
+import ./speech { Speech }
+import ./things { Feature, Thing }
+
+// She has a tantrum when her fuss reaches this.
+pub const fuss_limit = 20
+
+const longing = 2  // The fuss of wanting something, which lasts until she's understood.
+const relief = 2   // Being understood takes away this much upset as well.
+const treat = 3
+const comfort = 2  // For being heard, or half understood.
+const question_upset = 1
+const wrong_guess_upset = 2
+const giving_up_upset = 5
+const spare_dollars = 6
+
+pub type Move =
+  | point(Thing)
+  | ask(Feature)
+  | offer(Thing)
+  | say(Text)
+  | say_yes
+  | say_no
+  | go_on
+  | give_up
+
+pub type Reply =
+  | named(Thing)
+  | answered(Feature, Bool)
+  | pushed_away(Thing)
+  | copied(Thing)
+  | heard
+  | half_understood
+  | understood(Thing)
+  | given(Thing)
+  | denied(Thing)
+  | moved_on
+
+// Why a move wasn't made. It costs nothing.
+pub type Refusal =
+  | trip_is_over
+  | not_seen(Thing)
+  | unknown_word
+  | already_said
+  | not_asking
+  | still_asking
+  | needs_answer
+  | cannot_have(Thing)
+
+// Her impatience stops growing after this many turns.
+const max_turns = 6
+pub type Turns = Int where 0 <= it <= max_turns
+
+// How the current request has gone so far.
+pub data Wait { turns: Turns = 0, was_heard: Bool = false, was_half_understood: Bool = false }
+
+pub type Phase = settled | asking | understood | checked_out | tantrum
+
+// Whether everything that she'll want is at or before the stop where she'll ask for it.
+fn wants_are_seen(stops: [Stop]) -> Bool {
+  every at, stop in stops {
+    stop.want is not some(want) or stops[..at + 1].any(earlier => earlier.things.has(want))
+  }
+}
+
+pub type Trip {
+  pub readonly speech: Speech,
+  pub readonly stops: List<Stop>,
+  pub readonly at: Size = 0,
+  pub readonly phase: Phase = :settled,
+  pub readonly wait: Wait = Wait {},
+  pub readonly tiredness: u8 = 0,  // This only rises.
+  pub readonly upset: u8 = 0,
+  pub readonly dollars: u8 = spare_dollars,
+  pub readonly understood: List<Thing> = [],
+}
+
+pub fn Trip.new(take speech: Speech, take stops: List<Stop>) -> Trip {
+  require stops.size > 0, wants_are_seen(stops)
+
+  Trip { speech, stops }
+}
+
+pub fn Trip.stop(self) -> read Stop { @stops[@at] }
+
+pub fn Trip.is_over(self) -> Bool { @phase is :checked_out | :tantrum }
+
+pub fn Trip.has_seen(self, thing: Thing) -> Bool {
+  @stops[..@at + 1].any(stop => stop.things.has(thing))
+}
+
+pub fn Trip.fuss(self) -> Int {
+  Int(@tiredness) + @upset + if @phase is :asking { longing } else { 0 }
+}
+
+// Her word for what she's asking for, until she's understood.
+pub fn Trip.request(self) -> Text? {
+  if @phase is not :asking { return none }
+  @speech.name_for(try @stop().want)
+}
+
+pub fn Trip.can_give(self, thing: Thing) -> Bool {
+  thing.price is :dollars(price) and price <= @dollars
+}
+
+// The want that a move is about, if the trip is in the phase that the move needs.
+fn Trip.want_in(self, phase: Phase) -> Thing {
+  if @phase != phase {
+    fail match @phase {
+      :asking => Refusal.still_asking
+      :understood => Refusal.needs_answer
+      else => Refusal.not_asking
+    }
+  }
+
+  @stop().want else panic("she only asks at a stop with a want")
+}
+
+fn Trip.calm(edit self, amount: u8) { @upset -= min(amount, @upset) }
+
+// Every turn tires her, and the longer she has been asking, the more it upsets her too.
+fn Trip.wear(edit self, upset: u8) {
+  @tiredness += 1
+  @upset += upset
+  if @phase is :asking {
+    @upset += u8(@wait.turns / 2)
+    @wait.turns = min(@wait.turns + 1, max_turns)
+  }
+
+  if @fuss() >= fuss_limit { @phase = :tantrum }
+}
+
+fn Trip.understand(edit self, want: Thing) -> Reply {
+  @phase = :understood
+  @understood.push(want)
+  @calm(relief)
+  :understood(want)
+}
+
+fn Trip.point(edit self, thing: Thing) -> Reply {
+  if @phase is :understood { fail Refusal.needs_answer }
+  if not @has_seen(thing) { fail Refusal.not_seen(thing) }
+  @wear(0)
+  :named(thing)
+}
+
+fn Trip.ask(edit self, feature: Feature) -> Reply {
+  want = @want_in(:asking)
+  @wear(question_upset)
+  :answered(feature, want.has(feature))
+}
+
+fn Trip.offer(edit self, thing: Thing) -> Reply {
+  want = @want_in(:asking)
+  if not @has_seen(thing) { fail Refusal.not_seen(thing) }
+  if thing == want { return @understand(want) }
+  @wear(wrong_guess_upset)
+  :pushed_away(thing)
+}
+
+// A word can be several of these at once, as when she says "car" for a bus. The best one counts.
+fn Trip.say(edit self, word: Str) -> Reply {
+  want = @want_in(:asking)
+  if word == want.name { return @understand(want) }
+
+  is_stretched_word = word == @speech.word_for(want)
+  if is_stretched_word and not @wait.was_half_understood {
+    @wait.was_half_understood = true
+    @calm(comfort)
+    return :half_understood
+  }
+
+  is_her_word = word == @speech.name_for(want)
+  if is_her_word and not @wait.was_heard {
+    @wait = Wait { ..@wait, turns: 0, was_heard: true }
+    @calm(comfort)
+    return :heard
+  }
+
+  if is_stretched_word or is_her_word { fail Refusal.already_said }
+  thing = Thing.from_name(word) else fail Refusal.unknown_word
+  @wear(wrong_guess_upset)
+  :copied(thing)
+}
+
+fn Trip.say_yes(edit self) -> Reply {
+  want = @want_in(:understood)
+  :dollars(price) = want.price else fail Refusal.cannot_have(want)
+  if price > @dollars { fail Refusal.cannot_have(want) }
+  @dollars -= price
+  @phase = :settled
+  @calm(treat)
+  :given(want)
+}
+
+fn Trip.say_no(edit self) -> Reply {
+  want = @want_in(:understood)
+  @phase = :settled
+  :denied(want)
+}
+
+// The cart stays where it is if moving on would set her off.
+fn Trip.move_on(edit self, upset: u8) -> Reply {
+  @phase = :settled
+  @wear(upset)
+  if @phase is :tantrum { return :moved_on }
+  if @at + 1 == @stops.size {
+    @phase = :checked_out
+    return :moved_on
+  }
+
+  @at += 1
+  @wait = Wait {}
+  if @stop().want is not none { @phase = :asking }
+  if @fuss() >= fuss_limit { @phase = :tantrum }
+  :moved_on
+}
+
+fn Trip.go_on(edit self) -> Reply {
+  if @phase is :asking { fail Refusal.still_asking }
+  if @phase is :understood { fail Refusal.needs_answer }
+  @move_on(0)
+}
+
+fn Trip.give_up(edit self) -> Reply {
+  _ = @want_in(:asking)
+  @move_on(giving_up_upset)
+}
+
+pub fn Trip.play(edit self, move: Move) -> Reply {
+  if @is_over() { fail Refusal.trip_is_over }
+  match move {
+    :point(thing) => @point(thing)
+    :ask(feature) => @ask(feature)
+    :offer(thing) => @offer(thing)
+    :say(word) => @say(word)
+    :say_yes => @say_yes()
+    :say_no => @say_no()
+    :go_on => @go_on()
+    :give_up => @give_up()
+  }
+}

@@ -4,7 +4,7 @@ import ./speech { Speech }
 import ./things { Feature, Thing }
 
 // She has a tantrum when her fuss reaches this.
-pub const fuss_limit = 20
+pub const fuss_limit = 24
 
 const longing = 2  // The fuss of wanting something, which lasts until she's understood.
 const relief = 2   // Being understood takes away this much upset as well.

@@ -1,3 +1,6 @@
+import random
+import ./child
+
 // She wants the orange, which she calls "baw", and then the dog from the parking lot.
 fn sample_trip() -> Trip {
   Trip(Speech { habits: [:no_endings], stretches: [:ball] }, [
@@ -96,9 +99,83 @@ test "giving up moves on, and upsets her" {
 
 test "too many wrong guesses end in a tantrum, but the right one saves it at the last moment" {
   wrong = Move.offer(:apple)
-  var trip = trip_after([:go_on, wrong, wrong, wrong, wrong])
-  expect trip.fuss() == 17
+  var trip = trip_after([:go_on, wrong, wrong, wrong, wrong, wrong])
+  expect trip.fuss() == 22
   (move, phase) = each((wrong, Phase.tantrum), (Move.offer(:orange), Phase.understood))
   _ = trip.play(move)
   expect trip.phase == phase
+}
+
+// Simulated players, which check that listening to her is what wins the game.
+type Player =
+  | listener    // knows how she talks, and asks a question only if her word fits several things
+  | questioner  // ignores her word, and asks the best question each time
+  | pointer     // points at one thing after another until she uses the same word
+  | guesser     // offers one thing after another
+
+fn best_question(suspects: [Thing]) -> Feature? {
+  try Feature.all
+    .filter(feature => 0 < suspects.count(thing => thing.has(feature)) < suspects.size)
+    .min_by(feature => (2 * suspects.count(thing => thing.has(feature)) - suspects.size).abs())
+}
+
+fn work_it_out(edit trip: Trip, player: Player, edit rng: random.Rng) {
+  word = trip.request() else return
+  var suspects = Thing.all.filter(thing => trip.has_seen(thing) and not trip.understood.has(thing))
+  if player is :listener {
+    suspects.retain(thing => trip.speech.name_for(thing) == word)
+  }
+
+  rng.shuffle(edit suspects)
+
+  while trip.phase is :asking {
+    if trip.wait.turns == 3 and not trip.wait.was_heard {
+      _ = trip.play(:say(word))
+    } else if player is :listener | :questioner
+        and suspects.size > 2
+        and best_question(suspects) is some(feature) {
+      :answered(_, answer) = trip.play(:ask(feature)) else panic("she answers questions")
+      suspects.retain(thing => thing.has(feature) == answer)
+    } else {
+      thing = suspects.remove(0)
+      if player is :pointer { _ = trip.play(:point(thing)) }
+      is_worth_offering = player is not :pointer or trip.speech.name_for(thing) == word
+      if is_worth_offering and trip.phase is :asking { _ = trip.play(:offer(thing)) }
+    }
+  }
+}
+
+fn gets_through(player: Player, seed: u32, index: child.TripIndex) -> Bool {
+  var rng = random.new(seed)
+  girl = child.generate(edit rng)
+  var trip = Trip(girl.stages[index], route.plan(edit rng, girl, index, []))
+  while not trip.is_over() {
+    if trip.phase is :understood {
+      _ = trip.play(:say_yes) catch _ { trip.play(:say_no) }
+    } else if trip.phase is :asking {
+      work_it_out(edit trip, player, edit rng)
+    } else {
+      _ = trip.play(:go_on)
+    }
+  }
+
+  trip.phase is :checked_out
+}
+
+test "a player who knows how she talks gets through" (seed: u32, index: child.TripIndex) {
+  expect gets_through(:listener, seed, index)
+}
+
+fn wins_in_80(player: Player) -> Int {
+  var wins = 0
+  for seed in 0..80 {
+    if gets_through(player, u32(seed), seed % child.trip_count) { wins += 1 }
+  }
+
+  wins
+}
+
+test "ignoring her words is a gamble, and trying everything rarely works" {
+  expect 30 <= wins_in_80(:questioner) <= 60
+  expect wins_in_80(each(:pointer, :guesser)) <= 12
 }

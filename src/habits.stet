@@ -54,17 +54,15 @@ fn simplify(cluster: [Consonant]) -> List<Consonant> {
 // Swaps the consonants on either side of the stressed vowel: "cup" becomes "puck".
 fn swap_around_stress(edit word: Word) {
   at = stress_at(word)
-  before = word[at].onset
+  before = copy word[at].onset
   if before.is_empty() { return }
   if at < word.size - 1 {
     if word[at + 1].onset.is_empty() { return }
-    word[at].onset = word[at + 1].onset
-    word[at + 1].onset = before
+    word[at].onset = replace(edit word[at + 1].onset, before)
   } else if before.size == 1 and word[at].coda.size == 1 {
     // No English syllable ends with one of these, or begins with ng.
     if before[0] is :h | :r | :w | :y or word[at].coda[0] is :ng { return }
-    word[at].onset = word[at].coda
-    word[at].coda = before
+    word[at].onset = replace(edit word[at].coda, before)
   }
 }
 

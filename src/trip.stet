@@ -57,6 +57,19 @@ pub data Wait { turns: Turns = 0, was_heard: Bool = false, was_half_understood: 
 
 pub type Phase = settled | asking | understood | checked_out | tantrum
 
+// Tiredness only rises, but upset can be calmed.
+pub data Mood { tiredness: u8 = 0, upset: u8 = 0 }
+
+fn Mood.fuss(self, phase: Phase) -> Int {
+  Int(@tiredness) + @upset + if phase is :asking { longing } else { 0 }
+}
+
+fn Mood.calm(edit self, amount: u8) { @upset -= min(amount, @upset) }
+
+fn Mood.unless_tantrum(self, phase: Phase) -> Phase {
+  if @fuss(phase) >= fuss_limit { :tantrum } else { phase }
+}
+
 // Whether everything that she'll want is at or before the stop where she'll ask for it.
 fn wants_are_seen(stops: [Stop]) -> Bool {
   every at, stop in stops {
@@ -70,11 +83,16 @@ pub type Trip {
   pub readonly at: Size = 0,
   pub readonly phase: Phase = :settled,
   pub readonly wait: Wait = Wait {},
-  pub readonly tiredness: u8 = 0,  // This only rises.
-  pub readonly upset: u8 = 0,
+  pub readonly mood: Mood = Mood {},
   pub readonly dollars: u8 = spare_dollars,
   pub readonly understood: List<Thing> = [],
 }
+  claim @at < @stops.size
+  claim wants_are_seen(@stops)
+  claim if @phase is :asking | :understood { @stops[@at].want is not none }
+  claim (@phase is :tantrum) or @fuss() < fuss_limit
+  // Nothing changes how she talks, or what she'll want, once the trip has begun.
+  claim every method { @speech == old @speech and @stops == old @stops }
 
 pub fn Trip.new(take speech: Speech, take stops: List<Stop>) -> Trip {
   require stops.size > 0, wants_are_seen(stops)
@@ -90,12 +108,19 @@ pub fn Trip.has_seen(self, thing: Thing) -> Bool {
   @stops[..@at + 1].any(stop => stop.things.has(thing))
 }
 
-pub fn Trip.fuss(self) -> Int {
-  Int(@tiredness) + @upset + if @phase is :asking { longing } else { 0 }
-}
+pub fn Trip.fuss(self) -> Int { @mood.fuss(@phase) }
 
 // Her word for what she's asking for, until she's understood.
 pub fn Trip.request(self) -> Text? {
+  claim (result is not none) == (@phase is :asking)
+
+  // It's her word for this stop's want, which she has seen.
+  claim if result is some(word) {
+    @stops[@at].want is some(want)
+      and word == @speech.name_for(want)
+      and any passed in 0..=@at { @stops[passed].things.has(want) }
+  }
+
   if @phase is not :asking { return none }
   @speech.name_for(try @stop().want)
 }
@@ -117,24 +142,24 @@ fn Trip.want_in(self, phase: Phase) -> Thing {
   @stop().want else panic("she only asks at a stop with a want")
 }
 
-fn Trip.calm(edit self, amount: u8) { @upset -= min(amount, @upset) }
-
 // Every turn tires her, and the longer she has been asking, the more it upsets her too.
 fn Trip.wear(edit self, upset: u8) {
-  @tiredness += 1
-  @upset += upset
+  @mood.tiredness += 1
+  @mood.upset += upset
   if @phase is :asking {
-    @upset += u8(@wait.turns / 2)
+    @mood.upset += u8(@wait.turns / 2)
     @wait.turns = min(@wait.turns + 1, max_turns)
   }
 
-  if @fuss() >= fuss_limit { @phase = :tantrum }
+  @phase = @mood.unless_tantrum(@phase)
 }
 
 fn Trip.understand(edit self, want: Thing) -> Reply {
+  require @phase is :asking
+
   @phase = :understood
   @understood.push(want)
-  @calm(relief)
+  @mood.calm(relief)
   :understood(want)
 }
 
@@ -167,14 +192,14 @@ fn Trip.say(edit self, word: Str) -> Reply {
   is_stretched_word = word == @speech.word_for(want)
   if is_stretched_word and not @wait.was_half_understood {
     @wait.was_half_understood = true
-    @calm(comfort)
+    @mood.calm(comfort)
     return :half_understood
   }
 
   is_her_word = word == @speech.name_for(want)
   if is_her_word and not @wait.was_heard {
     @wait = Wait { ..@wait, turns: 0, was_heard: true }
-    @calm(comfort)
+    @mood.calm(comfort)
     return :heard
   }
 
@@ -190,7 +215,7 @@ fn Trip.say_yes(edit self) -> Reply {
   if price > @dollars { fail Refusal.cannot_have(want) }
   @dollars -= price
   @phase = :settled
-  @calm(treat)
+  @mood.calm(treat)
   :given(want)
 }
 
@@ -202,6 +227,8 @@ fn Trip.say_no(edit self) -> Reply {
 
 // The cart stays where it is if moving on would set her off.
 fn Trip.move_on(edit self, upset: u8) -> Reply {
+  require not @is_over()
+
   @phase = :settled
   @wear(upset)
   if @phase is :tantrum { return :moved_on }
@@ -212,8 +239,7 @@ fn Trip.move_on(edit self, upset: u8) -> Reply {
 
   @at += 1
   @wait = Wait {}
-  if @stop().want is not none { @phase = :asking }
-  if @fuss() >= fuss_limit { @phase = :tantrum }
+  @phase = @mood.unless_tantrum(if @stop().want is none { :settled } else { :asking })
   :moved_on
 }
 
@@ -228,7 +254,35 @@ fn Trip.give_up(edit self) -> Reply {
   @move_on(giving_up_upset)
 }
 
+spec fn is_guess_of(move: Move, thing: Thing) -> Bool {
+  move == :offer(thing) or (move is :say(word) and word == thing.name)
+}
+
 pub fn Trip.play(edit self, move: Move) -> Reply {
+  spec want = (old @stops)[old @at].want
+
+  // A refused move changes nothing.
+  claim if fails { identical(self, old self) }
+
+  // While she's asking, she's understood exactly when the player names or offers what she wants.
+  claim if old @phase is :asking and want is some(thing) {
+    is_guess_of(move, thing) == (succeeds and result == :understood(thing))
+  }
+
+  claim if succeeds and result is :understood(thing) { old @phase is :asking and want == thing }
+  claim if succeeds { (result is :understood(_)) == (@phase is :understood) }
+
+  // That calms her. The player can then always say no, and neither answer takes any calm back.
+  claim if succeeds and result is :understood(_) { @fuss() < (old self).fuss() }
+  claim if old @phase is :understood {
+    @fuss() <= (old self).fuss() and @phase is not :tantrum and if move is :say_no { succeeds }
+  }
+
+  // She answers every question about what she wants, and truthfully.
+  claim if old @phase is :asking and want is some(thing) and move is :ask(feature) {
+    succeeds and result == :answered(feature, thing.features.has(feature))
+  }
+
   if @is_over() { fail Refusal.trip_is_over }
   match move {
     :point(thing) => @point(thing)

@@ -1,0 +1,97 @@
+// Reads what the player types.
+import ./things { Feature, Thing }
+import ./trip { Move }
+
+pub type Command = play(Move) | look | look_at(Thing) | help | quit
+
+pub type Mistake = unknown_command | no_such_thing(Text) | no_such_question | needs_more(Text)
+
+const punctuation = ascii_set("?!.,\"")
+const filler: List<Text> = ["a", "an", "the", "some", "at", "to", "her", "that", "this", "on"]
+
+const other_names: Map<Text, Thing> = Map.of_pairs([
+  ("bear", Thing.teddy),
+  ("teddy bear", Thing.teddy),
+  ("bunny", Thing.rabbit),
+  ("bicycle", Thing.bike),
+  ("doughnut", Thing.donut),
+  ("plane", Thing.airplane),
+  ("strawberries", Thing.strawberry),
+])
+
+// Accepts a plural for a singular, and the other way around.
+fn find_thing(name: Str) -> Thing? {
+  Thing.from_name(name)
+    else Thing.from_name("{name}s")
+    else Thing.from_name(name.trim_suffix("s"))
+    else Thing.from_name(name.trim_suffix("es"))
+    else try other_names.get(name)
+}
+
+fn find_feature(phrase: Str) -> Feature? {
+  try Feature.all.first_where(feature => phrase.words().any(word => word == feature.name))
+}
+
+// What follows a command's verb, without the little words, unless that's all there is.
+fn object_of(words: [Text]) -> Text {
+  kept = words.filter(word => not filler.has(word))
+  if kept.is_empty() { words.join(" ") } else { kept.join(" ") }
+}
+
+fn thing_in(verb: Str, words: [Text]) -> Thing {
+  if words.is_empty() { fail Mistake.needs_more(verb) }
+  name = object_of(words)
+  find_thing(name) else fail Mistake.no_such_thing(name)
+}
+
+// Her own word is taken as it stands, even if it looks like a plural.
+fn saying(words: [Text], request: Str?) -> Command {
+  if words.is_empty() { fail Mistake.needs_more("say") }
+  if request is some(hers) and words.join(" ") == hers { return :play(:say(hers)) }
+  phrase = object_of(words)
+  :play(:say(if find_thing(phrase) is some(thing) { thing.name } else { phrase }))
+}
+
+// "Is it orange?" asks about the color, and "is it an orange?" guesses the fruit.
+fn question(words: [Text], request: Str?) -> Command {
+  phrase = object_of(words)
+  has_article = words.any(word => word == "a" or word == "an" or word == "the")
+  if has_article and find_thing(phrase) is not none { return saying(words, request) }
+  if find_feature(phrase) is some(feature) { return :play(:ask(feature)) }
+  if find_thing(phrase) is none { fail Mistake.no_such_question }
+  saying(words, request)
+}
+
+// `request` is her word for what she's asking for, if she's asking.
+pub fn parse(line: Str, request: Str?) -> Command {
+  words: List<Text> = line.lower_ascii()
+    .words()
+    .map(word => "{word.trim_chars(punctuation)}")
+    .filter(word => not word.is_empty())
+
+  // This comes first, since her word for a soda may well be "go".
+  if request is some(hers) and words.join(" ") == hers { return :play(:say(hers)) }
+
+  match words {
+    [] if line.trim() == "?" => :help
+    [] | ["go"] | ["go", "on"] | ["next"] => :play(:go_on)
+    ["yes"] | ["y"] => :play(:say_yes)
+    ["no"] | ["n"] => :play(:say_no)
+    ["say", "yes"] if request is none => :play(:say_yes)
+    ["say", "no"] if request is none => :play(:say_no)
+    ["give", "up"] => :play(:give_up)
+    ["help"] => :help
+    ["quit"] | ["exit"] => :quit
+    ["look"] | ["l"] | ["look", "around"] => :look
+    ["look" | "l", ..] => :look_at(thing_in("look", words[1..]))
+    ["point" | "p", ..] => :play(:point(thing_in("point", words[1..])))
+    ["offer" | "give" | "o", ..] => :play(:offer(thing_in("offer", words[1..])))
+    ["say" | "s" | "repeat", ..] => saying(words[1..], request)
+    ["ask", "is", "it", ..] => question(words[3..], request)
+    ["is" | "does", "it", ..] => question(words[2..], request)
+    ["ask" | "a", ..] => question(words[1..], request)
+    _ if find_thing(object_of(words)) is not none => saying(words, request)
+    [only] if Feature.from_name(only) is some(feature) => :play(:ask(feature))
+    else => fail Mistake.unknown_command
+  }
+}

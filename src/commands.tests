@@ -1,0 +1,49 @@
+fn move_for(line: Str) -> Move {
+  :play(move) = parse(line, "gaga") else panic("not a move")
+  move
+}
+
+test "a move can be typed in several natural ways" {
+  expect move_for(each("point dog", "Point at the dog.", "p dogs")) == :point(:dog)
+  expect move_for(each("offer grapes", "give her a grape", "  o  GRAPES ")) == :offer(:grapes)
+  expect move_for(each("ask round", "is it round?", "round?", "a round")) == :ask(:round)
+  expect move_for(each("is it on wheels", "does it have wheels?")) == :ask(:wheels)
+  expect move_for(each("say teddy", "the teddy bear?", "is it a teddy")) == :say("teddy")
+  expect move_for(each("say gaga", "Gaga?", "repeat \"gaga\"")) == :say("gaga")
+  expect move_for(each("", "go")) == :go_on
+  expect move_for("give up") == :give_up
+  expect parse(each("no", "N", "say no"), none) == :play(:say_no)
+}
+
+test "a feature can be asked about in the words that the game uses for it" {
+  feature = each(Feature.all)
+  expect move_for("is it {feature.phrase}?") == :ask(feature)
+}
+
+test "every thing can be pointed at, offered and named" {
+  thing = each(Thing.all)
+  expect move_for("point {thing.name}") == :point(thing)
+  expect move_for("offer {thing.name}") == :offer(thing)
+  expect move_for(each("say {thing.name}", "{thing.name}?")) == :say(thing.name)
+}
+
+test "an article tells the fruit from the color" {
+  expect move_for("is it orange?") == :ask(:orange)
+  expect move_for("is it an orange?") == :say("orange")
+}
+
+test "her word is repeated as it stands, even if it looks like something else" {
+  word = each("go", "no", "a", "the", "dogs", "grape")
+  expect parse(each(word, "say {word}"), word) == :play(:say(word))
+}
+
+test "a mistake says what was wrong" {
+  expect parse("dance", none) fails :unknown_command
+  expect parse("offer the unicorn", none) fails :no_such_thing("unicorn")
+  expect parse("is it expensive", none) fails :no_such_question
+  expect parse("point", none) fails :needs_more("point")
+}
+
+test "no line makes it panic" (line: Text, request: Text?) {
+  _ = parse(line, request) catch _ { Command.help }
+}

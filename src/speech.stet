@@ -39,6 +39,8 @@ fn sounds_of(word: Str) -> Word {
   sounds.parse(thing.sounds) else panic("the dictionary's notation is valid")
 }
 
+pub fn syllable_count(word: Str) -> Int { sounds_of(word).size }
+
 // Habits can turn a harmless word into a slur or an obscenity. A habit that would do so leaves that
 // word alone. These are the ones that today's words and habits can reach.
 const offensive: List<Text> = ["gook", "kock", "porn", "twat", "wank", "wog", "wop"]

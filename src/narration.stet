@@ -1,0 +1,193 @@
+// Tells the player what happens on a trip. Whatever she says is in double quotes, and comes from
+// the trip's speech. Everything else she does by gesture, so that no other word muddies the clues.
+import ./speech
+import ./things { Thing }
+import ./trip { Refusal, Reply, Trip, fuss_limit }
+
+fn capitalized(text: Str) -> Text {
+  text.first_bytes(1).upper_ascii() + text.last_bytes(text.size - 1)
+}
+
+// She shouts when she's close to the edge.
+fn exclaim(trip: Trip, word: Str) -> Text {
+  if trip.fuss() >= fuss_limit * 3 / 4 {
+    "\"{word.upper_ascii()}!\""
+  } else {
+    "\"{capitalized(word)}!\""
+  }
+}
+
+fn name_aloud(trip: Trip, thing: Thing) -> Text { exclaim(trip, trip.speech.name_for(thing)) }
+
+// Takes the choices in turn as the trip goes on.
+fn vary(trip: Trip, choices: [Text], offset: Size = 0) -> Text {
+  choices[(trip.mood.tiredness + offset) % choices.size]
+}
+
+table mood_word(fuss: Int) -> Str {
+  0..=4   => "cheerful"
+  5..=9   => "restless"
+  10..=14 => "whiny"
+  15..=19 => "tearful"
+  else    => "about to blow"
+}
+
+// In the bar, # is tiredness and ~ is what can still be calmed.
+pub fn status(trip: Trip) -> Text {
+  bar = "#".repeat(trip.mood.tiredness) + "~".repeat(trip.fuss() - trip.mood.tiredness)
+  next = match trip.phase {
+    :asking => "She wants: {trip.request() else panic("she's asking")}"
+    :understood => "Yes or no?"
+    :settled => "Enter to go on"
+    :checked_out | :tantrum => return "Enter to go on"
+  }
+
+  "[{bar.pad_end(fuss_limit, '.')}] {mood_word(trip.fuss())} | ${trip.dollars} | {next}"
+}
+
+fn list_things(things: [Thing]) -> Text { things.map(thing => thing.name).join(", ") }
+
+fn price_tag(thing: Thing) -> Text {
+  match thing.price {
+    :dollars(price) => "It costs ${price}."
+    :not_for_sale => "It isn't for sale."
+    :not_for_children => "It's no thing for a two-year-old."
+  }
+}
+
+pub fn describe(thing: Thing) -> Text {
+  "The {thing.name}: {thing.features.map(feature => feature.phrase).join(", ")}. {price_tag(thing)}"
+}
+
+pub fn everything_seen(trip: Trip) -> List<Text> {
+  trip.stops[..trip.at + 1].map(
+    stop => "{capitalized(stop.place.title)}: {list_things(stop.things)}."
+  )
+}
+
+pub fn arrival(trip: Trip) -> List<Text> {
+  stop = trip.stop()
+  var lines: List<Text> = ["{capitalized(stop.place.title)}: {list_things(stop.things)}."]
+  for at, thing in stop.chatter {
+    gesture = vary(trip, ["points at", "spots", "waves at", "shows you", "leans toward"], at * 2)
+    lines.push("  She {gesture} the {thing.name}. {name_aloud(trip, thing)}")
+  }
+
+  if stop.want is some(want) {
+    lead = vary(trip, [
+      "Then she goes very still, and looks you in the eye.",
+      "Then she grabs your sleeve with both hands.",
+      "Then a thought strikes her, and she kicks the cart.",
+      "Then she tries to stand up in her seat.",
+    ])
+    lines += ["", "{lead} {name_aloud(trip, want)}"]
+  }
+
+  lines
+}
+
+// An older child hears the adult's word in her head, and objects to her own version of it.
+fn heard(trip: Trip, want: Thing, age_in_months: Int) -> Text {
+  word = trip.speech.word_for(want)
+  reaction = if age_in_months >= 30 and trip.speech.name_for(want) != word {
+    "She giggles, because you've said it wrong, and corrects you."
+  } else {
+    "She nods hard. At least you're listening."
+  }
+
+  beats = speech.syllable_count(word).with_noun("beat", "beats")
+  "{reaction} {name_aloud(trip, want)} She thumps out the word as it sounds to her: {beats}."
+}
+
+fn ending(trip: Trip) -> List<Text> {
+  if trip.phase is :checked_out {
+    return ["You reach the checkout with everyone still in one piece. She helps with the bags."]
+  }
+
+  [
+    "Her lip wobbles. Her back arches. The scream can be heard in the parking lot, which is where you carry her, leaving the cart behind.",
+  ]
+}
+
+// Tells of a move that took the trip from `before` to `trip`.
+pub fn tell(before: Trip, reply: Reply, trip: Trip, age_in_months: Int) -> List<Text> {
+  want = before.stop().want
+  var lines: List<Text> = match reply {
+    :named(thing) => [
+      "You point at the {thing.name}. {name_aloud(trip, thing)}"
+        + if trip.request() == trip.speech.name_for(thing) {
+          " That's the word she's been using."
+        } else {
+          ""
+        },
+    ]
+    :answered(feature, true) => [
+      "Is it {feature.phrase}? {vary(trip, ["She nods.", "A big nod."])} Yes.",
+    ]
+    :answered(feature, false) => [
+      "Is it {feature.phrase}? {vary(trip, ["She shakes her head.", "She scowls."])} No.",
+    ]
+    :pushed_away(thing) => [
+      "You try the {thing.name}. She pushes your hand away, and tells you what that is. {name_aloud(trip, thing)}",
+    ]
+    :copied(thing) => [
+      "{capitalized(thing.name)}? She tries the word herself. {exclaim(trip, trip.speech.pronounce(thing.name))} Then she shakes her head.",
+    ]
+    :heard => [heard(trip, want else panic("she was asking"), age_in_months)]
+    :half_understood => [
+      "She lights up: that's the word she's saying! But she's using it for something else, and looks at you, waiting.",
+    ]
+    :understood(thing) => [
+      "The {thing.name}! {vary(trip, ["Her whole face unclenches.", "She sags with relief.", "She beams. You are a genius."])} {name_aloud(trip, thing)}",
+      if trip.can_give(thing) {
+        "{price_tag(thing)} Can she have it?"
+      } else {
+        "{price_tag(thing)} The answer will have to be no."
+      },
+    ]
+    :given(thing) => ["You say yes. She hugs the {thing.name}, and hums to herself."]
+    :denied(thing) => [
+      "You tell her that you know she wants the {thing.name}, but not today. {vary(trip, ["She sighs, but she has been heard.", "She thinks about it, and waves it goodbye."])}",
+    ]
+    :moved_on => if before.phase is :asking {
+      ["You tell her that you just don't know, and push on. She is heartbroken.", ""]
+    } else {
+      []
+    }
+  }
+
+  if trip.at != before.at { lines += arrival(trip) }
+  if trip.is_over() {
+    if lines.last() is some(last) and not last.is_empty() { lines.push("") }
+    lines += ending(trip)
+  }
+
+  lines
+}
+
+pub fn refusal(reason: Refusal) -> Text {
+  match reason {
+    :trip_is_over => "This trip is over."
+    :not_seen(thing) => "She hasn't seen any {thing.name} today. Type look for what she has seen."
+    :unknown_word => "You can say her word back to her, or the name of a thing."
+    :already_said => "She has already agreed to that. Now she's waiting for the rest."
+    :not_asking => "She isn't asking for anything just now."
+    :still_asking => "She's still asking. Work out what she means, or give up."
+    :needs_answer => "She's waiting for a yes or a no."
+    :cannot_have(thing) => "{price_tag(thing)} The answer will have to be no."
+  }
+}
+
+// Reveals what she asked for, and how each word came to sound as it did.
+pub fn review(trip: Trip) -> List<Text> {
+  var lines: List<Text> = ["On the way home, you think it over."]
+  for want in trip.stops[..trip.at + 1].filter_map(stop => stop.want) {
+    verdict = if trip.understood.has(want) { "as you worked out" } else { "and you never got it" }
+    lines += ["", "\"{capitalized(trip.speech.name_for(want))}\" was the {want.name}, {verdict}."]
+    for step in trip.speech.explain(want) {
+      lines.push("  -> {step.form.pad_end(12)} She {step.reason}.")
+    }
+  }
+
+  lines
+}

@@ -1,0 +1,55 @@
+import ./route { Stop }
+import ./speech { Speech }
+import ./trip { Move }
+
+fn trip_after(moves: [Move]) -> Trip {
+  var trip = Trip(Speech { habits: [:simplifying, :no_endings, :voicing] }, [
+    Stop { place: :outside, things: [:cat, :moon], chatter: [], want: none },
+    Stop { place: :snacks, things: [:cookie, :cracker], chatter: [:cookie], want: :cracker },
+    Stop { place: :toys, things: [:guitar], chatter: [], want: :guitar },
+  ])
+  for move in moves { _ = trip.play(move) }
+  trip
+}
+
+fn told(earlier: [Move], move: Move, age_in_months: Int = 24) -> List<Text> {
+  before = trip_after(earlier)
+  var trip = copy before
+  reply = trip.play(move)
+  tell(before, reply, trip, age_in_months)
+}
+
+test "at a new stop she chatters, and then asks" {
+  expect told([], :go_on) == [
+    "The snack aisle: cookie, cracker.",
+    `  She spots the cookie. "Googie!"`,
+    "",
+    `Then she grabs your sleeve with both hands. "Gaga!"`,
+  ]
+}
+
+test "the status shows her fuss, the money and what's next" {
+  expect status(trip_after([:go_on, :offer(:cat)]))
+    == "[##~~~~..................] restless | $6 | She wants: gaga"
+}
+
+test "her answers are told as she gave them" {
+  expect told([:go_on], :ask(:food)) == ["Is it food? She nods. Yes."]
+  expect told([:go_on], :ask(:animal)) == ["Is it an animal? She shakes her head. No."]
+}
+
+test "saying her word back gives its beats, and an older child corrects it" {
+  expect told([:go_on], :say("gaga"))[0].ends_with("2 beats.")
+  expect told([:go_on], :say("gaga"), 30)[0].contains(`corrects you. "Gaga!"`)
+}
+
+test "the review explains what she asked for, and nothing that she hadn't yet" {
+  expect review(trip_after([:go_on])) == [
+    "On the way home, you think it over.",
+    "",
+    `"Gaga" was the cracker, and you never got it.`,
+    "  -> kacker       She says just one consonant of a cluster.",
+    "  -> kaka         She drops the ends of syllables.",
+    "  -> gaga         She turns p, t and k into b, d and g before a vowel.",
+  ]
+}

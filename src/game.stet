@@ -1,0 +1,133 @@
+// The whole story, from her second birthday to her third. It takes a line and returns lines.
+import random
+import ./child { Child, TripIndex, age_in_months, trip_count }
+import ./commands { Command, Mistake }
+import ./narration
+import ./route
+import ./trip { Move, Trip }
+
+pub data Outcome { understood: u8, had_tantrum: Bool }
+
+// `outcomes` has the trips before the current one, or all of them once the story has ended.
+pub type Game { seed: u32, child: Child, index: TripIndex, trip: Trip, outcomes: List<Outcome> }
+
+pub data Response { lines: List<Text>, should_quit: Bool = false }
+
+const help: List<Text> = [
+  "  point THING    Ask her what she calls it. This is the gentlest way to learn.",
+  "  is it round?   Ask a question. Also: food, drink, sweet, cold, long, soft,",
+  "                 noisy, animal, wheels, flies, wear, or a color.",
+  "  say HER WORD   Repeat it back. That soothes her, once for each request.",
+  "  say THING      Guess. If you're wrong, you hear how she'd pronounce it.",
+  "  offer THING    Guess. If you're wrong, you hear what she calls it.",
+  "  yes, no        Answer, once you've understood. Being understood is what",
+  "                 matters, but a yes buys a little more calm.",
+  "  give up        Move on without knowing. She won't like it.",
+  "  look [THING]   See all that she has seen today, or one thing closely.",
+  "  help, quit",
+  "",
+  "In the bar, # is tiredness, which only grows, and ~ is upset, which you can calm. When it's full, she has a tantrum. Looking is free.",
+]
+
+// Each trip has its own stream of random numbers, so a seed's shelves don't depend on the play.
+fn start_trip(seed: u32, child: Child, index: TripIndex) -> Trip {
+  var rng = random.stream(seed, index)
+  Trip(child.stages[index], route.plan(edit rng, child, index, []))
+}
+
+pub fn Game.new(seed: u32) -> Game {
+  var rng = random.new(seed)
+  girl = child.generate(edit rng)
+  Game { seed, child: girl, index: 0, trip: start_trip(seed, girl, 0), outcomes: [] }
+}
+
+fn Game.has_ended(self) -> Bool { @outcomes.size >= trip_count }
+
+fn Game.heading(self) -> Text {
+  age = age_in_months(@index)
+  "=== Trip {@index + 1} of {trip_count}: {@child.name} is {age} months old ==="
+}
+
+fn Game.status(self) -> List<Text> {
+  if @has_ended() { [] } else { ["", narration.status(@trip)] }
+}
+
+pub fn Game.opening(self) -> List<Text> {
+  var lines: List<Text> = [
+    "SHE WANTS THE GAGA",
+    "",
+    "{@child.name} has just turned two. She has a lot to say, and her own rules for saying it: she drops sounds, repeats them, and makes one word do for many things. But she sticks to her rules, and only ever asks for something that she has seen today, here or further back. Work out what, before she melts down.",
+    "",
+  ]
+  lines + help + ["", @heading(), ""] + narration.arrival(@trip) + @status()
+}
+
+fn Game.birthday(self) -> List<Text> {
+  understood = @outcomes.sum(outcome => Int(outcome.understood))
+  tantrums = @outcomes.count(outcome => outcome.had_tantrum)
+  [
+    "=== {@child.name} is three ===",
+    "",
+    "At bedtime you ask if she remembers the gaga. She gives you a pitying look. \"You mean the {@child.gaga.name},\" she says. \"Gaga is what babies say.\"",
+    "",
+    "This year you understood her {understood.with_noun("time", "times")}, and there {if tantrums == 1 { "was" } else { "were" }} {tantrums.with_noun("tantrum", "tantrums")}. You are the last speaker of her first language.",
+  ]
+}
+
+fn Game.next_trip(edit self) -> List<Text> {
+  if @has_ended() { return @birthday() }
+  @outcomes.push(Outcome {
+    understood: u8(@trip.understood.size),
+    had_tantrum: @trip.phase is :tantrum,
+  })
+
+  @index = TripIndex.of(@index + 1) else return @birthday()
+  @trip = start_trip(@seed, @child, @index)
+
+  var lines: List<Text> = [
+    @heading(),
+    "",
+    "Six weeks have gone by, and she doesn't talk quite as she did.",
+    "",
+  ]
+  lines + narration.arrival(@trip)
+}
+
+fn Game.play(edit self, move: Move) -> List<Text> {
+  if @trip.is_over() and move is :go_on { return @next_trip() }
+
+  before = copy @trip
+  reply = @trip.play(move) catch reason { return [narration.refusal(reason)] }
+  lines = narration.tell(before, reply, @trip, age_in_months(@index))
+  if @trip.is_over() { lines + [""] + narration.review(@trip) } else { lines }
+}
+
+fn explain(mistake: Mistake) -> Text {
+  match mistake {
+    :unknown_command => "That isn't a command, a thing or her word. Type help for the commands."
+    :no_such_thing(name) => "There's no {name} here. Type look for what she has seen."
+    :no_such_question => "She wouldn't follow that. Type help for what you can ask."
+    :needs_more(verb) => "Type {verb} and then a word."
+  }
+}
+
+fn Game.run(edit self, command: Command) -> List<Text> {
+  match command {
+    :play(move) => @play(move)
+    :look => narration.everything_seen(@trip)
+    :look_at(thing) if @trip.has_seen(thing) => [narration.describe(thing)]
+    :look_at(thing) => [narration.refusal(:not_seen(thing))]
+    :help => help
+    :quit => []
+  }
+}
+
+pub fn Game.respond(edit self, line: Str) -> Response {
+  command = commands.parse(line, @trip.request()) catch mistake {
+    return Response { lines: [explain(mistake)] + @status() }
+  }
+
+  if command is :quit { return Response { lines: ["Bye-bye!"], should_quit: true } }
+  lines = @run(command)
+  Response { lines: lines + @status() }
+}

@@ -2,9 +2,21 @@
 import ./things { Feature, Thing }
 import ./trip { Move }
 
-pub type Command = play(Move) | look | look_at(Thing) | help | quit
+pub type Command =
+  | play(Move)
+  | look
+  | look_at(Thing)
+  | glossary(Text?)
+  | note(word: Text, text: Text)
+  | help
+  | quit
 
-pub type Mistake = unknown_command | no_such_thing(Text) | no_such_question | needs_more(Text)
+pub type Mistake =
+  | unknown_command
+  | no_such_thing(Text)
+  | no_such_question
+  | needs_more(Text)
+  | incomplete_note
 
 const punctuation = ascii_set("?!.,\"")
 const filler: List<Text> = ["a", "an", "the", "some", "at", "to", "her", "that", "this", "on"]
@@ -62,6 +74,14 @@ fn question(words: [Text], request: Str?) -> Command {
   saying(words, request)
 }
 
+// Reads "note WORD TEXT", and keeps the text as it was typed.
+fn note(line: Str) -> Command {
+  parts = line.words().list()
+  if parts.size < 3 { fail Mistake.incomplete_note }
+  word = parts[1].trim_suffix(":").trim_chars(punctuation).lower_ascii()
+  :note(word, parts[2..].join(" "))
+}
+
 // `request` is her word for what she's asking for, if she's asking.
 pub fn parse(line: Str, request: Str?) -> Command {
   words: List<Text> = line.lower_ascii()
@@ -80,6 +100,9 @@ pub fn parse(line: Str, request: Str?) -> Command {
     ["say", "yes"] if request is none => :play(:say_yes)
     ["say", "no"] if request is none => :play(:say_no)
     ["give", "up"] => :play(:give_up)
+    ["glossary" | "g"] => :glossary(none)
+    ["glossary" | "g", ..] => :glossary(words[1..].join(" "))
+    ["note", ..] => note(line)
     ["help"] => :help
     ["quit"] | ["exit"] => :quit
     ["look"] | ["l"] | ["look", "around"] => :look

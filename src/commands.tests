@@ -37,6 +37,11 @@ test "her word is repeated as it stands, even if it looks like something else" {
   expect parse(each(word, "say {word}"), word) == :play(:say(word))
 }
 
+test "a note keeps its capitals and punctuation" {
+  expect parse("note Baw: Anything round?", none) == :note("baw", "Anything round?")
+  expect parse("note baw", none) fails :incomplete_note
+}
+
 test "a mistake says what was wrong" {
   expect parse("dance", none) fails :unknown_command
   expect parse("offer the unicorn", none) fails :no_such_thing("unicorn")

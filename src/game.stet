@@ -2,50 +2,91 @@
 import random
 import ./child { Child, TripIndex, age_in_months, trip_count }
 import ./commands { Command, Mistake }
+import ./glossary { Entry, Glossary, Note }
 import ./narration
 import ./route
-import ./trip { Move, Trip }
+import ./things { Thing }
+import ./trip { Move, Reply, Trip }
 
 pub data Outcome { understood: u8, had_tantrum: Bool }
 
 // `outcomes` has the trips before the current one, or all of them once the story has ended.
-pub type Game { seed: u32, child: Child, index: TripIndex, trip: Trip, outcomes: List<Outcome> }
+pub type Game {
+  seed: u32,
+  child: Child,
+  index: TripIndex,
+  trip: Trip,
+  outcomes: List<Outcome>,
+  glossary: Glossary,
+}
 
 pub data Response { lines: List<Text>, should_quit: Bool = false }
 
 const help: List<Text> = [
-  "  point THING    Ask her what she calls it. This is the gentlest way to learn.",
-  "  is it round?   Ask a question. Also: food, drink, sweet, cold, long, soft,",
-  "                 noisy, animal, wheels, flies, wear, or a color.",
-  "  say HER WORD   Repeat it back. That soothes her, once for each request.",
-  "  say THING      Guess. If you're wrong, you hear how she'd pronounce it.",
-  "  offer THING    Guess. If you're wrong, you hear what she calls it.",
-  "  yes, no        Answer, once you've understood. Being understood is what",
-  "                 matters, but a yes buys a little more calm.",
-  "  give up        Move on without knowing. She won't like it.",
-  "  look [THING]   See all that she has seen today, or one thing closely.",
+  "  point THING      Ask her what she calls it. It's the gentlest way to learn.",
+  "  is it round?     Ask a question. Also: food, drink, sweet, cold, long, soft,",
+  "                   noisy, animal, wheels, flies, wear, or a color.",
+  "  say HER WORD     Repeat it back. That soothes her, once for each request.",
+  "  say THING        Guess. If you're wrong, you hear how she'd pronounce it.",
+  "  offer THING      Guess. If you're wrong, you hear what she calls it.",
+  "  yes, no          Answer, once you've understood. Either way she's calmer,",
+  "                   but a yes buys a little more.",
+  "  give up          Move on without knowing. She won't like it.",
+  "  look [THING]     See all that she has seen today, or one thing closely.",
+  "  glossary [WORD]  Read her words so far, or look one up.",
+  "  note WORD TEXT   Add a note of your own to the glossary.",
   "  help, quit",
   "",
-  "In the bar, # is tiredness, which only grows, and ~ is upset, which you can calm. When it's full, she has a tantrum. Looking is free.",
+  "In the bar, # is tiredness, which only grows, and ~ is upset, which you can calm. When it's full, she has a tantrum. Looking and reading are free.",
 ]
 
 // Each trip has its own stream of random numbers, so a seed's shelves don't depend on the play.
-fn start_trip(seed: u32, child: Child, index: TripIndex) -> Trip {
+fn start_trip(seed: u32, child: Child, index: TripIndex, glossary: Glossary) -> Trip {
   var rng = random.stream(seed, index)
-  Trip(child.stages[index], route.plan(edit rng, child, index, []))
+  speech = child.stages[index]
+  Trip(speech, route.plan(edit rng, child, index, glossary.outdated(speech)))
 }
 
 pub fn Game.new(seed: u32) -> Game {
   var rng = random.new(seed)
   girl = child.generate(edit rng)
-  Game { seed, child: girl, index: 0, trip: start_trip(seed, girl, 0), outcomes: [] }
+  trip = start_trip(seed, girl, 0, Glossary())
+  var game = Game { seed, child: girl, index: 0, trip, outcomes: [], glossary: Glossary() }
+  game.record_chatter()
+  game
+}
+
+fn Game.age(self) -> Int { age_in_months(@index) }
+
+fn Game.record_name(edit self, thing: Thing) {
+  @glossary.record(Entry { thing, form: @trip.speech.name_for(thing), age_in_months: @age() })
+}
+
+fn Game.record_chatter(edit self) {
+  for thing in copy @trip.stop().chatter { @record_name(thing) }
+}
+
+// A word that she's asking with goes in only once its meaning is known, so as not to give it away.
+fn Game.record_words(edit self, reply: Reply) {
+  match reply {
+    :named(thing) | :pushed_away(thing) | :understood(thing) => @record_name(thing)
+    :copied(thing) => {
+      form = @trip.speech.pronounce(thing.name)
+      @glossary.record(Entry { thing, form, age_in_months: @age(), is_copy: true })
+    }
+    :moved_on => @record_chatter()
+    :answered(_, _) | :heard | :half_understood | :given(_) | :denied(_) => {}
+  }
+
+  if @trip.is_over() {
+    for want in @trip.asked_for() { @record_name(want) }
+  }
 }
 
 fn Game.has_ended(self) -> Bool { @outcomes.size >= trip_count }
 
 fn Game.heading(self) -> Text {
-  age = age_in_months(@index)
-  "=== Trip {@index + 1} of {trip_count}: {@child.name} is {age} months old ==="
+  "=== Trip {@index + 1} of {trip_count}: {@child.name} is {@age()} months old ==="
 }
 
 fn Game.status(self) -> List<Text> {
@@ -82,7 +123,8 @@ fn Game.next_trip(edit self) -> List<Text> {
   })
 
   @index = TripIndex.of(@index + 1) else return @birthday()
-  @trip = start_trip(@seed, @child, @index)
+  @trip = start_trip(@seed, @child, @index, @glossary)
+  @record_chatter()
 
   var lines: List<Text> = [
     @heading(),
@@ -98,7 +140,8 @@ fn Game.play(edit self, move: Move) -> List<Text> {
 
   before = copy @trip
   reply = @trip.play(move) catch reason { return [narration.refusal(reason)] }
-  lines = narration.tell(before, reply, @trip, age_in_months(@index))
+  @record_words(reply)
+  lines = narration.tell(before, reply, @trip, @age())
   if @trip.is_over() { lines + [""] + narration.review(@trip) } else { lines }
 }
 
@@ -108,15 +151,27 @@ fn explain(mistake: Mistake) -> Text {
     :no_such_thing(name) => "There's no {name} here. Type look for what she has seen."
     :no_such_question => "She wouldn't follow that. Type help for what you can ask."
     :needs_more(verb) => "Type {verb} and then a word."
+    :incomplete_note => "Type note, then a word, and then what you want to remember about it."
   }
+}
+
+fn Game.read_glossary(self, word: Str?) -> List<Text> {
+  page = @glossary.page(word)
+  if page.is_empty() { return ["That isn't in your glossary yet."] }
+  ["{@child.name}'s words, with her age in months:"] + page
 }
 
 fn Game.run(edit self, command: Command) -> List<Text> {
   match command {
     :play(move) => @play(move)
-    :look => narration.everything_seen(@trip)
+    :look => narration.everything_seen(@trip, @glossary, @age())
     :look_at(thing) if @trip.has_seen(thing) => [narration.describe(thing)]
     :look_at(thing) => [narration.refusal(:not_seen(thing))]
+    :glossary(word) => @read_glossary(word)
+    :note(word, text) => {
+      @glossary.add_note(Note { word, text, age_in_months: @age() })
+      ["Noted."]
+    }
     :help => help
     :quit => []
   }

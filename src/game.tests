@@ -47,3 +47,30 @@ test "looking, help and mistakes are free" {
   _ = game.enter(each("look", "look {game.want().name}", "help", "dance", "offer unicorn", "yes"))
   expect game == before
 }
+
+test "the glossary gives nothing away, and has the gaga once it's understood or revealed" {
+  var game = Game(1)
+  _ = game.enter("")
+  gaga = game.want().name
+  expect game.enter("glossary {gaga}").starts_with("That isn't in your glossary yet.")
+  expect not game.enter("look").contains("{gaga} (")
+
+  if each(true, false) {
+    _ = game.enter("offer {gaga}")
+  } else {
+    _ = game.enter("give up")
+    _ = game.finish_trip()
+  }
+
+  expect game.enter("glossary gaga").contains("  {gaga}: gaga (24)")
+  expect game.enter("look").contains("{gaga} (\"gaga\")")
+}
+
+test "words and notes are kept from one trip to the next" {
+  var game = Game(1)
+  _ = game.enter("note gaga Is it food?")
+  _ = game.finish_trip()
+  _ = game.enter("")
+  page = game.enter("glossary gaga")
+  expect page.contains("gaga (24") and page.contains("Your note on gaga (24): Is it food?")
+}

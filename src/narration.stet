@@ -1,5 +1,6 @@
 // Tells the player what happens on a trip. Whatever she says is in double quotes, and comes from
 // the trip's speech. Everything else she does by gesture, so that no other word muddies the clues.
+import ./glossary { Glossary }
 import ./speech
 import ./things { Thing }
 import ./trip { Refusal, Reply, Trip, fuss_limit }
@@ -59,10 +60,16 @@ pub fn describe(thing: Thing) -> Text {
   "The {thing.name}: {thing.features.map(feature => feature.phrase).join(", ")}. {price_tag(thing)}"
 }
 
-pub fn everything_seen(trip: Trip) -> List<Text> {
-  trip.stops[..trip.at + 1].map(
-    stop => "{capitalized(stop.place.title)}: {list_things(stop.things)}."
-  )
+// Beside each thing is her word for it, if the player has heard that today.
+pub fn everything_seen(trip: Trip, glossary: Glossary, age_in_months: Int) -> List<Text> {
+  trip.stops[..trip.at + 1].map(stop => {
+    labels: List<Text> = stop.things.map(thing => match glossary.latest(thing) {
+      some(entry) if entry.age_in_months == age_in_months => "{thing.name} (\"{entry.form}\")"
+      else => "{thing.name}"
+    })
+
+    "{capitalized(stop.place.title)}: {labels.join(", ")}."
+  })
 }
 
 pub fn arrival(trip: Trip) -> List<Text> {
@@ -181,7 +188,7 @@ pub fn refusal(reason: Refusal) -> Text {
 // Reveals what she asked for, and how each word came to sound as it did.
 pub fn review(trip: Trip) -> List<Text> {
   var lines: List<Text> = ["On the way home, you think it over."]
-  for want in trip.stops[..trip.at + 1].filter_map(stop => stop.want) {
+  for want in trip.asked_for() {
     verdict = if trip.understood.has(want) { "as you worked out" } else { "and you never got it" }
     lines += ["", "\"{capitalized(trip.speech.name_for(want))}\" was the {want.name}, {verdict}."]
     for step in trip.speech.explain(want) {

@@ -125,6 +125,8 @@ pub fn Trip.request(self) -> Text? {
   @speech.name_for(try @stop().want)
 }
 
+pub fn Trip.asked_for(self) -> List<Thing> { @stops[..@at + 1].filter_map(stop => stop.want) }
+
 pub fn Trip.can_give(self, thing: Thing) -> Bool {
   thing.price is :dollars(price) and price <= @dollars
 }

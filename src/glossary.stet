@@ -1,0 +1,64 @@
+// The player's record of her words over the year. Things are only ever added to it.
+import ./speech { Speech }
+import ./things { Thing }
+
+// If `is_copy`, she was repeating the thing's name after the player, and not naming it herself.
+pub data Entry { thing: Thing, form: Text, age_in_months: Int, is_copy: Bool = false }
+
+pub data Note { word: Text, text: Text, age_in_months: Int }
+
+pub type Glossary { pub readonly entries: List<Entry> = [], pub readonly notes: List<Note> = [] }
+  claim every method {
+    (every entry in old @entries { @entries.has(entry) })
+      and (every note in old @notes { @notes.has(note) })
+  }
+
+pub fn Glossary.new() -> Glossary { Glossary {} }
+
+pub fn Glossary.record(edit self, take entry: Entry) { _ = @entries.push_unique(entry) }
+
+pub fn Glossary.add_note(edit self, take note: Note) { @notes.push(note) }
+
+// What she was last heard to call this thing.
+pub fn Glossary.latest(self, thing: Thing) -> Entry? {
+  try @entries.last_where(entry => entry.thing == thing and not entry.is_copy)
+}
+
+// The things that she no longer calls what she did.
+pub fn Glossary.outdated(self, speech: Speech) -> List<Thing> {
+  Thing.all.filter(thing => @latest(thing) is some(entry) and entry.form != speech.name_for(thing))
+}
+
+// As in "gaga (24-25) -> kaka (27)".
+fn history(entries: [Entry]) -> Text {
+  var shapes = List<Text>()
+  for run in entries.chunks_by(entry => entry.form[..]) {
+    (from, to) = (run[0].age_in_months, run[run.size - 1].age_in_months)
+    shapes.push(if from == to { "{run[0].form} ({from})" } else { "{run[0].form} ({from}-{to})" })
+  }
+
+  shapes.join(" -> ")
+}
+
+fn Glossary.line_for(self, thing: Thing) -> Text {
+  own = history(@entries.filter(entry => entry.thing == thing and not entry.is_copy))
+  copies = history(@entries.filter(entry => entry.thing == thing and entry.is_copy))
+  parts: List<Text> = [own, if copies.is_empty() { "" } else { "copying you, {copies}" }]
+  "  {thing.name}: {parts.filter(part => not part.is_empty()).join("; ")}"
+}
+
+// The whole glossary, or what it has on one word, which may be hers or the adult's.
+pub fn Glossary.page(self, word: Str?) -> List<Text> {
+  matching =
+    @entries.filter(entry => word is none or word == entry.form or word == entry.thing.name)
+  things = Set.of(matching.map(entry => entry.thing)).keys().sorted_by(thing => thing.name)
+  notes = @notes.filter(note => {
+    word is none
+      or word == note.word
+      or things.any(thing => note.word == thing.name)
+      or matching.any(entry => note.word == entry.form)
+  })
+
+  things.map(thing => @line_for(thing))
+    + notes.map(note => "  Your note on {note.word} ({note.age_in_months}): {note.text}")
+}

@@ -1,0 +1,37 @@
+fn sample() -> Glossary {
+  var glossary = Glossary()
+  for (thing, form, age_in_months) in [
+    (Thing.cracker, "gaga", 24),
+    (Thing.cracker, "gaga", 24),
+    (Thing.candy, "gaga", 24),
+    (Thing.cracker, "gaga", 25),
+    (Thing.moon, "baw", 25),
+    (Thing.cracker, "kacker", 27),
+  ] {
+    glossary.record(Entry { thing, form, age_in_months })
+  }
+
+  glossary.record(Entry { thing: :moon, form: "moo", age_in_months: 25, is_copy: true })
+  glossary.add_note(Note { word: "baw", text: "anything round?", age_in_months: 25 })
+  glossary
+}
+
+test "the glossary shows how each word has changed shape" {
+  expect sample().page(none) == [
+    "  candy: gaga (24)",
+    "  cracker: gaga (24-25) -> kacker (27)",
+    "  moon: baw (25); copying you, moo (25)",
+    "  Your note on baw (25): anything round?",
+  ]
+}
+
+test "a word can be looked up in her language or in yours, with its notes" {
+  whole = sample().page(none)
+  expect sample().page("gaga") == whole[..2]
+  expect sample().page(each("moon", "baw")) == whole[2..]
+  expect sample().page("zebra") == []
+}
+
+test "a word is outdated once she would say it another way" {
+  expect sample().outdated(Speech { habits: [:simplifying] }) == [:moon, :candy]
+}

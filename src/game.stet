@@ -1,4 +1,5 @@
 // The whole story, from her second birthday to her third. It takes a line and returns lines.
+import json { Json }
 import random
 import ./child { Child, TripIndex, age_in_months, trip_count }
 import ./commands { Command, Mistake }
@@ -8,17 +9,19 @@ import ./route
 import ./things { Thing }
 import ./trip { Move, Reply, Trip }
 
-pub data Outcome { understood: u8, had_tantrum: Bool }
+pub data Outcome { understood: List<Thing>, had_tantrum: Bool }
 
 // `outcomes` has the trips before the current one, or all of them once the story has ended.
 pub type Game {
-  seed: u32,
+  pub readonly seed: u32,
   child: Child,
   index: TripIndex,
   trip: Trip,
   outcomes: List<Outcome>,
   glossary: Glossary,
 }
+
+pub Game is Json { is_saved = true }
 
 pub data Response { lines: List<Text>, should_quit: Bool = false }
 
@@ -104,7 +107,7 @@ pub fn Game.opening(self) -> List<Text> {
 }
 
 fn Game.birthday(self) -> List<Text> {
-  understood = @outcomes.sum(outcome => Int(outcome.understood))
+  understood = @outcomes.sum(outcome => outcome.understood.size)
   tantrums = @outcomes.count(outcome => outcome.had_tantrum)
   [
     "=== {@child.name} is three ===",
@@ -115,12 +118,26 @@ fn Game.birthday(self) -> List<Text> {
   ]
 }
 
+// What a player sees on coming back to a saved game.
+pub fn Game.recap(self) -> List<Text> {
+  if @has_ended() {
+    return @birthday() + ["", "You can still read the glossary, or quit."]
+  }
+
+  var lines: List<Text> = ["Welcome back. Type help for the commands.", "", @heading(), ""]
+  lines += narration.everything_seen(@trip, @glossary, @age())
+  if @trip.is_over() {
+    lines += [""] + narration.review(@trip)
+  } else if @trip.phase is :understood and @trip.stop().want is some(want) {
+    lines += ["", "You've worked out that she wants the {want.name}."]
+  }
+
+  lines + @status()
+}
+
 fn Game.next_trip(edit self) -> List<Text> {
   if @has_ended() { return @birthday() }
-  @outcomes.push(Outcome {
-    understood: u8(@trip.understood.size),
-    had_tantrum: @trip.phase is :tantrum,
-  })
+  @outcomes.push(Outcome { understood: @trip.understood, had_tantrum: @trip.phase is :tantrum })
 
   @index = TripIndex.of(@index + 1) else return @birthday()
   @trip = start_trip(@seed, @child, @index, @glossary)

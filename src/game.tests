@@ -37,7 +37,7 @@ test "a tantrum ends the trip with the answer, and the next trip still comes" {
   expect last.contains("Her back arches")
   expect last.contains("\"Gaga\" was the {game.child.gaga.name}, and you never got it.")
   expect game.enter("").contains("Trip 2 of 8")
-  expect game.outcomes == [Outcome { understood: 0, had_tantrum: true }]
+  expect game.outcomes == [Outcome { understood: [], had_tantrum: true }]
 }
 
 test "looking, help and mistakes are free" {
@@ -73,4 +73,12 @@ test "words and notes are kept from one trip to the next" {
   _ = game.enter("")
   page = game.enter("glossary gaga")
   expect page.contains("gaga (24") and page.contains("Your note on gaga (24): Is it food?")
+}
+
+test "a saved game reads back the same, and can be recapped, in every phase" {
+  var game = Game(1)
+  lines: List<Text> = ["", "say gaga", "say {game.child.gaga.name}", "no", "", "give up", "give up"]
+  for line in lines[..each(0..=7)] { _ = game.enter(line) }
+  loaded = json.decode_saved<Game>(json.encode(game))
+  expect loaded == game and loaded.recap().last() == narration.status(game.trip)
 }

@@ -1,4 +1,5 @@
 // The player's record of her words over the year. Things are only ever added to it.
+import json { Json }
 import ./speech { Speech }
 import ./things { Thing }
 
@@ -12,6 +13,8 @@ pub type Glossary { pub readonly entries: List<Entry> = [], pub readonly notes: 
     (every entry in old @entries { @entries.has(entry) })
       and (every note in old @notes { @notes.has(note) })
   }
+
+pub Glossary is Json
 
 pub fn Glossary.new() -> Glossary { Glossary {} }
 

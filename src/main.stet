@@ -1,18 +1,21 @@
-// Reads the player's lines, passes them to the game, and prints its answers.
+// Reads the player's lines, passes them to the game, saves it, and prints its answers.
 import cli
+import error
 import io
 import printf
 import unicode/wrapping
 import ./game { Game }
+import ./saving
 
 const page_width = 79
 
 // Work out what a toddler is asking for, before the shopping trip ends in a tantrum.
 data Options {
-  seed: u32?,  // the same number always gives the same child
+  save: cli.File?,  // the folder that keeps this child and her glossary
+  seed: u32?,       // the same number always gives the same child
 }
 
-Options is cli.Cli { seed as "--seed N" }
+Options is cli.Cli { save as "--save FOLDER", seed as "--seed N" }
 
 // Lines may hold what the player typed, so they're made safe for a terminal.
 fn show(lines: [Text]) {
@@ -32,12 +35,24 @@ fn show(lines: [Text]) {
 }
 
 fn play(options: Options) {
-  var game = Game(options.seed else u32(Random.below(1_000_000)))
-  show(game.opening())
+  folder = options.save?.path() else saving.default_folder()
+  _lock = saving.lock(folder)
+  saved = saving.load(folder)
+  if saved is some(game) and options.seed is some(seed) and seed != game.seed {
+    fail error.other("a child from another seed is saved here, so choose a new folder with --save")
+  }
+
+  var game = saved else Game(options.seed else u32(Random.below(1_000_000)))
+  saving.save(folder, game)  // Even a loaded game, in case its last save never reached the disk.
+  show(if saved is none { game.opening() } else { game.recap() })
 
   var input = io.stdin()
   while input.read_line() is some(line) {
+    before = copy game
     response = game.respond(line.utf8_lossy())
+
+    // Saving comes first, so that the player never sees a move that could be lost.
+    if game != before { saving.save(folder, game) }
     show([""] + response.lines)
     if response.should_quit { return }
   }

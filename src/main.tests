@@ -1,7 +1,12 @@
 // These tests run the real main on a simulated machine.
-import server/scenarios { becomes_true, run_command, start_command }
+import server/scenarios {
+  CommandResult, becomes_true, check_all_or_nothing, read_file, run_command, start_command,
+  write_file,
+}
 
-fn with_machine(scene: fn()) { scenarios.run(main, autostart: false, scene) }
+fn with_machine(scene: fn()) {
+  scenarios.run(main, autostart: false, settings: ["HOME=/home/parent"], scene)
+}
 
 test "she asks for the gaga, in lines that fit a terminal" with scenarios {
   with_machine(() => {
@@ -27,5 +32,70 @@ test "control characters and invalid bytes aren't printed back" with scenarios {
   with_machine(() => {
     result = run_command("", input: concat(["offer x", [27, 255], "\n"]))
     expect result.stdout.contains("There's no x\u{fffd}\u{fffd} here.")
+  })
+}
+
+test "a later run carries on in the middle of a request, with the glossary" with scenarios {
+  with_machine(() => {
+    _ = run_command("--seed 1", input: "\nnote gaga urgent\nis it food\n")
+    expect read_file("/home/parent/.local/share/gaga/game.json") is not none
+    later = run_command(each("", "--seed 1"), input: "glossary\n").stdout
+    expect later.starts_with("Welcome back.")
+    expect later.contains("[##~~~...................] restless | $6 | She wants: gaga")
+    expect later.contains("Your note on gaga (24): urgent")
+  })
+}
+
+test "another seed doesn't replace a saved child, but can have its own folder" with scenarios {
+  with_machine(() => {
+    _ = run_command("--seed 1")
+    expect run_command("--seed 2") == CommandResult {
+      exit_code: 1,
+      stderr: "gaga: a child from another seed is saved here, so choose a new folder with --save\n",
+    }
+
+    expect run_command("--seed 2 --save other").stdout.starts_with("SHE WANTS THE GAGA")
+  })
+}
+
+test "a damaged save is reported and left alone" with scenarios {
+  with_machine(() => {
+    _ = run_command("--save s", input: "\n")
+    good = read_file("s/game.json") else panic("it was saved")
+    damaged: Text = each(
+      "",
+      good.first_bytes(200),
+      good.replace(`"at":1`, `"at":9`),
+      good.replace(`"upset":0`, `"upset":99`),
+      good.replace(`"phase":"asking"`, `"phase":"understood"`).replace(`"at":1`, `"at":0`),
+    )
+    write_file("s/game.json", damaged)
+    result = run_command("--save s", input: "\n")
+    expect result.exit_code == 1 and result.stderr.contains("game.json is damaged")
+    expect read_file("s/game.json") == damaged
+  })
+}
+
+test "a second run at the same time is turned away, and a killed one loses nothing" with scenarios {
+  with_machine(() => {
+    first = start_command("")
+    first.type_text("note gaga first\n")
+    expect becomes_true(1s, () => first.stdout().contains("Noted."))
+    expect run_command("", input: "note gaga second\n") == CommandResult {
+      exit_code: 1,
+      stderr: "gaga: this game is already being played somewhere else\n",
+    }
+
+    first.signal(:kill)
+    _ = first.wait_for_exit(1s)
+    page = run_command("", input: "glossary\n").stdout
+    expect page.contains("(24): first") and not page.contains("(24): second")
+  })
+}
+
+test "whatever fails, a move is saved whole or not at all" with scenarios {
+  with_machine(() => {
+    _ = run_command("--seed 1", input: "note gaga keep this\n")
+    check_all_or_nothing("", input: "\n")
   })
 }

@@ -1,4 +1,5 @@
 // The rules of one shopping trip: what each move tells the player, and what it costs her.
+import json { Json }
 import ./route { Stop }
 import ./speech { Speech }
 import ./things { Feature, Thing }
@@ -90,9 +91,11 @@ pub type Trip {
   claim @at < @stops.size
   claim wants_are_seen(@stops)
   claim if @phase is :asking | :understood { @stops[@at].want is not none }
-  claim (@phase is :tantrum) or @fuss() < fuss_limit
+  claim (@phase is :tantrum) or @mood.fuss(@phase) < fuss_limit
   // Nothing changes how she talks, or what she'll want, once the trip has begun.
   claim every method { @speech == old @speech and @stops == old @stops }
+
+pub Trip is Json
 
 pub fn Trip.new(take speech: Speech, take stops: List<Stop>) -> Trip {
   require stops.size > 0, wants_are_seen(stops)

@@ -1,6 +1,7 @@
 // Generates a child: her name, and how she talks on each trip as she grows.
 import random { Rng }
 import ./habits { Habit }
+import ./nicknames
 import ./speech { Speech, Stretch }
 import ./things { Thing }
 
@@ -106,6 +107,11 @@ fn stretches_on(trip: TripIndex, drawn: [Stretch]) -> List<Stretch> {
   }
 }
 
+// As her sounds get clearer she starts making up names, for up to two thirds of `things`.
+fn nicknamed_on(trip: TripIndex, things: [Thing]) -> List<Thing> {
+  things[..things.size * max(trip - 3, 0) / 6]
+}
+
 // Before each trip she outgrows her most babyish habit for good, and may pick up one that's new.
 pub fn generate(edit rng: Rng) -> Child {
   name = names[rng.below(names.size)]
@@ -115,11 +121,18 @@ pub fn generate(edit rng: Rng) -> Child {
   var unused = Habit.all.filter(habit => maturity(habit) >= 2 and not habits.has(habit))
   rng.shuffle(edit unused)
 
+  var nameable = Thing.all.filter(thing => nicknames.for_thing(thing) is not none)
+  rng.shuffle(edit nameable)
+
   var stages = List<Speech>()
   for trip in 0..trip_count {
     if trip > 0 and habits.find_min_by(maturity) is some(at) { _ = habits.remove(at) }
     pick_up(edit habits, edit unused, habit_counts[trip])
-    stages.push(Speech { habits, stretches: stretches_on(trip, stretches) })
+    stages.push(Speech {
+      habits,
+      stretches: stretches_on(trip, stretches),
+      nicknamed: nicknamed_on(trip, nameable),
+    })
   }
 
   Child { name, gaga, stages }

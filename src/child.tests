@@ -29,3 +29,7 @@ test "old words change shape before every trip" (seed: u32) {
     expect Thing.all.any(thing => stages[trip].name_for(thing) != stages[trip - 1].name_for(thing))
   }
 }
+
+test "she makes up names only from the fifth trip on, and more of them each time" (seed: u32) {
+  expect child_of(seed).stages.map(stage => stage.nicknamed.size) == [0, 0, 0, 0, 7, 14, 21, 28]
+}

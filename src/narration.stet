@@ -142,7 +142,7 @@ pub fn tell(before: Trip, reply: Reply, trip: Trip, age_in_months: Int) -> List<
     ]
     :heard => [heard(trip, want else panic("she was asking"), age_in_months)]
     :half_understood => [
-      "She lights up: that's the word she's saying! But she's using it for something else, and looks at you, waiting.",
+      "She lights up: that's what she's trying to say! But she's using it for something else, and looks at you, waiting.",
     ]
     :understood(thing) => [
       "The {thing.name}! {vary(trip, ["Her whole face unclenches.", "She sags with relief.", "She beams. You are a genius."])} {name_aloud(trip, thing)}",

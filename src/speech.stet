@@ -1,5 +1,6 @@
 // How she talks at one age: which word she reaches for, and how it comes out.
 import ./habits { Habit }
+import ./nicknames
 import ./sounds { Word }
 import ./things { Feature, Thing }
 
@@ -18,7 +19,12 @@ pub table Stretch | feature: Feature | word: Thing | scope: Str {
   truck           | :noisy           | :truck      | "everything noisy"
 }
 
-pub data Speech { habits: List<Habit> = [], stretches: List<Stretch> = [] }
+// `nicknamed` has the things that she has made up names for.
+pub data Speech {
+  habits: List<Habit> = [],
+  stretches: List<Stretch> = [],
+  nicknamed: List<Thing> = [],
+}
 
 // One change on the way from the adult's word to hers.
 pub data Step { form: Text, reason: Text }
@@ -29,26 +35,35 @@ fn Speech.stretch_for(self, thing: Thing) -> Stretch? {
   try @stretches.first_where(stretch => thing.has(stretch.feature))
 }
 
-// The adult word that she's trying to say when she names this thing.
+fn Speech.nickname_for(self, thing: Thing) -> Str? {
+  if @nicknamed.has(thing) { nicknames.for_thing(thing) } else { none }
+}
+
+// The adult word, or words, that she's trying to say when she names this thing.
 pub fn Speech.word_for(self, thing: Thing) -> Text {
+  if @nickname_for(thing) is some(nickname) { return nickname }
   if @stretch_for(thing) is some(stretch) { stretch.word.name } else { thing.name }
 }
 
 fn sounds_of(word: Str) -> Word {
-  thing = Thing.from_name(word) else panic("she only tries words that are in the dictionary")
-  sounds.parse(thing.sounds) else panic("the dictionary's notation is valid")
+  notation: Str = Thing.from_name(word)?.sounds
+    else nicknames.sounds.get(word)
+    else panic("she only tries words that are in the dictionary")
+  sounds.parse(notation) else panic("the dictionary's notation is valid")
 }
 
-pub fn syllable_count(word: Str) -> Int { sounds_of(word).size }
+pub fn syllable_count(phrase: Str) -> Int {
+  phrase.words().list().sum(word => sounds_of(word).size)
+}
 
 // Habits can turn a harmless word into a slur or an obscenity. A habit that would do so leaves that
 // word alone. These are the ones that today's words and habits can reach.
-const offensive: List<Text> = ["gook", "kock", "porn", "twat", "wank", "wog", "wop"]
+const offensive: List<Text> = ["dick", "gook", "kock", "porn", "tit", "twat", "wank", "wog", "wop"]
 
 fn is_offensive(form: Str) -> Bool { offensive.any(part => form.contains(part)) }
 
 // How a word from the dictionary comes out. If no habit touches it, it keeps its usual spelling.
-pub fn Speech.pronounce(self, word: Str) -> Text {
+fn Speech.pronounce_word(self, word: Str) -> Text {
   adult = sounds_of(word)
   var hers: Word = copy adult
   for habit in Habit.all {
@@ -61,6 +76,10 @@ pub fn Speech.pronounce(self, word: Str) -> Text {
   if hers == adult { word } else { sounds.spell(hers) }
 }
 
+pub fn Speech.pronounce(self, phrase: Str) -> Text {
+  phrase.words().map(word => @pronounce_word(word)).join(" ")
+}
+
 // What she calls this thing.
 pub fn Speech.name_for(self, thing: Thing) -> Text { @pronounce(@word_for(thing)) }
 
@@ -68,7 +87,9 @@ pub fn Speech.name_for(self, thing: Thing) -> Text { @pronounce(@word_for(thing)
 pub fn Speech.explain(self, thing: Thing) -> List<Step> {
   var steps = List<Step>()
   word = @word_for(thing)
-  if @stretch_for(thing) is some(stretch) {
+  if @nickname_for(thing) is not none {
+    steps.push(Step { form: word, reason: "has made up her own name for it" })
+  } else if @stretch_for(thing) is some(stretch) {
     steps.push(Step { form: word, reason: "uses this word for {stretch.scope}" })
   }
 

@@ -38,3 +38,14 @@ test "a habit that would make a word offensive leaves it alone" {
   expect Speech { habits: [:harmony] }.name_for(:rocket) == "rocket"
   expect Speech { habits: [:harmony, :fronting] }.name_for(:rocket) == "rottat"
 }
+
+test "a made-up name beats a stretched word, and each of its words comes out as it does alone" {
+  speech = Speech { habits: [:stopping], stretches: [:popsicle], nicknamed: [:milk] }
+  expect speech.name_for(:milk) == "moo {speech.pronounce("juice")}"
+  expect speech.explain(:milk).map(step => step.form) == ["moo juice", "moo doot"]
+}
+
+test "every made-up name is two words that she can say" {
+  thing = each(Thing.all.filter(thing => nicknames.for_thing(thing) is not none))
+  expect Speech { habits: Habit.all, nicknamed: [thing] }.name_for(thing).words().count() == 2
+}

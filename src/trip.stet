@@ -194,8 +194,10 @@ fn Trip.say(edit self, word: Str) -> Reply {
   want = @want_in(:asking)
   if word == want.name { return @understand(want) }
 
-  is_stretched_word = word == @speech.word_for(want)
-  if is_stretched_word and not @wait.was_half_understood {
+  // This is the word that she has stretched, or all or part of a name that she has made up.
+  meant = @speech.word_for(want)
+  is_meant = word == meant or meant.words().has(word)
+  if is_meant and not @wait.was_half_understood {
     @wait.was_half_understood = true
     @mood.calm(comfort)
     return :half_understood
@@ -208,7 +210,7 @@ fn Trip.say(edit self, word: Str) -> Reply {
     return :heard
   }
 
-  if is_stretched_word or is_her_word { fail Refusal.already_said }
+  if is_meant or is_her_word { fail Refusal.already_said }
   thing = Thing.from_name(word) else fail Refusal.unknown_word
   @wear(wrong_guess_upset)
   :copied(thing)

@@ -72,6 +72,16 @@ test "the word that she has stretched is half of the answer, once" {
   expect trip.play(:say("ball")) fails :already_said
 }
 
+test "so is a name that she has made up, or a part of it" {
+  var trip = Trip(Speech { habits: [:no_endings], nicknamed: [:milk] }, [
+    Stop { place: :outside, things: [], chatter: [], want: none },
+    Stop { place: :fridges, things: [:milk, :juice], chatter: [], want: :milk },
+  ])
+  _ = trip.play(:go_on)
+  expect trip.request() == "moo joo"
+  expect trip.play(:say(each("moo juice", "juice"))) == :half_understood
+}
+
 test "being understood calms her, a no takes none of that back, and a yes adds to it" {
   var trip = trip_after([:go_on, :offer(:apple), :offer(:moon), :offer(:dog)])
   expect trip.fuss() == 13

@@ -1,4 +1,4 @@
-import ./things { Thing }
+import ./things { Feature, Thing }
 
 fn Game.want(self) -> Thing { @trip.stop().want else panic("she wants nothing here") }
 
@@ -81,4 +81,71 @@ test "a saved game reads back the same, and can be recapped, in every phase" {
   for line in lines[..each(0..=7)] { _ = game.enter(line) }
   loaded = json.decode_saved<Game>(json.encode(game))
   expect loaded == game and loaded.recap().last() == narration.status(game.trip)
+}
+
+// Something that a player might type. A number picks one of the things that she has seen.
+type Action =
+  | point(u8)
+  | offer(u8)
+  | say(u8)
+  | ask(Feature)
+  | repeat
+  | solve
+  | yes
+  | no
+  | go
+  | give_up
+
+fn Game.line_for(self, action: Action) -> Text {
+  seen = Thing.all.filter(thing => @trip.has_seen(thing))
+  match action {
+    :point(n) => "point {seen[n % seen.size].name}"
+    :offer(n) => "offer {seen[n % seen.size].name}"
+    :say(n) => "say {seen[n % seen.size].name}"
+    :ask(feature) => "ask {feature.name}"
+    :repeat => "say {@trip.request() else "what"}"
+    :solve => "offer {(@trip.stop().want else :dog).name}"
+    :yes => "yes"
+    :no => "say no"
+    :go => ""
+    :give_up => "give up"
+  }
+}
+
+// Reads a printed line in which she names a thing, as in `You point at the dog. "Gog!"`.
+fn naming_in(line: Str) -> (Thing, Text)? {
+  (before, some(rest)) = line.cut('"') else return none
+  (_, some(after_the)) = before.lower_ascii().cut_text("the ") else return none
+  thing = try Thing.from_name((try after_the.words().first()).trim_chars(ascii_set(".!")))
+  if before.contains("tries the word") { return none }
+  (thing, rest.cut('!').0.lower_ascii())
+}
+
+test "in what's printed, a thing has one name all trip, and it's the one that she asks with" (
+  seed: u32,
+  index: TripIndex,
+  actions: List<Action>,
+) {
+  var game = Game(seed), names = Map<Thing, Text>()
+  for _ in 0..index {
+    _ = game.finish_trip()
+    _ = game.enter("")
+  }
+
+  stops = copy game.trip.stops
+  for action in [Action.go] + actions + [Action.solve] {
+    if game.trip.is_over() { break }
+    var namings = game.respond(game.line_for(action)).lines.filter_map(naming_in)
+    if game.trip.request() is some(word) { namings.push((game.want(), word)) }
+    for (thing, name) in namings { expect names.get_or_insert(thing, name) == name }
+    expect game.trip.stops == stops
+  }
+
+  // The glossary has heard the same, and has missed nothing but an open request.
+  expect names.size >= 3
+  for thing, name in names {
+    entry = game.glossary.latest(thing)
+    is_recorded = entry?.form == name and entry?.age_in_months == game.age()
+    expect is_recorded or (game.trip.asked_for().has(thing) and not game.trip.is_over())
+  }
 }

@@ -13,15 +13,23 @@ const chatter_count = 2
 
 fn things_per_stop(trip: TripIndex) -> Size { 5 + (trip + 1) / 2 }
 
-// Draws from `choices`, favoring words that make a good puzzle: those that are far from the adult's
+// She doesn't ask for a thing twice in a trip, nor with the same word twice if she has another.
+fn possible_wants(seen: [Thing], wanted: [Thing], speech: Speech) -> List<Thing> {
+  others = seen.filter(thing => not wanted.has(thing))
+  used_words = wanted.map(thing => speech.name_for(thing))
+  fresh = others.filter(thing => not used_words.has(speech.name_for(thing)))
+  if fresh.is_empty() { others } else { fresh }
+}
+
+// Draws from `things`, favoring words that make a good puzzle: those that are far from the adult's
 // word, and `old_words`, which have changed since the player last heard them.
-fn draw_want(edit rng: Rng, choices: [Thing], speech: Speech, old_words: [Thing]) -> Thing? {
-  weights = choices.map(thing => {
+fn draw_want(edit rng: Rng, things: [Thing], speech: Speech, old_words: [Thing]) -> Thing? {
+  weights = things.map(thing => {
     steps = speech.explain(thing).size
     F64(1 + 20 * steps * steps) * if old_words.has(thing) { 3.0 } else { 1.0 }
   })
 
-  choices[try rng.weighted(weights)]
+  things[try rng.weighted(weights)]
 }
 
 // She chatters about things that show off her habits, and never gives away what she'll ask for.
@@ -59,7 +67,7 @@ pub fn plan(edit rng: Rng, child: Child, trip: TripIndex, old_words: [Thing]) ->
     want = if trip == 0 and at == 1 {
       child.gaga
     } else {
-      draw_want(edit rng, seen.filter(thing => not wants.has(thing)), speech, old_words)
+      draw_want(edit rng, possible_wants(seen, wants, speech), speech, old_words)
         else panic("she has seen more things than she has asked for")
     }
 

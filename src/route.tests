@@ -17,6 +17,12 @@ test "she wants three different things, each from a stop that she has reached" (
   }
 }
 
+test "she asks with a new word if she has one" {
+  speech = Speech { stretches: [:ball] }
+  expect possible_wants([:moon, :apple, :cat], [:moon], speech) == [:cat]
+  expect possible_wants([:moon, :apple], [:moon], speech) == [:apple]
+}
+
 test "she chatters about what's in front of her, and not about what she'll want" (
   seed: u32,
   trip: TripIndex,

@@ -43,7 +43,7 @@ const help: List<Text> = [
   "In the bar, # is tiredness, which only grows, and ~ is upset, which you can calm. When it's full, she has a tantrum. Looking and reading are free.",
 ]
 
-// Each trip has its own stream of random numbers, so a seed's shelves don't depend on the play.
+// Each trip has its own stream of random numbers, so that no generator has to be saved.
 fn start_trip(seed: u32, child: Child, index: TripIndex, glossary: Glossary) -> Trip {
   var rng = random.stream(seed, index)
   speech = child.stages[index]
@@ -127,7 +127,7 @@ pub fn Game.recap(self) -> List<Text> {
   var lines: List<Text> = ["Welcome back. Type help for the commands.", "", @heading(), ""]
   lines += narration.everything_seen(@trip, @glossary, @age())
   if @trip.is_over() {
-    lines += [""] + narration.review(@trip)
+    lines += [""] + narration.review(@trip, @glossary)
   } else if @trip.phase is :understood and @trip.stop().want is some(want) {
     lines += ["", "You've worked out that she wants the {want.name}."]
   }
@@ -159,7 +159,7 @@ fn Game.play(edit self, move: Move) -> List<Text> {
   reply = @trip.play(move) catch reason { return [narration.refusal(reason)] }
   @record_words(reply)
   lines = narration.tell(before, reply, @trip, @age())
-  if @trip.is_over() { lines + [""] + narration.review(@trip) } else { lines }
+  if @trip.is_over() { lines + [""] + narration.review(@trip, @glossary) } else { lines }
 }
 
 fn explain(mistake: Mistake) -> Text {

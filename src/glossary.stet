@@ -27,6 +27,13 @@ pub fn Glossary.latest(self, thing: Thing) -> Entry? {
   try @entries.last_where(entry => entry.thing == thing and not entry.is_copy)
 }
 
+// The last thing that she called it, other than `form`.
+pub fn Glossary.earlier_name(self, thing: Thing, form: Str) -> Entry? {
+  try @entries.last_where(
+    entry => entry.thing == thing and not entry.is_copy and entry.form != form
+  )
+}
+
 // The things that she no longer calls what she did.
 pub fn Glossary.outdated(self, speech: Speech) -> List<Thing> {
   Thing.all.filter(thing => @latest(thing) is some(entry) and entry.form != speech.name_for(thing))

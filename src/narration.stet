@@ -186,11 +186,17 @@ pub fn refusal(reason: Refusal) -> Text {
 }
 
 // Reveals what she asked for, and how each word came to sound as it did.
-pub fn review(trip: Trip) -> List<Text> {
+pub fn review(trip: Trip, glossary: Glossary) -> List<Text> {
   var lines: List<Text> = ["On the way home, you think it over."]
   for want in trip.asked_for() {
+    form = trip.speech.name_for(want)
     verdict = if trip.understood.has(want) { "as you worked out" } else { "and you never got it" }
-    lines += ["", "\"{capitalized(trip.speech.name_for(want))}\" was the {want.name}, {verdict}."]
+    var summary = "\"{capitalized(form)}\" was the {want.name}, {verdict}."
+    if glossary.earlier_name(want, form) is some(earlier) {
+      summary += " At {earlier.age_in_months} months it was {earlier.form}."
+    }
+
+    lines += ["", summary]
     for step in trip.speech.explain(want) {
       lines.push("  -> {step.form.pad_end(12)} She {step.reason}.")
     }

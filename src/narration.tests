@@ -44,7 +44,7 @@ test "saying her word back gives its beats, and an older child corrects it" {
 }
 
 test "the review explains what she asked for, and nothing that she hadn't yet" {
-  expect review(trip_after([:go_on])) == [
+  expect review(trip_after([:go_on]), Glossary()) == [
     "On the way home, you think it over.",
     "",
     `"Gaga" was the cracker, and you never got it.`,
@@ -52,4 +52,11 @@ test "the review explains what she asked for, and nothing that she hadn't yet" {
     "  -> kaka         She drops the ends of syllables.",
     "  -> gaga         She turns p, t and k into b, d and g before a vowel.",
   ]
+}
+
+test "the review remembers what she used to call it" {
+  var words = Glossary()
+  words.record(glossary.Entry { thing: :cracker, form: "dada", age_in_months: 24 })
+  words.record(glossary.Entry { thing: :cracker, form: "gaga", age_in_months: 25 })
+  expect review(trip_after([:go_on]), words)[2].ends_with(" At 24 months it was dada.")
 }

@@ -10,6 +10,7 @@ pub data Stop { place: Place, things: List<Thing>, chatter: List<Thing>, want: T
 // The first stop is the parking lot, where she wants nothing yet.
 const aisle_count = 3
 const chatter_count = 2
+const old_words_per_stop = 2
 
 fn things_per_stop(trip: TripIndex) -> Size { 5 + (trip + 1) / 2 }
 
@@ -40,8 +41,9 @@ fn draw_chatter(edit rng: Rng, things: [Thing], speech: Speech, wants: [Thing]) 
   choices.first_items(chatter_count)
 }
 
-// On the first trip, the gaga is in the first aisle.
-fn draw_stops(edit rng: Rng, child: Child, trip: TripIndex) -> List<Stop> {
+// On the first trip, the gaga is in the first aisle. On later ones, a few `old_words` are put on
+// each shelf, so that the glossary is worth keeping.
+fn draw_stops(edit rng: Rng, child: Child, trip: TripIndex, old_words: [Thing]) -> List<Stop> {
   var aisles = Place.all.filter(place => place is not :outside)
   rng.shuffle(edit aisles)
   if trip == 0 { aisles.sort_by(place => place != child.gaga.place) }
@@ -50,7 +52,13 @@ fn draw_stops(edit rng: Rng, child: Child, trip: TripIndex) -> List<Stop> {
   for place in [Place.outside] + aisles[..aisle_count] {
     var things = place.things()
     rng.shuffle(edit things)
-    if trip == 0 { things.sort_by(thing => thing != child.gaga) }
+    sure: List<Thing> = if trip == 0 {
+      [child.gaga]
+    } else {
+      things.filter(thing => old_words.has(thing)).first_items(old_words_per_stop)
+    }
+
+    things.sort_by(thing => not sure.has(thing))
     things.truncate(things_per_stop(trip))
     things.sort_by(thing => thing.name)
     stops.push(Stop { place, things, chatter: [], want: none })
@@ -61,7 +69,7 @@ fn draw_stops(edit rng: Rng, child: Child, trip: TripIndex) -> List<Stop> {
 
 pub fn plan(edit rng: Rng, child: Child, trip: TripIndex, old_words: [Thing]) -> List<Stop> {
   speech = child.stages[trip]
-  var stops = draw_stops(edit rng, child, trip), wants = List<Thing>()
+  var stops = draw_stops(edit rng, child, trip, old_words), wants = List<Thing>()
   for at in 1..stops.size {
     seen = stops[..at + 1].flat_map(stop => stop.things)
     want = if trip == 0 and at == 1 {

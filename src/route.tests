@@ -36,6 +36,12 @@ test "she chatters about what's in front of her, and not about what she'll want"
   }
 }
 
+test "things whose names have changed come back" (seed: u32) {
+  var rng = random.new(seed)
+  girl = child.generate(edit rng)
+  expect plan(edit rng, girl, 1, [:bus, :moon])[0].things.count(thing => thing is :bus | :moon) == 2
+}
+
 test "the first thing that she ever wants is the gaga" (seed: u32) {
   (girl, stops) = plan_for(seed, 0)
   expect stops[0].want is none and stops[1].want == girl.gaga

@@ -58,6 +58,8 @@ const clashes: List<(Habit, Habit)> = [
   (:diminutive, :swapping),
   (:stopping, :lisping),
   (:fronting, :backing),
+  (:stopping, :backing),
+  (:swapping, :backing),
 ]
 
 fn fits(habit: Habit, others: [Habit]) -> Bool {

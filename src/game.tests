@@ -40,6 +40,12 @@ test "a tantrum ends the trip with the answer, and the next trip still comes" {
   expect game.outcomes == [Outcome { understood: [], had_tantrum: true }]
 }
 
+test "giving up on every request ends in a tantrum" {
+  var game = Game(1)
+  for line in ["", "give up", "give up", "give up"] { _ = game.enter(line) }
+  expect game.trip.phase == :tantrum
+}
+
 test "looking, help and mistakes are free" {
   var game = Game(1)
   _ = game.enter("")

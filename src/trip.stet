@@ -13,7 +13,7 @@ const treat = 3
 const comfort = 2  // For being heard, or half understood.
 const question_upset = 1
 const wrong_guess_upset = 2
-const giving_up_upset = 5
+const giving_up_upset = 7
 const spare_dollars = 6
 
 pub type Move =

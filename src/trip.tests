@@ -104,7 +104,7 @@ test "she can't have what isn't for sale, but the trip still ends well" {
 
 test "giving up moves on, and upsets her" {
   trip = trip_after([:go_on, :give_up])
-  expect trip.request() == "dah" and trip.fuss() == 9 and trip.understood == []
+  expect trip.request() == "dah" and trip.fuss() == 11 and trip.understood == []
 }
 
 test "too many wrong guesses end in a tantrum, but the right one saves it at the last moment" {

@@ -109,12 +109,18 @@ pub fn Game.opening(self) -> List<Text> {
 fn Game.birthday(self) -> List<Text> {
   understood = @outcomes.sum(outcome => outcome.understood.size)
   tantrums = @outcomes.count(outcome => outcome.had_tantrum)
+  were_tantrums: Text = match tantrums {
+    0 => "were no tantrums"
+    1 => "was just one tantrum"
+    else => "were {tantrums} tantrums"
+  }
+
   [
     "=== {@child.name} is three ===",
     "",
     "At bedtime you ask if she remembers the gaga. She gives you a pitying look. \"You mean the {@child.gaga.name},\" she says. \"Gaga is what babies say.\"",
     "",
-    "This year you understood her {understood.with_noun("time", "times")}, and there {if tantrums == 1 { "was" } else { "were" }} {tantrums.with_noun("tantrum", "tantrums")}. You are the last speaker of her first language.",
+    "This year you understood her {understood.with_noun("time", "times")}, and there {were_tantrums}. You are the last speaker of her first language.",
   ]
 }
 
@@ -146,7 +152,7 @@ fn Game.next_trip(edit self) -> List<Text> {
   var lines: List<Text> = [
     @heading(),
     "",
-    "Six weeks have gone by, and she doesn't talk quite as she did.",
+    narration.growth(@child.stages[@index - 1], @trip.speech),
     "",
   ]
   lines + narration.arrival(@trip)

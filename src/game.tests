@@ -26,7 +26,7 @@ test "the story runs through eight trips to her birthday, and stays there" (seed
     last = game.enter("")
   }
 
-  expect last.contains("you understood her 24 times, and there were 0 tantrums")
+  expect last.contains("you understood her 24 times, and there were no tantrums")
   expect game.enter("") == last
 }
 

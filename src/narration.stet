@@ -1,7 +1,7 @@
 // Tells the player what happens on a trip. Whatever she says is in double quotes, and comes from
 // the trip's speech. Everything else she does by gesture, so that no other word muddies the clues.
 import ./glossary { Glossary }
-import ./speech
+import ./speech { Speech }
 import ./things { Thing }
 import ./trip { Refusal, Reply, Trip, fuss_limit }
 
@@ -70,6 +70,24 @@ pub fn everything_seen(trip: Trip, glossary: Glossary, age_in_months: Int) -> Li
 
     "{capitalized(stop.place.title)}: {labels.join(", ")}."
   })
+}
+
+// Says what she has grown out of. Anything that she has picked up is left for the player to find.
+pub fn growth(before: Speech, now: Speech) -> Text {
+  var text = "Six weeks have gone by."
+  for habit in before.habits.filter(habit => not now.habits.has(habit)) {
+    text += " She no longer {habit.description}."
+  }
+
+  for stretch in before.stretches.filter(stretch => not now.stretches.has(stretch)) {
+    text += " She has stopped saying {stretch.word.name} for {stretch.scope}."
+  }
+
+  if before.nicknamed.is_empty() and not now.nicknamed.is_empty() {
+    text += " She has begun to put two words together, to make names of her own."
+  }
+
+  text + " But she may have new tricks."
 }
 
 pub fn arrival(trip: Trip) -> List<Text> {

@@ -60,3 +60,9 @@ test "the review remembers what she used to call it" {
   words.record(glossary.Entry { thing: :cracker, form: "gaga", age_in_months: 25 })
   expect review(trip_after([:go_on]), words)[2].ends_with(" At 24 months it was dada.")
 }
+
+test "a new trip says what she has outgrown, but not what she has picked up" {
+  before = Speech { habits: [:fronting, :gliding], stretches: [:ball] }
+  expect growth(before, Speech { habits: [:gliding, :lisping], stretches: [:hat] })
+    == "Six weeks have gone by. She no longer turns k and g into t and d. She has stopped saying ball for everything round. But she may have new tricks."
+}

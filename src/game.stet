@@ -201,6 +201,14 @@ fn Game.run(edit self, command: Command) -> List<Text> {
 }
 
 pub fn Game.respond(edit self, line: Str) -> Response {
+  // No line swaps a trip that's under way for another, or takes anything out of the glossary.
+  claim if not (old @trip).is_over() {
+    @trip.speech == (old @trip).speech and @trip.stops == (old @trip).stops
+  }
+
+  claim every entry in (old @glossary).entries { @glossary.entries.has(entry) }
+  claim every note in (old @glossary).notes { @glossary.notes.has(note) }
+
   command = commands.parse(line, @trip.request()) catch mistake {
     return Response { lines: [explain(mistake)] + @status() }
   }

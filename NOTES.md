@@ -11,3 +11,17 @@
 4. She never misleads me: her answers are true, the right guess always works, and a wrong one never does.
 5. A player who has worked out how she talks can get through the trip without a tantrum.
 6. My glossary never loses a word or a note, even if I quit or the power fails.
+
+## Other rules
+- A trip has four stops. She wants nothing in the parking lot, and one thing in each of three aisles. The shelves hold more as she grows.
+- The first thing that a child ever wants comes out as "gaga". Other things may too.
+- She favors wants whose names she garbles most, and those whose names have changed since you heard them. She doesn't chatter about a thing that she'll ask for on that trip.
+- Before each trip she outgrows one habit for good, and may pick up another. She stretches two words at first, and none on the last two trips. From the fifth she makes up names, such as "moo juice".
+- A habit leaves a word alone if it would make it offensive.
+- The tantrum comes at a fuss of 24. Wanting something is 2, until she's understood. Pointing or moving on adds 1, a question 2, a wrong guess 3, and giving up 8. Her third and fourth turns of waiting each add 1 more, the next two add 2, and later ones add 3.
+- Being understood calms up to 2 more, and a yes up to 3. Repeating her word, and saying the adult word that she has stretched or part of a name that she has made up, each calm up to 2, once for each request. Repeating it also starts her waiting afresh. Tiredness is never calmed.
+- Each trip has $6 to spare. You can't say yes to what costs more than is left, isn't for sale or isn't for children.
+- You can point at or offer only what she has seen today, but can say the name of any thing in the game. Mistyped lines cost nothing.
+- A tantrum ends the trip, and not the story.
+- A word that she's asking with enters the glossary when it's understood, or when the trip ends. A note hangs on one word, so note a two-word name under its thing.
+- The program exits with 1 if the save is damaged, in use or can't be written, or if `--seed` names another child than the saved one. It never overwrites a save that it can't read.

@@ -33,3 +33,82 @@ test "old words change shape before every trip" (seed: u32) {
 test "she makes up names only from the fifth trip on, and more of them each time" (seed: u32) {
   expect child_of(seed).stages.map(stage => stage.nicknamed.size) == [0, 0, 0, 0, 7, 14, 21, 28]
 }
+
+// Every set of habits that a child could have on any trip. The smaller sets are also the steps that
+// the trip home shows.
+fn possible_habits() -> List<List<Habit>> {
+  most = habit_counts.max() else panic("there are trips")
+  var sets: List<List<Habit>> = [[]]
+  for habit in Habit.all {
+    with_room = sets.filter(set => set.size < most and fits(habit, set))
+    sets += with_room.map(set => set + [habit])
+  }
+
+  sets
+}
+
+test "a child only ever has habits that are searched for offensive words" (seed: u32) {
+  sets = possible_habits()
+  for stage in child_of(seed).stages {
+    expect sets.has(Habit.all.filter(habit => stage.habits.has(habit)))
+  }
+}
+
+// All that she can try to say: the things' names, and the names that she makes up.
+fn phrases() -> List<Text> {
+  Thing.all.map(thing => "{thing.name}")
+    + Thing.all.filter_map(thing => nicknames.for_thing(thing)).map(name => "{name}")
+}
+
+fn forms_of(phrase: Str, sets: [List<Habit>]) -> List<Text> {
+  Set.of(sets.map(habits => Speech { habits }.pronounce(phrase))).keys().sorted()
+}
+
+// Each line has a word, and then every way in which it can come out. All of them have been read.
+const read_forms: [u8] = embed "golden/forms.txt"
+
+// If this fails, read each new form aloud. If it's offensive, add it to the list in speech.stet,
+// and otherwise to the file. Forms that have gone are taken out, so that they can't return unread.
+test "every form that a word can take has been read, and found harmless" {
+  recorded = Set.of(read_forms.utf8_lossy().lines().flat_map(line => {
+    (word, forms) = line.cut(':')
+    (forms else "").words().map(form => "{word}: {form}")
+  }))
+
+  sets = possible_habits()
+  words = Set.of(phrases().flat_map(phrase => phrase.words().map(word => "{word}"))).keys()
+  reachable = Set.of(words.flat_map(word => forms_of(word, sets).map(form => "{word}: {form}")))
+  (unread, gone) = (reachable.difference(recorded).keys(), recorded.difference(reachable).keys())
+  expect (unread, gone) == ([], [])
+}
+
+// A second net, for a form that a reader lets through. It's kept apart from the game's own list,
+// and has many words that nothing reaches today.
+const never_inside: List<Text> = [
+  "bitch", "bollock", "boob", "bugger", "chink", "cock", "cunt", "dick", "dildo", "dyke", "fag",
+  "fock", "fuck", "gook", "jizz", "kike", "kock", "kunt", "nigg", "piss", "porn", "pussie", "shit",
+  "slut", "spaz", "spick", "spunk", "titt", "twat", "wank",
+]
+
+const never_alone: List<Text> = [
+  "abbo", "abo", "arse", "ass", "assie", "blackie", "coon", "cum", "dago", "darkie", "daygo", "gyp",
+  "homo", "hore", "jap", "koon", "kum", "kummie", "packie", "poon", "poonie", "rape", "tard", "tit",
+  "wog", "wop", "yid",
+]
+
+test "she can't say a well-known slur or obscenity, even across the two words of a name" {
+  sets = possible_habits()
+  heard = phrases().flat_map(phrase => forms_of(phrase, sets))
+  expect heard.size > 5000
+  expect heard.filter(form => {
+    run_together = form.replace(" ", "")
+    never_inside.any(part => run_together.contains(part))
+      or never_alone.any(word => word == run_together or form.words().has(word))
+  }) == []
+}
+
+test "a child who once said something offensive no longer does, even on the way home" {
+  stages = child_of(4).stages
+  expect stages[3].pronounce("apple") == "abble"
+  expect stages[2].explain(:monkey).map(step => step.form) == ["kungmie", "gungmie"]
+}

@@ -56,17 +56,32 @@ pub fn syllable_count(phrase: Str) -> Int {
   phrase.words().list().sum(word => sounds_of(word).size)
 }
 
-// Habits can turn a harmless word into a slur or an obscenity. A habit that would do so leaves that
-// word alone. These are the ones that today's words and habits can reach.
-const offensive: List<Text> = ["dick", "gook", "kock", "porn", "tit", "twat", "wank", "wog", "wop"]
+// Habits can turn a harmless word into a slur or an obscenity, or into something that sounds like
+// one. A habit that would do so leaves that word alone. A space stands for the word's start or end.
+// "Ick" is here for what it makes after "old", in her name for a popsicle.
+// child.tests fails on any form that nobody has read, so that this list keeps up with the game.
+const offensive: List<Text> = [
+  " abbo ", " ass", "blackie", "boob", " bugga ", "bugger", "dick", "fock", "gollie", "gook",
+  " gyp", " ho ", " ick ", "kock", "kuck", " kum", " mick ", "migga", "munt", "neeg", "negg",
+  " nip ", " nyg", " pis", " poon", "porn", "skwaw", "tidd", "tit", "twat", "twut", "wank", "wog",
+  "wop",
+]
 
-fn is_offensive(form: Str) -> Bool { offensive.any(part => form.contains(part)) }
+fn is_offensive(form: Str) -> Bool {
+  padded = " {form} "
+  offensive.any(part => padded.contains(part))
+}
 
 // How a word from the dictionary comes out. If no habit touches it, it keeps its usual spelling.
 fn Speech.pronounce_word(self, word: Str) -> Text {
+  // No habits, in any combination, turn a word into one that's on the list.
+  claim result == word or not is_offensive(result)
+
   adult = sounds_of(word)
   var hers: Word = copy adult
   for habit in Habit.all {
+    invariant hers == adult or not is_offensive(sounds.spell(hers))
+
     if not @habits.has(habit) { continue }
     var changed: Word = copy hers
     habit.apply(edit changed)

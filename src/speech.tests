@@ -37,6 +37,8 @@ test "an explanation ends with what she really says" (speech: Speech, thing: Thi
 test "a habit that would make a word offensive leaves it alone" {
   expect Speech { habits: [:harmony] }.name_for(:rocket) == "rocket"
   expect Speech { habits: [:harmony, :fronting] }.name_for(:rocket) == "rottat"
+  expect Speech { habits: [:simplifying] }.name_for(:spoon) == "spoon"
+  expect Speech { habits: [:diminutive, :simplifying] }.name_for(:spoon) == "spoonie"
 }
 
 test "a made-up name beats a stretched word, and each of its words comes out as it does alone" {

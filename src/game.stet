@@ -3,9 +3,9 @@ import json { Json }
 import random
 import ./child { Child, TripIndex, age_in_months, trip_count }
 import ./commands { Command, Mistake }
+import ./fairness
 import ./glossary { Entry, Glossary, Note }
 import ./narration
-import ./route
 import ./things { Thing }
 import ./trip { Move, Reply, Trip }
 
@@ -46,8 +46,7 @@ const help: List<Text> = [
 // Each trip has its own stream of random numbers, so that no generator has to be saved.
 fn start_trip(seed: u32, child: Child, index: TripIndex, glossary: Glossary) -> Trip {
   var rng = random.stream(seed, index)
-  speech = child.stages[index]
-  Trip(speech, route.plan(edit rng, child, index, glossary.outdated(speech)))
+  fairness.draw_trip(edit rng, child, index, glossary.outdated(child.stages[index]))
 }
 
 pub fn Game.new(seed: u32) -> Game {

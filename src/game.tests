@@ -1,3 +1,4 @@
+import ./speech
 import ./things { Feature, Thing }
 
 fn Game.want(self) -> Thing { @trip.stop().want else panic("she wants nothing here") }
@@ -154,4 +155,92 @@ test "in what's printed, a thing has one name all trip, and it's the one that sh
     is_recorded = entry?.form == name and entry?.age_in_months == game.age()
     expect is_recorded or (game.trip.asked_for().has(thing) and not game.trip.is_over())
   }
+}
+
+// The things on the shelves that the player has passed, read from what `look` prints.
+fn Game.shelves(edit self) -> List<Thing> {
+  @enter("look").lines().filter(line => line.ends_with(".")).flat_map(line => {
+    (_, labels) = line.trim_suffix(".").cut(':')
+    (labels else "").split(',').filter_map(label => Thing.from_name(try label.words().first()))
+  })
+}
+
+// Plays one request as a parent who knows `speech`, and otherwise goes only by what's printed.
+fn Game.listen(edit self, speech: speech.Speech, word: Str) -> Text {
+  var suspects = @shelves().filter(thing => speech.name_for(thing) == word), tries = 0
+  loop {
+    counts = Feature.all.map(feature => (feature, suspects.count(thing => thing.has(feature))))
+    (feature, count) = counts.min_by(((_, count)) => (2 * count - suspects.size).abs())
+      else panic("there are features")
+    is_worth_asking = suspects.size > 2 and 0 < count < suspects.size
+    printed = @enter(
+      if is_worth_asking { "Is it {feature.phrase}?" } else { "offer {suspects.remove(0).name}" }
+    )
+    if not printed.contains("She wants: ") { return printed }
+    if is_worth_asking {
+      suspects.retain(thing => thing.has(feature) == printed.contains("Yes."))
+    }
+
+    // If she says a stretched word properly, it counts first as half of the answer.
+    tries += 1
+    while tries == 3 {
+      reaction = @enter("say {word}")
+      if not reaction.contains("She wants: ") { return reaction }
+      if reaction.contains("She thumps out the word") { break }
+    }
+  }
+}
+
+fn Game.listen_all_trip(edit self) -> Text {
+  speech = copy @child.stages[@index]
+  var printed = @enter("")
+  while not printed.contains("On the way home") {
+    printed = match printed.cut_text("She wants: ") {
+      (_, some(word)) => @listen(speech, word)
+      else => @enter(if printed.ends_with("Yes or no?") { "no" } else { "" })
+    }
+  }
+
+  printed
+}
+
+// The trip that's about to start, with each other choice of wants that would sound the same.
+fn Game.with_any_luck(self) -> List<Game> {
+  var games: List<Game> = [self]
+  for at, stop in @trip.stops {
+    want = stop.want else continue
+    seen = @trip.stops[..at + 1].flat_map(passed => passed.things)
+    alike = seen.filter(thing => @trip.speech.name_for(thing) == @trip.speech.name_for(want))
+    games = games.flat_map(game => alike.map(thing => {
+      var stops = copy game.trip.stops
+      stops[at].want = thing
+      Game { ..game, trip: Trip(game.trip.speech, stops) }
+    }))
+  }
+
+  games
+}
+
+fn Game.listening_wins(take self) -> Bool { @listen_all_trip().contains("You reach the checkout") }
+
+test "a player who knows how she talks gets through a real year, without luck" (seed: u32) {
+  var game = Game(seed)
+  for _ in 0..trip_count {
+    expect game.with_any_luck().all(other => other.listening_wins())
+    _ = game.listen_all_trip()
+    _ = game.enter("")
+  }
+
+  expect game.enter("").contains("you understood her 24 times, and there were no tantrums")
+}
+
+// The first plan for this child's fourth trip has two words that each fit many things.
+test "a trip that would have taken luck is planned again" {
+  var game = Game(6381)
+  for _ in 0..3 {
+    _ = game.finish_trip()
+    _ = game.enter("")
+  }
+
+  expect game.with_any_luck().all(other => other.listening_wins())
 }

@@ -36,7 +36,7 @@ test "she makes up names only from the fifth trip on, and more of them each time
 
 // Every set of habits that a child could have on any trip. The smaller sets are also the steps that
 // the trip home shows.
-fn possible_habits() -> List<List<Habit>> {
+pub fn possible_habits() -> List<List<Habit>> {
   most = habit_counts.max() else panic("there are trips")
   var sets: List<List<Habit>> = [[]]
   for habit in Habit.all {

@@ -1,5 +1,5 @@
 // Reads what the player types.
-import ./things { Feature, Thing }
+import ./things { Feature, Thing, find_thing }
 import ./trip { Move }
 
 pub type Command =
@@ -20,25 +20,6 @@ pub type Mistake =
 
 const punctuation = ascii_set("?!.,\"")
 const filler: List<Text> = ["a", "an", "the", "some", "at", "to", "her", "that", "this", "on"]
-
-const other_names: Map<Text, Thing> = Map.of_pairs([
-  ("bear", Thing.teddy),
-  ("teddy bear", Thing.teddy),
-  ("bunny", Thing.rabbit),
-  ("bicycle", Thing.bike),
-  ("doughnut", Thing.donut),
-  ("plane", Thing.airplane),
-  ("strawberries", Thing.strawberry),
-])
-
-// Accepts a plural for a singular, and the other way around.
-fn find_thing(name: Str) -> Thing? {
-  Thing.from_name(name)
-    else Thing.from_name("{name}s")
-    else Thing.from_name(name.trim_suffix("s"))
-    else Thing.from_name(name.trim_suffix("es"))
-    else try other_names.get(name)
-}
 
 fn find_feature(phrase: Str) -> Feature? {
   try Feature.all.first_where(feature => phrase.words().any(word => word == feature.name))

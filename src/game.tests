@@ -1,4 +1,5 @@
-import ./speech
+import ./route { Stop }
+import ./speech { Speech, Stretch }
 import ./things { Feature, Thing }
 
 fn Game.want(self) -> Thing { @trip.stop().want else panic("she wants nothing here") }
@@ -166,7 +167,7 @@ fn Game.shelves(edit self) -> List<Thing> {
 }
 
 // Plays one request as a parent who knows `speech`, and otherwise goes only by what's printed.
-fn Game.listen(edit self, speech: speech.Speech, word: Str) -> Text {
+fn Game.listen(edit self, speech: Speech, word: Str) -> Text {
   var suspects = @shelves().filter(thing => speech.name_for(thing) == word), tries = 0
   loop {
     counts = Feature.all.map(feature => (feature, suspects.count(thing => thing.has(feature))))
@@ -243,4 +244,119 @@ test "a trip that would have taken luck is planned again" {
   }
 
   expect game.with_any_luck().all(other => other.listening_wins())
+}
+
+// She has seen everything, and has just asked for `want`.
+fn Game.asking_for(self, want: Thing, take speech: Speech) -> Game {
+  var game = Game {
+    ..self,
+    trip: Trip(speech, [
+      Stop { place: :outside, things: Thing.all, chatter: [], want: none },
+      Stop { place: want.place, things: [], chatter: [], want },
+    ]),
+  }
+
+  _ = game.enter("")
+  game
+}
+
+// What's printed for a line, which is tried on a copy of the game.
+fn Game.reply_to(take self, line: Str) -> Text { @enter(line) }
+
+// How much of the printed bar is filled.
+fn bar_in(printed: Str) -> Int {
+  bar = (printed.lines().last() else "").cut(']').0
+  expect bar.starts_with("[") and bar.size == 25
+  bar.count("#") + bar.count("~")
+}
+
+fn was_understood(printed: Str) -> Bool { printed.ends_with("Yes or no?") }
+
+fn guesses_of(name: Str) -> List<Text> {
+  ["say {name}", "offer {name}", "{name}?", "Is it the {name}?"]
+}
+
+test "of every thing's name, as typed, only the right one works, and it shortens the bar" {
+  want = each(Thing.all)
+  game = Game(1).asking_for(want, Speech { habits: [:doubling, :voicing] })
+  expect bar_in(game.reply_to("look")) == 3
+  for thing in Thing.all {
+    for line in guesses_of(thing.name) {
+      printed = game.reply_to(line)
+      expect (line, was_understood(printed)) == (line, thing == want)
+      expect (line, bar_in(printed)) == (line, if thing == want { 1 } else { 6 })
+      expect printed.starts_with("The {thing.name}!") == (thing == want)
+    }
+  }
+}
+
+test "every question, as typed, gets the answer that a close look at the thing would give" {
+  want = each(Thing.all)
+  game = Game(1).asking_for(want, Speech { stretches: Stretch.all })
+  (_, description) = game.reply_to("look {want.name}").cut('.').0.cut(':')
+  facts = (description else "").split(',').map(fact => fact.trim())
+  expect facts == want.features.map(feature => feature.phrase)
+  for feature in Feature.all {
+    for line in ["Is it {feature.phrase}?", "ask {feature.name}", "ask is it {feature.name}"] {
+      answer = game.reply_to(line).lines()[0]
+      expect answer.starts_with("Is it {feature.phrase}? ")
+      expect answer.ends_with(if facts.has(feature.phrase) { " Yes." } else { " No." })
+      expect answer.contains("nod") == facts.has(feature.phrase)
+    }
+  }
+}
+
+// One way of talking for each word that she could ask for `want` with.
+fn ways_to_ask_for(want: Thing) -> Map<Text, Speech> {
+  choices_of_word = [Speech {}, Speech { nicknamed: [want] }]
+    + Stretch.all.map(stretch => Speech { stretches: [stretch] })
+  var ways = Map<Text, Speech>()
+  for _, base in Map.of(choices_of_word, speech => (speech.word_for(want), speech)) {
+    for habits in child.possible_habits() {
+      speech = Speech { ..base, habits }
+      ways[speech.name_for(want)] = speech
+    }
+  }
+
+  ways
+}
+
+test "every word that she can ask with can be said back, and none gets in the way of the answer" {
+  want = each(Thing.all)
+  new_game = Game(1)
+  for word, speech in ways_to_ask_for(want) {
+    var game = new_game.asking_for(want, speech)
+    expect game.reply_to("help").ends_with("She wants: {word}")
+    for line in guesses_of(want.name) { expect was_understood(game.reply_to(line)) }
+
+    // Her word may be one that the player could have used for the thing, as "grape" is for grapes.
+    is_right = was_understood(game.reply_to("offer {word}"))
+    repeated = game.reply_to(word)
+    expect game.enter("say {word}") == repeated
+    expect (word, was_understood(repeated)) == (word, is_right)
+    if is_right { continue }
+
+    // A stretched or made-up word counts first as half of the answer, if she says it properly.
+    if repeated.starts_with("She lights up") {
+      expect word == speech.word_for(want)
+    } else {
+      expect repeated.contains("She thumps out the word")
+    }
+
+    expect bar_in(game.enter("say {want.name}")) < bar_in(repeated)
+  }
+}
+
+test "the word that she has stretched or made up, or a part of it, is half of the answer as typed" {
+  want = each(Thing.all)
+  new_game = Game(1)
+  for speech in [Speech { nicknamed: [want] }]
+      + Stretch.all.map(one => Speech { stretches: [one] }) {
+    meant = speech.word_for(want)
+    if meant == want.name { continue }
+    game = new_game.asking_for(want, Speech { ..speech, habits: [:doubling, :voicing] })
+    for word in [meant] + meant.words().map(part => "{part}") {
+      expect game.reply_to("say {word}").starts_with("She lights up")
+    }
+  }
 }

@@ -170,3 +170,27 @@ pub table Thing | place: Place | sounds: Str        | price: Price      | featur
 pub fn Thing.has(self, feature: Feature) -> Bool { @features.has(feature) }
 
 pub fn Place.things(self) -> List<Thing> { Thing.all.filter(thing => thing.place == self) }
+
+const other_names: Map<Text, Thing> = Map.of_pairs([
+  ("bear", Thing.teddy),
+  ("teddy bear", Thing.teddy),
+  ("bunny", Thing.rabbit),
+  ("bicycle", Thing.bike),
+  ("doughnut", Thing.donut),
+  ("plane", Thing.airplane),
+  ("strawberries", Thing.strawberry),
+])
+
+// The thing that a player means by a name. It accepts a plural for a singular, and the other way
+// around.
+pub fn find_thing(name: Str) -> Thing? {
+  claim every thing: Thing {
+    if name == thing.name { result == thing }
+  }
+
+  if Thing.from_name(name) is some(thing) { return thing }
+  Thing.from_name("{name}s")
+    else Thing.from_name(name.trim_suffix("s"))
+    else Thing.from_name(name.trim_suffix("es"))
+    else try other_names.get(name)
+}

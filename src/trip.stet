@@ -2,7 +2,7 @@
 import json { Json }
 import ./route { Stop }
 import ./speech { Speech }
-import ./things { Feature, Thing }
+import ./things { Feature, Thing, find_thing }
 
 // She has a tantrum when her fuss reaches this.
 pub const fuss_limit = 24
@@ -189,10 +189,11 @@ fn Trip.offer(edit self, thing: Thing) -> Reply {
   :pushed_away(thing)
 }
 
-// A word can be several of these at once, as when she says "car" for a bus. The best one counts.
+// A word can be several of these at once, as when she says "car" for a bus, or "grape" for grapes.
+// The best one counts.
 fn Trip.say(edit self, word: Str) -> Reply {
   want = @want_in(:asking)
-  if word == want.name { return @understand(want) }
+  if find_thing(word) == want { return @understand(want) }
 
   // This is the word that she has stretched, or all or part of a name that she has made up.
   meant = @speech.word_for(want)
@@ -262,7 +263,8 @@ fn Trip.give_up(edit self) -> Reply {
 }
 
 spec fn is_guess_of(move: Move, thing: Thing) -> Bool {
-  move == :offer(thing) or (move is :say(word) and word == thing.name)
+  move == :offer(thing)
+    or (move is :say(word) and (word == thing.name or find_thing(word) == thing))
 }
 
 pub fn Trip.play(edit self, move: Move) -> Reply {

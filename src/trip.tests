@@ -82,6 +82,16 @@ test "so is a name that she has made up, or a part of it" {
   expect trip.play(:say(each("moo juice", "juice"))) == :half_understood
 }
 
+test "her own word is the right guess if it's also a name for the thing" {
+  var trip = Trip(Speech { habits: [:simplifying] }, [
+    Stop { place: :outside, things: [], chatter: [], want: none },
+    Stop { place: :clothes, things: [:boots], chatter: [], want: :boots },
+  ])
+  _ = trip.play(:go_on)
+  expect trip.request() == "boot"
+  expect trip.play(:say("boot")) == :understood(:boots)
+}
+
 test "being understood calms her, a no takes none of that back, and a yes adds to it" {
   var trip = trip_after([:go_on, :offer(:apple), :offer(:moon), :offer(:dog)])
   expect trip.fuss() == 13

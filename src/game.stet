@@ -7,7 +7,7 @@ import ./fairness
 import ./glossary { Entry, Glossary, Note }
 import ./narration
 import ./things { Thing }
-import ./trip { Move, Reply, Trip }
+import ./trip { Move, Reply, Trip, is_guess_of }
 
 pub data Outcome { understood: List<Thing>, had_tantrum: Bool }
 
@@ -207,6 +207,23 @@ pub fn Game.respond(edit self, line: Str) -> Response {
 
   claim every entry in (old @glossary).entries { @glossary.entries.has(entry) }
   claim every note in (old @glossary).notes { @glossary.notes.has(note) }
+
+  // While she's asking, she's understood exactly when the line is read as the right guess.
+  spec before = old @trip
+  claim if before.phase is :asking and before.stops[before.at].want is some(want) {
+    (@trip.phase is :understood)
+      == (commands.parse(line, before.request()) returns :play(move) and is_guess_of(move, want))
+  }
+
+  // That calms her, and no line takes any of it back before she has her answer.
+  claim if before.phase is :asking and @trip.phase is :understood { @trip.fuss() < before.fuss() }
+  claim if before.phase is :understood { @trip.fuss() <= before.fuss() and not @trip.is_over() }
+
+  // Unless the player quits, the last line shows her fuss as it is now.
+  claim result.should_quit == (commands.parse(line, before.request()) returns :quit)
+  claim if not @trip.is_over() and not @has_ended() and not result.should_quit {
+    result.lines.last() is some(last) and narration.shows_fuss(last, @trip)
+  }
 
   command = commands.parse(line, @trip.request()) catch mistake {
     return Response { lines: [explain(mistake)] + @status() }

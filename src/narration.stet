@@ -33,8 +33,21 @@ table mood_word(fuss: Int) -> Str {
   else    => "about to blow"
 }
 
+// Whether a line begins with her bar: # for tiredness, ~ for the rest of her fuss, and then dots.
+pub spec fn shows_fuss(line: Str, trip: Trip) -> Bool {
+  line.size >= fuss_limit + 2
+    and line[0] == '['
+    and line[fuss_limit + 1] == ']'
+    and every at in 0..fuss_limit {
+      line[at + 1]
+        == if at < trip.mood.tiredness { '#' } else if at < trip.fuss() { '~' } else { '.' }
+    }
+}
+
 // In the bar, # is tiredness and ~ is what can still be calmed.
 pub fn status(trip: Trip) -> Text {
+  claim if not trip.is_over() { shows_fuss(result, trip) }
+
   bar = "#".repeat(trip.mood.tiredness) + "~".repeat(trip.fuss() - trip.mood.tiredness)
   next = match trip.phase {
     :asking => "She wants: {trip.request() else panic("she's asking")}"

@@ -262,7 +262,7 @@ fn Trip.give_up(edit self) -> Reply {
   @move_on(giving_up_upset)
 }
 
-spec fn is_guess_of(move: Move, thing: Thing) -> Bool {
+pub spec fn is_guess_of(move: Move, thing: Thing) -> Bool {
   move == :offer(thing)
     or (move is :say(word) and (word == thing.name or find_thing(word) == thing))
 }

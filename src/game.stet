@@ -208,6 +208,15 @@ pub fn Game.respond(edit self, line: Str) -> Response {
   claim every entry in (old @glossary).entries { @glossary.entries.has(entry) }
   claim every note in (old @glossary).notes { @glossary.notes.has(note) }
 
+  // A note is kept as it was read, and the whole glossary is shown when it's asked for.
+  claim if commands.parse(line, (old @trip).request()) returns :note(word, text) {
+    any note in @glossary.notes { note.word == word and note.text == text }
+  }
+
+  claim if commands.parse(line, (old @trip).request()) returns :glossary(none) {
+    @glossary.is_shown_in(result.lines)
+  }
+
   // While she's asking, she's understood exactly when the line is read as the right guess.
   spec before = old @trip
   claim if before.phase is :asking and before.stops[before.at].want is some(want) {

@@ -360,3 +360,71 @@ test "the word that she has stretched or made up, or a part of it, is half of th
     }
   }
 }
+
+// Reads `Zebra? She tries the word herself. "Beeba!"`.
+fn copying_in(line: Str) -> (Thing, Text)? {
+  (name, some(rest)) = line.cut_text("? She tries the word herself. \"") else return none
+  (try Thing.from_name(name.lower_ascii()), rest.cut('!').0.lower_ascii())
+}
+
+// Whether a line such as "  moon: baw (24-25) -> moo (27); copying you, moo (25)" has an entry.
+fn line_shows(line: Str, entry: Entry) -> Bool {
+  rest = line.strip_prefix("  {entry.thing.name}: ") else return false
+  (own, copies) = rest.cut_text("copying you, ")
+  history = if entry.is_copy { copies else "" } else { own.trim_suffix("; ") }
+  history.split_text(" -> ").any(shape => {
+    ages = shape.strip_prefix("{entry.form} (") else return false
+    months = ages.trim_suffix(")").split('-').filter_map(age => age.to_int())
+    months[0] <= entry.age_in_months <= months[months.size - 1]
+  })
+}
+
+test "all year, the glossary command shows every word that was heard and every note" (seed: u32) {
+  var game = Game(seed), heard = List<Entry>(), notes = List<(Text, Text)>()
+  var printed = game.opening()
+  while not game.has_ended() {
+    age_in_months = game.age()
+    loop {
+      for line in printed {
+        if naming_in(line) is some((thing, form)) {
+          heard.push(Entry { thing, form, age_in_months })
+        }
+
+        if copying_in(line) is some((thing, form)) {
+          heard.push(Entry { thing, form, age_in_months, is_copy: true })
+        }
+      }
+
+      if game.trip.is_over() { break }
+      var lines: List<Text> = [""]
+      if game.trip.request() is some(word) {
+        (first, other) = (word.cut(' ').0, game.trip.stop().chatter[0].name)
+        notes.push((first, "  Your note on {first} ({age_in_months}): Clue {notes.size}?"))
+        lines = [
+          "note {first} Clue {notes.size - 1}?",
+          "point {game.trip.stop().things[0].name}",
+          "say {other}",
+          "say {game.want().name}",
+          "no",
+        ]
+      }
+
+      printed = lines.flat_map(line => game.respond(line).lines)
+    }
+
+    printed = game.respond("").lines
+    page = game.respond("glossary").lines
+    expect heard.filter(entry => not page.any(line => line_shows(line, entry))) == []
+    expect page.filter(line => line.starts_with("  Your note")) == notes.map(note => note.1)
+  }
+
+  // Each can be looked up too, by her word or by yours.
+  expect notes.size == 24 and heard.count(entry => entry.is_copy) >= 12
+  for entry in heard {
+    for word in [entry.form, entry.thing.name] {
+      expect game.respond("glossary {word}").lines.any(line => line_shows(line, entry))
+    }
+  }
+
+  for (word, line) in notes { expect game.respond("glossary {word}").lines.has(line) }
+}

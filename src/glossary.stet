@@ -41,24 +41,58 @@ pub fn Glossary.outdated(self, speech: Speech) -> List<Thing> {
 
 // As in "gaga (24-25) -> kaka (27)".
 fn history(entries: [Entry]) -> Text {
+  claim every entry in entries { result.contains(entry.form) }
+
   var shapes = List<Text>()
-  for run in entries.chunks_by(entry => entry.form[..]) {
+  runs = entries.chunks_by(entry => entry.form[..])
+  prove every entry in entries {
+    any run in runs { run[0].form == entry.form }
+  }
+
+  for at, run in runs {
+    invariant shapes.size == at
+      and every done in 0..at { shapes[done].starts_with(runs[done][0].form) }
+
     (from, to) = (run[0].age_in_months, run[run.size - 1].age_in_months)
     shapes.push(if from == to { "{run[0].form} ({from})" } else { "{run[0].form} ({from}-{to})" })
   }
 
+  prove every entry in entries {
+    any shape in shapes { shape.contains(entry.form) }
+  }
+
+  prove every shape in shapes { shapes.join(" -> ").contains(shape) }
   shapes.join(" -> ")
 }
 
 fn Glossary.line_for(self, thing: Thing) -> Text {
+  claim result.contains(thing.name)
+  claim every entry in @entries {
+    if entry.thing == thing { result.contains(entry.form) }
+  }
+
   own = history(@entries.filter(entry => entry.thing == thing and not entry.is_copy))
   copies = history(@entries.filter(entry => entry.thing == thing and entry.is_copy))
   parts: List<Text> = [own, if copies.is_empty() { "" } else { "copying you, {copies}" }]
   "  {thing.name}: {parts.filter(part => not part.is_empty()).join("; ")}"
 }
 
+fn Note.line(self) -> Text {
+  claim result.contains(@word) and result.ends_with(@text)
+
+  "  Your note on {@word} ({@age_in_months}): {@text}"
+}
+
+// Whether there's a line for each thing that has an entry, and one for each note.
+pub spec fn Glossary.is_shown_in(self, lines: [Text]) -> Bool {
+  (every entry in @entries { lines.has(@line_for(entry.thing)) })
+    and (every note in @notes { lines.has(note.line()) })
+}
+
 // The whole glossary, or what it has on one word, which may be hers or the adult's.
 pub fn Glossary.page(self, word: Str?) -> List<Text> {
+  claim if word is none { @is_shown_in(result) }
+
   matching =
     @entries.filter(entry => word is none or word == entry.form or word == entry.thing.name)
   things = Set.of(matching.map(entry => entry.thing)).keys().sorted_by(thing => thing.name)
@@ -69,6 +103,5 @@ pub fn Glossary.page(self, word: Str?) -> List<Text> {
       or matching.any(entry => note.word == entry.form)
   })
 
-  things.map(thing => @line_for(thing))
-    + notes.map(note => "  Your note on {note.word} ({note.age_in_months}): {note.text}")
+  things.map(thing => @line_for(thing)) + notes.map(note => note.line())
 }

@@ -199,14 +199,18 @@ fn Game.run(edit self, command: Command) -> List<Text> {
   }
 }
 
+pub spec fn Game.keeps_glossary_of(self, earlier: Game) -> Bool {
+  (every entry in earlier.glossary.entries { @glossary.entries.has(entry) })
+    and (every note in earlier.glossary.notes { @glossary.notes.has(note) })
+}
+
 pub fn Game.respond(edit self, line: Str) -> Response {
   // No line swaps a trip that's under way for another, or takes anything out of the glossary.
   claim if not (old @trip).is_over() {
     @trip.speech == (old @trip).speech and @trip.stops == (old @trip).stops
   }
 
-  claim every entry in (old @glossary).entries { @glossary.entries.has(entry) }
-  claim every note in (old @glossary).notes { @glossary.notes.has(note) }
+  claim @keeps_glossary_of(old self)
 
   // A note is kept as it was read, and the whole glossary is shown when it's asked for.
   claim if commands.parse(line, (old @trip).request()) returns :note(word, text) {

@@ -4,10 +4,22 @@ import error
 import io
 import printf
 import unicode/wrapping
-import ./game { Game }
+import ./game { Game, Response }
 import ./saving
 
 const page_width = 79
+
+// Whatever is saved has every word and note that was loaded, or saved earlier in the run.
+claim before saving.save(_, now) {
+  (every saving.load(_) returned loaded {
+    if loaded is some(was) { now.keeps_glossary_of(was) }
+  }) and (every saving.save(_, was) returned _ { now.keeps_glossary_of(was) })
+}
+
+// Nothing is saved until the old save has been read, or found to be missing.
+claim before saving.save(_, _) { saving.load returned _ }
+claim never uses files except [files.read, saving.lock, saving.save]
+claim never uses Game.respond except [take_turn]
 
 // Work out what a toddler is asking for, before the shopping trip ends in a tantrum.
 data Options {
@@ -34,6 +46,18 @@ fn show(lines: [Text]) {
   }
 }
 
+fn take_turn(edit game: Game, folder: Path, line: Str) -> Response {
+  // Saving comes first, so that the player never sees a move that could be lost.
+  claim if succeeds {
+    game == old game or (last saving.save(_, stored) returned _ and stored == game)
+  }
+
+  before = copy game
+  response = game.respond(line)
+  if game != before { saving.save(folder, game) }
+  response
+}
+
 fn play(options: Options) {
   folder = options.save?.path() else saving.default_folder()
   _lock = saving.lock(folder)
@@ -48,11 +72,7 @@ fn play(options: Options) {
 
   var input = io.stdin()
   while input.read_line() is some(line) {
-    before = copy game
-    response = game.respond(line.utf8_lossy())
-
-    // Saving comes first, so that the player never sees a move that could be lost.
-    if game != before { saving.save(folder, game) }
+    response = take_turn(edit game, folder, line.utf8_lossy())
     show([""] + response.lines)
     if response.should_quit { return }
   }

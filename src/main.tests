@@ -1,7 +1,7 @@
 // These tests run the real main on a simulated machine.
 import server/scenarios {
-  CommandResult, becomes_true, check_all_or_nothing, read_file, run_command, start_command,
-  write_file,
+  CommandResult, becomes_true, check_all_or_nothing, power_loss, read_file, run_command,
+  set_disk_fault, start_command, write_file,
 }
 
 fn with_machine(scene: fn()) {
@@ -97,5 +97,50 @@ test "whatever fails, a move is saved whole or not at all" with scenarios {
   with_machine(() => {
     _ = run_command("--seed 1", input: "note gaga keep this\n")
     check_all_or_nothing("", input: "\n")
+  })
+}
+
+test "a word or a note that has been shown survives a power cut" with scenarios {
+  with_machine(() => {
+    process = start_command("--seed 31")
+    process.type_text("\nsay chocolate\nnote gaga at last\n")
+    expect becomes_true(1s, () => process.stdout().contains("Noted."))
+    power_loss()
+    page = run_command("", input: "glossary\n").stdout
+    expect page.contains("  chocolate: gaga (24)\n") and page.contains("gaga (24): at last\n")
+  })
+}
+
+test "a note that can't be saved isn't confirmed, and the older ones are kept" with scenarios {
+  with_machine(() => {
+    process = start_command("--seed 1")
+    process.type_text("note gaga first\n")
+    expect becomes_true(1s, () => process.stdout().contains("Noted."))
+    set_disk_fault(:full)
+    process.type_text("note gaga second\n")
+    expect process.wait_for_exit(1s) == 1 and process.stdout().count("Noted.") == 1
+
+    set_disk_fault(:ok)
+    page = run_command("", input: "glossary\n").stdout
+    expect page.contains("(24): first") and not page.contains("(24): second")
+  })
+}
+
+fn without_wrapping(text: Str) -> Text { text.words().list().join(" ") }
+
+test "after the story, a later run prints the whole glossary, however it wraps" with scenarios {
+  with_machine(() => {
+    note = `Say "baw" \ {über} 日本語? ` + "x".repeat(100) + " and more".repeat(20)
+    year = "note Baw: {note}\n" + "\nsay apple\npoint bus\ngive up\n".repeat(40)
+    expect run_command("--seed 2 --save s", input: year).stdout.contains("is three ===")
+    _ = run_command("--save s", input: "note gaga the end\n")
+
+    printed = without_wrapping(run_command("--save s", input: "glossary\n").stdout)
+    expect printed.contains("Your note on baw (24): {note} Your note on gaga (34): the end")
+
+    var game = saving.load("s") else panic("it was saved")
+    page = game.respond("glossary").lines
+    expect page.size > 40 and page.count(line => line.size > page_width) >= 2
+    expect printed.ends_with(without_wrapping(page.join(" ")))
   })
 }

@@ -428,3 +428,36 @@ test "all year, the glossary command shows every word that was heard and every n
 
   for (word, line) in notes { expect game.respond("glossary {word}").lines.has(line) }
 }
+
+test "a word comes out one way all trip, whether she uses it alone, in a name or to copy you" (
+  seed: u32,
+  index: TripIndex,
+) {
+  var game = Game(seed), forms = Map<Text, Text>()
+  for _ in 0..index {
+    _ = game.finish_trip()
+    _ = game.enter("")
+  }
+
+  speech = copy game.trip.speech
+  game = game.asking_for(game.child.gaga, speech)
+  asked = game.trip.request() else panic("she's asking")
+  for thing in Thing.all {
+    pointed = game.reply_to("point {thing.name}")
+    (_, name) = naming_in(pointed) else panic("she names what's pointed at")
+    expect pointed.contains("That's the word she's been using.") == (name == asked)
+
+    var said: List<(Text, Text)> = [(speech.word_for(thing), name)]
+    if copying_in(game.reply_to("say {thing.name}")) is some((_, copied)) {
+      said.push((thing.name, copied))
+    }
+
+    for (meant, form) in said {
+      (words, sounds) = (meant.words().list(), form.words().list())
+      expect words.size == sounds.size
+      for at, word in words { expect forms.get_or_insert(word, sounds[at]) == sounds[at] }
+    }
+  }
+
+  expect forms.size >= 100
+}

@@ -273,6 +273,10 @@ pub fn Trip.play(edit self, move: Move) -> Reply {
   // A refused move changes nothing.
   claim if fails { identical(self, old self) }
 
+  // A trip that has ended stays ended, and tiredness is never calmed.
+  claim if (old self).is_over() { fails }
+  claim @mood.tiredness >= (old @mood).tiredness
+
   // While she's asking, she's understood exactly when the player names or offers what she wants.
   claim if old @phase is :asking and want is some(thing) {
     is_guess_of(move, thing) == (succeeds and result == :understood(thing))

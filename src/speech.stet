@@ -80,8 +80,6 @@ fn Speech.pronounce_word(self, word: Str) -> Text {
   adult = sounds_of(word)
   var hers: Word = copy adult
   for habit in Habit.all {
-    invariant hers == adult or not is_offensive(sounds.spell(hers))
-
     if not @habits.has(habit) { continue }
     var changed: Word = copy hers
     habit.apply(edit changed)

@@ -1,6 +1,6 @@
 import ./route { Stop }
 import ./speech { Speech, Stretch }
-import ./things { Feature, Thing }
+import ./things { Feature, Place, Thing }
 
 fn Game.want(self) -> Thing { @trip.stop().want else panic("she wants nothing here") }
 
@@ -460,4 +460,29 @@ test "a word comes out one way all trip, whether she uses it alone, in a name or
   }
 
   expect forms.size >= 100
+}
+
+test "a yes is offered, and accepted, exactly when $6 buys the thing for her" {
+  want = each(Thing.all)
+  var game = Game(1).asking_for(want, Speech {})
+  can_have = want.price is :dollars(price) and price <= 6
+  expect game.enter("say {want.name}").contains("Can she have it?") == can_have
+  expect game.enter(each("yes", "say yes")).starts_with("You say yes.") == can_have
+}
+
+test "what she hasn't seen yet can't be looked at" {
+  game = Game(1)
+  expect game.reply_to("look {game.child.gaga.name}").starts_with("She hasn't seen any")
+}
+
+test "words in the glossary that have changed come back on the next trip" (seed: u32) {
+  var game = Game(seed)
+  _ = game.finish_trip()
+  next = copy game.child.stages[1]
+  changed = Place.outside.things().filter(thing => {
+    game.glossary.latest(thing) is some(entry) and entry.form != next.name_for(thing)
+  })
+
+  _ = game.enter("")
+  expect changed.count(thing => game.trip.has_seen(thing)) >= min(changed.size, 2)
 }

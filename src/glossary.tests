@@ -35,3 +35,12 @@ test "a word can be looked up in her language or in yours, with its notes" {
 test "a word is outdated once she would say it another way" {
   expect sample().outdated(Speech { habits: [:simplifying] }) == [:moon, :candy]
 }
+
+test "a shape that lasts for several trips shows the first and the last" {
+  var glossary = Glossary()
+  for age_in_months in [24, 25, 27, 28] {
+    glossary.record(Entry { thing: :dog, form: "gog", age_in_months })
+  }
+
+  expect glossary.page(none) == ["  dog: gog (24-28)"]
+}

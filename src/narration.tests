@@ -66,3 +66,28 @@ test "a new trip says what she has outgrown, but not what she has picked up" {
   expect growth(before, Speech { habits: [:gliding, :lisping], stretches: [:hat] })
     == "Six weeks have gone by. She no longer turns k and g into t and d. She has stopped saying ball for everything round. But she may have new tricks."
 }
+
+test "looking shows only what she has seen, and only the names that she has used today" {
+  var words = Glossary()
+  words.record(glossary.Entry { thing: :cat, form: "dada", age_in_months: 24 })
+  words.record(glossary.Entry { thing: :moon, form: "baw", age_in_months: 25 })
+  words.record(glossary.Entry { thing: :moon, form: "moo", age_in_months: 25, is_copy: true })
+  expect everything_seen(trip_after([:go_on]), words, 25)
+    == [`The parking lot: cat, moon ("baw").`, "The snack aisle: cookie, cracker."]
+}
+
+test "the beats are those of the word that she's trying to say, which she needn't correct" {
+  trip = Trip(Speech { stretches: [:ball], nicknamed: [:coffee] }, trip_after([]).stops)
+  expect heard(trip, :tomato, 33).ends_with(": 1 beat.")
+  expect heard(trip, :coffee, 33).ends_with(": 3 beats.")
+  expect heard(trip, :tomato, 33).starts_with("She nods hard.")
+}
+
+test "the review tells what was worked out from what wasn't" {
+  trip = trip_after([:go_on, :offer(:cracker), :say_no, :go_on, :give_up])
+  verdicts = review(trip, Glossary()).filter(line => line.starts_with("\""))
+  expect verdicts == [
+    `"Gaga" was the cracker, as you worked out.`,
+    `"Gidah" was the guitar, and you never got it.`,
+  ]
+}

@@ -2,14 +2,15 @@
 
 ## Open questions
 - The spec doesn't say how long she keeps growing. Here there are eight trips, six weeks apart, and the story ends on her third birthday. The glossary can still be read after that.
-- "Being understood" is taken to mean that the player names or offers the very thing that she wants. Repeating her own word back only counts as being heard.
+- "Being understood" is taken to mean that the player names or offers the very thing that she wants. Repeating her own word back only counts as being heard, unless it's also a name for that thing, as "grape" is for grapes.
+- The spec doesn't say what's too rude for her to say. Here it's English slurs and obscenities, and forms that sound like them. Nursery words such as "poo" and "fart" are allowed, and so are ordinary words such as "gay".
 
 ## Rules that must always hold
 1. Within one trip, the same word always comes out the same way.
 2. What she wants is fixed before she asks, and is something she has seen.
 3. Being understood always calms her somewhat, even when the answer is no.
 4. She never misleads me: her answers are true, the right guess always works, and a wrong one never does.
-5. A player who has worked out how she talks can get through the trip without a tantrum.
+5. A player who has worked out how she talks can get through the trip without a tantrum, and needs no luck.
 6. My glossary never loses a word or a note, even if I quit or the power fails.
 
 ## Other rules

@@ -486,3 +486,10 @@ test "words in the glossary that have changed come back on the next trip" (seed:
   _ = game.enter("")
   expect changed.count(thing => game.trip.has_seen(thing)) >= min(changed.size, 2)
 }
+
+test "a stray mark isn't taken for Enter" {
+  game = Game(1)
+  var after = copy game
+  _ = after.enter(each("??", ".", "!", "\""))
+  expect after == game
+}

@@ -49,6 +49,18 @@ test "a mistake says what was wrong" {
   expect parse("point", none) fails :needs_more("point")
 }
 
+test "a line with no letters is a move only if it's blank, and then it's Enter" {
+  request: Str? = each(none, some("gaga"))
+  marks = " \t!\"#$%&'()*+,-./0123456789:;<=>?@[\\]^_`|~".char_list()
+  for first in marks {
+    for second in marks {
+      line = "{first}{second}"
+      command = parse(line, request) catch _ { Command.help }
+      expect (line, command) == (line, if line.is_blank() { :play(:go_on) } else { :help })
+    }
+  }
+}
+
 test "no line makes it panic" (line: Text, request: Text?) {
   _ = parse(line, request) catch _ { Command.help }
 }

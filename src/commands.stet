@@ -74,8 +74,9 @@ pub fn parse(line: Str, request: Str?) -> Command {
   if request is some(hers) and words.join(" ") == hers { return :play(:say(hers)) }
 
   match words {
-    [] if line.trim() == "?" => :help
-    [] | ["go"] | ["go", "on"] | ["next"] => :play(:go_on)
+    [] if line.is_blank() => :play(:go_on)
+    [] if line.has('?') => :help
+    ["go"] | ["go", "on"] | ["next"] => :play(:go_on)
     ["yes"] | ["y"] => :play(:say_yes)
     ["no"] | ["n"] => :play(:say_no)
     ["say", "yes"] if request is none => :play(:say_yes)

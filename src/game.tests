@@ -493,3 +493,11 @@ test "a stray mark isn't taken for Enter" {
   _ = after.enter(each("??", ".", "!", "\""))
   expect after == game
 }
+
+test "she doesn't answer another question than the one that was typed" {
+  game = Game(1).asking_for(:cabbage, Speech {})
+  var after = copy game
+  line = each("is it red or green?", "is it not food?", "is it a green ball?")
+  expect after.enter(line).starts_with("She wouldn't follow that.")
+  expect after == game
+}

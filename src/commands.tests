@@ -20,6 +20,28 @@ test "a feature can be asked about in the words that the game uses for it" {
   expect move_for("is it {feature.phrase}?") == :ask(feature)
 }
 
+test "a question may have words that don't change what it asks" {
+  expect move_for(each("is it something you can wear", "ask her if it's to wear")) == :ask(:wear)
+  expect move_for(each("is it the red one?", "is it a red thing", "ask if it is red")) == :ask(:red)
+}
+
+test "a feature with a denial, another feature or a thing beside it is never read as a question" {
+  feature = each(Feature.all)
+  others = ["not", "isn't", "no", "never", "non", "without"].map(word => "{word}")
+    + Feature.all.map(other => "{other.name}")
+    + Thing.all.map(thing => "{thing.name}")
+  for other in others.filter(other => other != feature.name) {
+    for phrase in ["{other} {feature.name}", "{feature.name} or {other}"] {
+      for line in ["is it {phrase}?", "is it a {phrase}?", "ask {phrase}"] {
+        command = parse(line, "gaga") catch _ { continue }
+        expect (line, command is :play(:ask(_))) == (line, false)
+      }
+    }
+  }
+
+  expect others.size > 100
+}
+
 test "every thing can be pointed at, offered and named" {
   thing = each(Thing.all)
   expect move_for("point {thing.name}") == :point(thing)

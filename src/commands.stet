@@ -21,8 +21,15 @@ pub type Mistake =
 const punctuation = ascii_set("?!.,\"")
 const filler: List<Text> = ["a", "an", "the", "some", "at", "to", "her", "that", "this", "on"]
 
+// Words that don't change what a question asks. Any other might, as "not" and "or" do.
+const padding: List<Text> = [
+  "if", "is", "it", "it's", "does", "has", "have", "got", "something", "thing", "one", "you", "can",
+  "for", "kind", "of", "very", "really", "color", "colored",
+]
+
 fn find_feature(phrase: Str) -> Feature? {
-  try Feature.all.first_where(feature => phrase.words().any(word => word == feature.name))
+  [only] = phrase.words().filter(word => not padding.any(pad => pad == word)) else return none
+  Feature.from_name(only)
 }
 
 // What follows a command's verb, without the little words, unless that's all there is.

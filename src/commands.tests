@@ -33,7 +33,7 @@ test "a feature with a denial, another feature or a thing beside it is never rea
   for other in others.filter(other => other != feature.name) {
     for phrase in ["{other} {feature.name}", "{feature.name} or {other}"] {
       for line in ["is it {phrase}?", "is it a {phrase}?", "ask {phrase}"] {
-        command = parse(line, "gaga") catch _ { continue }
+        command = parse(line, "gaga") catch _ { Command.help }
         expect (line, command is :play(:ask(_))) == (line, false)
       }
     }

@@ -501,3 +501,9 @@ test "she doesn't answer another question than the one that was typed" {
   expect after.enter(line).starts_with("She wouldn't follow that.")
   expect after == game
 }
+
+test "the glossary doesn't deny having a thing that's looked up in the plural" {
+  var game = Game(31)
+  _ = game.enter("")
+  expect game.enter("glossary {each("cookies", "the cookie")}").contains("  cookie: googoo (24)")
+}

@@ -507,3 +507,29 @@ test "the glossary doesn't deny having a thing that's looked up in the plural" {
   _ = game.enter("")
   expect game.enter("glossary {each("cookies", "the cookie")}").contains("  cookie: googoo (24)")
 }
+
+test "any name that points at a thing also finds its words and notes in the glossary" {
+  thing = each(Thing.all)
+  var game = Game(1).asking_for(:cracker, Speech { habits: [:doubling, :voicing] })
+  tried: List<Text> = [thing.name, "{thing.name}s", "{thing.name}es", thing.name.trim_suffix("s")]
+  names = (tried + ["bunny", "bear", "plane", "doughnut"]).filter(name => {
+    game.reply_to("point {name}").starts_with("You point at the {thing.name}.")
+  })
+
+  _ = game.enter("point {thing.name}")
+  for at, name in names { _ = game.enter("note {name} clue {at}") }
+  page = game.reply_to("glossary {thing.name}")
+  expect page.contains("  {thing.name}: ") and page.count("Your note") == names.size
+  expect names.size >= 2
+  for name in names {
+    for line in ["glossary {name}", "glossary the {name}"] {
+      expect (line, game.reply_to(line)) == (line, page)
+    }
+  }
+}
+
+test "a note on a thing is found by any of its names, even before she has named it" {
+  var game = Game(1)
+  _ = game.enter("note {each("rabbit", "rabbits", "bunny")} not yet")
+  expect game.enter("glossary {each("rabbit", "rabbits", "the bunny")}").contains("(24): not yet")
+}

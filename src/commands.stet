@@ -19,6 +19,7 @@ pub type Mistake =
   | incomplete_note
 
 const punctuation = ascii_set("?!.,\"")
+const articles: List<Text> = ["a", "an", "the"]
 const filler: List<Text> = ["a", "an", "the", "some", "at", "to", "her", "that", "this", "on"]
 
 // Words that don't change what a question asks. Any other might, as "not" and "or" do.
@@ -55,7 +56,7 @@ fn saying(words: [Text], request: Str?) -> Command {
 // "Is it orange?" asks about the color, and "is it an orange?" guesses the fruit.
 fn question(words: [Text], request: Str?) -> Command {
   phrase = object_of(words)
-  has_article = words.any(word => word == "a" or word == "an" or word == "the")
+  has_article = words.any(word => articles.has(word))
   if has_article and find_thing(phrase) is not none { return saying(words, request) }
   if find_feature(phrase) is some(feature) { return :play(:ask(feature)) }
   if find_thing(phrase) is none { fail Mistake.no_such_question }
@@ -90,6 +91,7 @@ pub fn parse(line: Str, request: Str?) -> Command {
     ["say", "no"] if request is none => :play(:say_no)
     ["give", "up"] => :play(:give_up)
     ["glossary" | "g"] => :glossary(none)
+    ["glossary" | "g", first, _, ..] if articles.has(first) => :glossary(words[2..].join(" "))
     ["glossary" | "g", ..] => :glossary(words[1..].join(" "))
     ["note", ..] => note(line)
     ["help"] => :help

@@ -1,7 +1,7 @@
 // The player's record of her words over the year. Things are only ever added to it.
 import json { Json }
 import ./speech { Speech }
-import ./things { Thing }
+import ./things { Thing, find_thing }
 
 // If `is_copy`, she was repeating the thing's name after the player, and not naming it herself.
 pub data Entry { thing: Thing, form: Text, age_in_months: Int, is_copy: Bool = false }
@@ -89,18 +89,25 @@ pub spec fn Glossary.is_shown_in(self, lines: [Text]) -> Bool {
     and (every note in @notes { lines.has(note.line()) })
 }
 
+// Two names for one thing, such as "bunny" and "rabbits", count as the same word.
+fn is_same_word(one: Str, other: Str) -> Bool {
+  one == other or (find_thing(one) is some(thing) and find_thing(other) == thing)
+}
+
+fn Entry.is_about(self, word: Str) -> Bool {
+  is_same_word(word, @form) or is_same_word(word, @thing.name)
+}
+
 // The whole glossary, or what it has on one word, which may be hers or the adult's.
 pub fn Glossary.page(self, word: Str?) -> List<Text> {
   claim if word is none { @is_shown_in(result) }
 
-  matching =
-    @entries.filter(entry => word is none or word == entry.form or word == entry.thing.name)
+  matching = @entries.filter(entry => word is not some(wanted) or entry.is_about(wanted))
   things = Set.of(matching.map(entry => entry.thing)).keys().sorted_by(thing => thing.name)
   notes = @notes.filter(note => {
-    word is none
-      or word == note.word
-      or things.any(thing => note.word == thing.name)
-      or matching.any(entry => note.word == entry.form)
+    word is not some(wanted)
+      or is_same_word(wanted, note.word)
+      or matching.any(entry => entry.is_about(note.word))
   })
 
   things.map(thing => @line_for(thing)) + notes.map(note => note.line())

@@ -533,3 +533,9 @@ test "a note on a thing is found by any of its names, even before she has named 
   _ = game.enter("note {each("rabbit", "rabbits", "bunny")} not yet")
   expect game.enter("glossary {each("rabbit", "rabbits", "the bunny")}").contains("(24): not yet")
 }
+
+test "a note on a two-word name can be found again" {
+  var game = Game(1).asking_for(:milk, Speech { habits: [:stopping], nicknamed: [:milk] })
+  _ = game.enter("note moo doot something cold?")
+  expect game.enter("glossary moo doot").contains("Your note on moo doot (24): something cold?")
+}

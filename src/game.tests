@@ -539,3 +539,23 @@ test "a note on a two-word name can be found again" {
   _ = game.enter("note moo doot something cold?")
   expect game.enter("glossary moo doot").contains("Your note on moo doot (24): something cold?")
 }
+
+test "every word that she can ask with can be noted and looked up, then or later" {
+  want = each(Thing.all)
+  new_game = Game(1)
+  for word, speech in ways_to_ask_for(want) {
+    var game = new_game.asking_for(want, speech)
+    _ = game.enter("note {word} Is it food?")
+    expect game.enter("glossary {word}").contains("Your note on {word} (24): Is it food?\n")
+
+    for line in ["say {want.name}", "note \"{word}\": It was.", "note {word} at last"] {
+      _ = game.enter(line)
+    }
+
+    for wanted in ["{word}", "{want.name}"] + word.words().map(part => "{part}") {
+      page = game.enter("glossary {wanted}")
+      expect page.contains("  {want.name}: {word} (24)") and page.count("Your note") == 3
+      expect page.contains("Your note on {word} (24): It was.\n")
+    }
+  }
+}

@@ -24,5 +24,6 @@
 - Each trip has $6 to spare. You can't say yes to what costs more than is left, isn't for sale or isn't for children.
 - You can point at or offer only what she has seen today, but can say the name of any thing in the game. Mistyped lines cost nothing.
 - A tantrum ends the trip, and not the story.
-- A word that she's asking with enters the glossary when it's understood, or when the trip ends. A note hangs on one word, so note a two-word name under its thing.
+- A word that she's asking with enters the glossary when it's understood, or when the trip ends.
+- A note hangs on one word, or on a two-word name that's in quotes or that she's asking with. A lookup takes her word, either half of a two-word name, or any name for the thing.
 - The program exits with 1 if the save is damaged, in use or can't be written, or if `--seed` names another child than the saved one. It never overwrites a save that it can't read.

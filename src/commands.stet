@@ -63,12 +63,25 @@ fn question(words: [Text], request: Str?) -> Command {
   saying(words, request)
 }
 
+// What a note is filed under.
+fn headword(parts: [Str]) -> Text {
+  parts.map(part => part.trim_suffix(":").trim_chars(punctuation).lower_ascii()).join(" ")
+}
+
+// A note begins with a two-word name if that's in quotes, or she's asking with it.
+fn headword_size(parts: [Str], request: Str?) -> Size {
+  [first, second, ..] = parts else return 1
+  is_quoted = first.starts_with("\"") and first.count("\"") == 1 and second.has('"')
+  if is_quoted or request == headword(parts[..2]) { 2 } else { 1 }
+}
+
 // Reads "note WORD TEXT", and keeps the text as it was typed.
-fn note(line: Str) -> Command {
-  parts = line.words().list()
-  if parts.size < 3 { fail Mistake.incomplete_note }
-  word = parts[1].trim_suffix(":").trim_chars(punctuation).lower_ascii()
-  :note(word, parts[2..].join(" "))
+fn note(line: Str, request: Str?) -> Command {
+  typed = line.words().list()
+  parts = typed[1..]
+  size = headword_size(parts, request)
+  if parts.size <= size { fail Mistake.incomplete_note }
+  :note(headword(parts[..size]), parts[size..].join(" "))
 }
 
 // `request` is her word for what she's asking for, if she's asking.
@@ -93,7 +106,7 @@ pub fn parse(line: Str, request: Str?) -> Command {
     ["glossary" | "g"] => :glossary(none)
     ["glossary" | "g", first, _, ..] if articles.has(first) => :glossary(words[2..].join(" "))
     ["glossary" | "g", ..] => :glossary(words[1..].join(" "))
-    ["note", ..] => note(line)
+    ["note", ..] => note(line, request)
     ["help"] => :help
     ["quit"] | ["exit"] => :quit
     ["look"] | ["l"] | ["look", "around"] => :look

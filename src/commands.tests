@@ -62,6 +62,8 @@ test "her word is repeated as it stands, even if it looks like something else" {
 test "a note keeps its capitals and punctuation" {
   expect parse("note Baw: Anything round?", none) == :note("baw", "Anything round?")
   expect parse("note baw", none) fails :incomplete_note
+  expect parse(`note "baw" "ball"?`, none) == :note("baw", `"ball"?`)
+  expect parse("note moo doot", "moo doot") fails :incomplete_note
 }
 
 test "a mistake says what was wrong" {

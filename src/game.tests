@@ -542,7 +542,7 @@ test "a note on a two-word name can be found again" {
 
 test "every word that she can ask with can be noted and looked up, then or later" {
   want = each(Thing.all)
-  new_game = Game(1)
+  new_game = Game { ..Game(1), glossary: Glossary() }
   for word, speech in ways_to_ask_for(want) {
     var game = new_game.asking_for(want, speech)
     _ = game.enter("note {word} Is it food?")

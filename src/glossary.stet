@@ -94,8 +94,11 @@ fn is_same_word(one: Str, other: Str) -> Bool {
   one == other or (find_thing(one) is some(thing) and find_thing(other) == thing)
 }
 
+// Either half of a two-word name will do.
 fn Entry.is_about(self, word: Str) -> Bool {
-  is_same_word(word, @form) or is_same_word(word, @thing.name)
+  is_same_word(word, @thing.name)
+    or word == @form
+    or @form.words().any(part => is_same_word(word, part))
 }
 
 // The whole glossary, or what it has on one word, which may be hers or the adult's.

@@ -82,6 +82,17 @@ test "so is a name that she has made up, or a part of it" {
   expect trip.play(:say(each("moo juice", "juice"))) == :half_understood
 }
 
+test "repeating a stretched word that she says properly starts her waiting afresh" {
+  var trip = Trip(Speech { stretches: [:ball] }, sample_trip().stops)
+  _ = trip.play(:go_on)
+  for _ in 0..5 { _ = trip.play(:point(:dog)) }
+  expect trip.play(:say("ball")) == :half_understood
+
+  fuss = trip.fuss()
+  _ = trip.play(:point(:dog))
+  expect trip.fuss() == fuss + 1
+}
+
 test "her own word is the right guess if it's also a name for the thing" {
   var trip = Trip(Speech { habits: [:simplifying] }, [
     Stop { place: :outside, things: [], chatter: [], want: none },

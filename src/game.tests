@@ -182,12 +182,10 @@ fn Game.listen(edit self, speech: Speech, word: Str) -> Text {
       suspects.retain(thing => thing.has(feature) == printed.contains("Yes."))
     }
 
-    // If she says a stretched word properly, it counts first as half of the answer.
     tries += 1
-    while tries == 3 {
+    if tries == 3 {
       reaction = @enter("say {word}")
       if not reaction.contains("She wants: ") { return reaction }
-      if reaction.contains("She thumps out the word") { break }
     }
   }
 }
@@ -336,12 +334,10 @@ test "every word that she can ask with can be said back, and none gets in the wa
     expect (word, was_understood(repeated)) == (word, is_right)
     if is_right { continue }
 
-    // A stretched or made-up word counts first as half of the answer, if she says it properly.
-    if repeated.starts_with("She lights up") {
-      expect word == speech.word_for(want)
-    } else {
-      expect repeated.contains("She thumps out the word")
-    }
+    // A stretched or made-up word is also half of the answer, if she says it properly.
+    expect repeated.contains("She thumps out the word")
+    expect repeated.starts_with("She lights up") == (word == speech.word_for(want))
+    expect game.reply_to(word).starts_with("She has already agreed")
 
     expect bar_in(game.enter("say {want.name}")) < bar_in(repeated)
   }

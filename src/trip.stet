@@ -291,6 +291,13 @@ pub fn Trip.play(edit self, move: Move) -> Reply {
     @fuss() <= (old self).fuss() and @phase is not :tantrum and if move is :say_no { succeeds }
   }
 
+  // The first time that her word is said back, it soothes her and starts her waiting afresh.
+  claim if move is :say(word) and (old self).request() == word and not (old @wait).was_heard {
+    succeeds
+      and @mood.upset <= max((old @mood).upset - 2, 0)
+      and (@phase is :understood or @wait.turns == 0)
+  }
+
   // She answers every question about what she wants, and truthfully.
   claim if old @phase is :asking and want is some(thing) and move is :ask(feature) {
     succeeds and result == :answered(feature, thing.features.has(feature))

@@ -124,6 +124,11 @@ pub fn arrival(trip: Trip) -> List<Text> {
   lines
 }
 
+fn thumping(trip: Trip, want: Thing) -> Text {
+  beats = speech.syllable_count(trip.speech.word_for(want)).with_noun("beat", "beats")
+  "She thumps out the word as it sounds to her: {beats}."
+}
+
 // An older child hears the adult's word in her head, and objects to her own version of it.
 fn heard(trip: Trip, want: Thing, age_in_months: Int) -> Text {
   word = trip.speech.word_for(want)
@@ -133,8 +138,7 @@ fn heard(trip: Trip, want: Thing, age_in_months: Int) -> Text {
     "She nods hard. At least you're listening."
   }
 
-  beats = speech.syllable_count(word).with_noun("beat", "beats")
-  "{reaction} {name_aloud(trip, want)} She thumps out the word as it sounds to her: {beats}."
+  "{reaction} {name_aloud(trip, want)} {thumping(trip, want)}"
 }
 
 fn ending(trip: Trip) -> List<Text> {
@@ -173,7 +177,12 @@ pub fn tell(before: Trip, reply: Reply, trip: Trip, age_in_months: Int) -> List<
     ]
     :heard => [heard(trip, want else panic("she was asking"), age_in_months)]
     :half_understood => [
-      "She lights up: that's what she's trying to say! But she's using it for something else, and looks at you, waiting.",
+      "She lights up: that's what she's trying to say! But she's using it for something else, and looks at you, waiting."
+        + if trip.wait.was_heard and not before.wait.was_heard {
+          " {thumping(trip, want else panic("she was asking"))}"
+        } else {
+          ""
+        },
     ]
     :understood(thing) => [
       "The {thing.name}! {vary(trip, ["Her whole face unclenches.", "She sags with relief.", "She beams. You are a genius."])} {name_aloud(trip, thing)}",

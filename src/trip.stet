@@ -190,10 +190,17 @@ fn Trip.offer(edit self, thing: Thing) -> Reply {
 }
 
 // A word can be several of these at once, as when she says "car" for a bus, or "grape" for grapes.
-// The best one counts.
+// The right guess beats the rest, and otherwise each counts.
 fn Trip.say(edit self, word: Str) -> Reply {
   want = @want_in(:asking)
   if find_thing(word) == want { return @understand(want) }
+
+  is_her_word = word == @speech.name_for(want)
+  is_newly_heard = is_her_word and not @wait.was_heard
+  if is_newly_heard {
+    @wait = Wait { ..@wait, turns: 0, was_heard: true }
+    @mood.calm(comfort)
+  }
 
   // This is the word that she has stretched, or all or part of a name that she has made up.
   meant = @speech.word_for(want)
@@ -204,13 +211,7 @@ fn Trip.say(edit self, word: Str) -> Reply {
     return :half_understood
   }
 
-  is_her_word = word == @speech.name_for(want)
-  if is_her_word and not @wait.was_heard {
-    @wait = Wait { ..@wait, turns: 0, was_heard: true }
-    @mood.calm(comfort)
-    return :heard
-  }
-
+  if is_newly_heard { return :heard }
   if is_meant or is_her_word { fail Refusal.already_said }
   thing = Thing.from_name(word) else fail Refusal.unknown_word
   @wear(wrong_guess_upset)

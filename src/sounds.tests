@@ -11,7 +11,7 @@ test "a word is read into syllables, with one of them stressed" {
 }
 
 test "bad notation is refused" {
-  expect parse(each("", "brr", "cat", "ba--na", "baia")) is none
+  expect parse(each("", "brr", "cat", "ba--na", "baia", "éa", "aé")) is none
 }
 
 test "sounds are spelled as English would spell them" {
@@ -28,4 +28,8 @@ test "sounds are spelled as English would spell them" {
     ("buh-'woon", "bawoon"),
   )
   expect respell(notation) == spelling
+}
+
+test "whatever the notation, it's read or refused, and only ASCII is read" (notation: Text) {
+  expect parse(notation) is none or notation.is_ascii()
 }

@@ -63,8 +63,9 @@ pub type Word = List<Syllable> where it.size > 0
 fn parse_consonants(letters: Str) -> List<Consonant>? {
   var consonants = List<Consonant>(), at = 0
   while at < letters.size {
+    single = try letters.slice(at, at + 1)
     pair = letters.slice(at, at + 2) else ""
-    consonant = try (Consonant.from_name(pair) else Consonant.from_name(letters[at..at + 1]))
+    consonant = try (Consonant.from_name(pair) else Consonant.from_name(single))
     consonants.push(consonant)
     at += consonant.name.size
   }

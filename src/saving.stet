@@ -22,10 +22,21 @@ pub fn lock(folder: Path) -> io.Lock {
 
 // A damaged file is an error, since starting again would overwrite it.
 pub fn load(folder: Path) -> Game? {
+  // There's no game only if there's no file, and otherwise it's the one that the file has.
+  claim if succeeds and result is none { io.read failed io.Error { reason: :missing, .. } }
+  claim if succeeds and result is some(game) {
+    any io.read(_, _) returned contents { json.decode_saved<Game>(contents) returns game }
+  }
+
   contents = io.read("{folder}/game.json") catch io.Error { reason: :missing, .. } { return none }
   json.decode_saved<Game>(contents) catch e {
     fail error.other("the saved game.json is damaged, and has been left as it is: {e}")
   }
 }
 
-pub fn save(folder: Path, game: Game) { io.save("{folder}/game.json", json.encode(game)) }
+pub fn save(folder: Path, game: Game) {
+  claim before io.save(_, contents, _) { json.spells(contents, game) }
+  claim if succeeds { io.save returned _ }
+
+  io.save("{folder}/game.json", json.encode(game))
+}

@@ -232,6 +232,19 @@ pub fn Game.respond(edit self, line: Str) -> Response {
   claim if before.phase is :asking and @trip.phase is :understood { @trip.fuss() < before.fuss() }
   claim if before.phase is :understood { @trip.fuss() <= before.fuss() and not @trip.is_over() }
 
+  // Tiredness never falls, and she goes on asking for the same thing until the player moves on.
+  claim if not before.is_over() { @trip.mood.tiredness >= before.mood.tiredness }
+  claim @trip.at == before.at
+    or commands.parse(line, before.request()) returns :play(:go_on | :give_up)
+
+  // Only a move changes the trip, so looking, reading and mistakes are free.
+  claim identical(@trip, before) or commands.parse(line, before.request()) returns :play(_)
+
+  // She can always be told no.
+  claim if before.phase is :understood and commands.parse(line, none) returns :play(:say_no) {
+    @trip.phase is :settled
+  }
+
   // Unless the player quits, the last line shows her fuss as it is now.
   claim result.should_quit == (commands.parse(line, before.request()) returns :quit)
   claim if not @trip.is_over() and not @has_ended() and not result.should_quit {

@@ -4,8 +4,10 @@ import error
 import io
 import printf
 import unicode/wrapping
+import ./fairness
 import ./game { Game, Response }
 import ./saving
+import ./trip
 
 const page_width = 79
 
@@ -20,6 +22,9 @@ claim before saving.save(_, now) {
 claim before saving.save(_, _) { saving.load returned _ }
 claim never uses files except [files.read, saving.lock, saving.save]
 claim never uses Game.respond except [take_turn]
+
+// Every new trip comes from the planner that checks that it's fair.
+claim never uses trip.Trip.new except [fairness.draw_trip]
 
 // Work out what a toddler is asking for, before the shopping trip ends in a tantrum.
 data Options {

@@ -2,8 +2,10 @@
 
 ## Open questions
 - The spec doesn't say how long she keeps growing. Here there are eight trips, six weeks apart, and the story ends on her third birthday. The glossary can still be read after that.
-- "Being understood" is taken to mean that the player names or offers the very thing that she wants. Repeating her own word back only counts as being heard, unless it's also a name for that thing, as "grape" is for grapes.
-- The spec doesn't say what's too rude for her to say. Here it's English slurs and obscenities, and forms that sound like them. Nursery words such as "poo" and "fart" are allowed, and so are ordinary words such as "gay".
+- "Being understood" is taken to mean that the player names or offers the very thing that she wants. Repeating her own word back only counts as being heard, unless it's also a name for that thing, as "grape" is for grapes. Being heard only calms upset that has built up, so as a first move it may leave the bar as it is. Should it always calm her?
+- The spec doesn't say what's too rude for her to say. Here it's English slurs and obscenities, and forms that sound like them. Nursery words such as "poo" and "fart" are allowed, and so are ordinary words such as "gay". Should these go too: "mammie" (hammer, pajamas), "bussie" (bus), and names that are only rude if run together, which are "owd ike" (loud bike), "ote it" (cold stick), and "arrit it" and "awit it" (rabbit stick)?
+- A save has her habits, and not her words. So a release that changes the offensive list or a habit can change a word in a trip that's under way, and doesn't check that trip for fairness again. Must rules 1 and 5 hold across releases? Each trip would then have to save its words.
+- Her speech matures by trading babyish habits for milder ones, and not by getting more words right. Of the 120 names, she mispronounces about 110 on each of the first seven trips, and 95 on the last. About one child in eight ends with no more right than she began with. Should it clear up faster?
 
 ## Rules that must always hold
 1. Within one trip, the same word always comes out the same way.
@@ -20,10 +22,11 @@
 - Before each trip she outgrows one habit for good, and may pick up another. She stretches two words at first, and none on the last two trips. From the fifth she makes up names, such as "moo juice".
 - A habit leaves a word alone if it would make it offensive.
 - The tantrum comes at a fuss of 24. Wanting something is 2, until she's understood. Pointing or moving on adds 1, a question 2, a wrong guess 3, and giving up 8. Her third and fourth turns of waiting each add 1 more, the next two add 2, and later ones add 3.
-- Being understood calms up to 2 more, and a yes up to 3. Repeating her word, and saying the adult word that she has stretched or part of a name that she has made up, each calm up to 2, once for each request. Repeating it also starts her waiting afresh. Tiredness is never calmed.
+- Being understood calms up to 2 more, and a yes up to 3. Repeating her word, and saying the adult word that she has stretched or part of a name that she has made up, each calm up to 2, once for each request, and a word that is both does both. Repeating it also starts her waiting afresh. Tiredness is never calmed.
 - Each trip has $6 to spare. You can't say yes to what costs more than is left, isn't for sale or isn't for children.
-- You can point at or offer only what she has seen today, but can say the name of any thing in the game. Mistyped lines cost nothing.
+- You can point at or offer only what she has seen today, but can say the name of any thing in the game. Mistyped lines cost nothing, and nor does saying a word that's no thing's name, so trying the parts of a made-up name is often free.
+- A question asks about one feature. One with a "not", a second feature or a thing in it is turned down at no cost.
 - A tantrum ends the trip, and not the story.
 - A word that she's asking with enters the glossary when it's understood, or when the trip ends.
-- A note hangs on one word, or on a two-word name that's in quotes or that she's asking with. A lookup takes her word, either half of a two-word name, or any name for the thing.
+- A note hangs on one word, or on a two-word name that's in quotes or that she's asking with. A lookup takes her word, either half of a two-word name, or any name for the thing. A note that's made after her birthday has her age on the last trip.
 - The program exits with 1 if the save is damaged, in use or can't be written, or if `--seed` names another child than the saved one. It never overwrites a save that it can't read.

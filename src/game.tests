@@ -1,3 +1,6 @@
+import codec
+import sha256
+import ./habits { Habit }
 import ./route { Stop }
 import ./speech { Speech, Stretch }
 import ./things { Feature, Place, Thing }
@@ -554,4 +557,71 @@ test "every word that she can ask with can be noted and looked up, then or later
       expect page.contains("Your note on {word} (24): It was.\n")
     }
   }
+}
+
+const save_v1: [u8] = embed "golden/save_v1.json"
+
+// The trip in a save from before trips kept their words, if she had talked as `speech` does.
+fn trip_saved_with(speech: Speech) -> Trip {
+  was = json.parse(save_v1).at("trip").at("speech").json()
+  now = json.object()
+    .put("habits", speech.habits.map(habit => "{habit.name}"))
+    .put("stretches", speech.stretches.map(stretch => "{stretch.name}"))
+    .put("nicknamed", speech.nicknamed.map(thing => "{thing.name}"))
+    .finish()
+  json.decode_saved<Game>(save_v1.replace(was, now)).trip
+}
+
+// Everything about her words that a trip can show.
+fn words_of(trip: Trip) -> Text {
+  Thing.all
+    .map(thing => {
+      meant = trip.speech.word_for(thing)
+      beats = speech.syllable_count(meant)
+      (name, copied) = (trip.speech.name_for(thing), trip.speech.pronounce(thing.name))
+      steps = trip.speech.explain(thing).map(step => "{step.form}: {step.reason}").join("; ")
+      "{thing.name}, {meant}, {beats}, {name}, {copied}, {steps}\n"
+    })
+    .join("")
+}
+
+// No child had more than four habits.
+fn sets_of_habits_from(first: Habit) -> List<List<Habit>> {
+  var sets: List<List<Habit>> = [[first]]
+  for habit in Habit.all[Int(first) + 1..] {
+    sets += sets.filter(set => set.size < 4).map(set => set + [habit])
+  }
+
+  sets
+}
+
+// These digests were taken with the last release whose saves had no words. Don't take them again:
+// if this fails, a change would alter the words of a trip that's under way in such a save.
+test "a save from before trips kept their words has that release's, however she talks" {
+  set_time_limit(120s)
+  (first, expected) = each(
+    (Habit.shortening, "ffe45deb0e94b9a7"),
+    (Habit.diminutive, "c936a82fb7ad448b"),
+    (Habit.simplifying, "4e532bcd6b72d16c"),
+    (Habit.swapping, "d230ec1ce9a33cfe"),
+    (Habit.harmony, "c0ec18e43d914eda"),
+    (Habit.doubling, "84d9d46af7a096a0"),
+    (Habit.no_endings, "24f4f33d907901b7"),
+    (Habit.no_beginning, "b90eb4a6c92474d9"),
+    (Habit.stopping, "88f8eda0c534896d"),
+    (Habit.lisping, "1b3133a10abe9105"),
+    (Habit.fronting, "6b47f22411bc2047"),
+    (Habit.backing, "6f5cd5376b7d42b8"),
+    (Habit.voicing, "b73742732c6f41e5"),
+    (Habit.gliding, "eeb4c0effffe93f3"),
+  )
+  var hash = sha256.Sha256.new()
+  for at, habits in sets_of_habits_from(first) {
+    stretches = [Stretch.all[at % Stretch.all.size]]
+    for speech in [Speech { habits }, Speech { habits, stretches, nicknamed: Thing.all }] {
+      hash.add(words_of(trip_saved_with(speech)))
+    }
+  }
+
+  expect codec.hex(hash.digest()[..8]) == expected
 }

@@ -1,4 +1,5 @@
 // These tests run the real main on a simulated machine.
+import json
 import server/scenarios {
   CommandResult, becomes_true, check_all_or_nothing, power_loss, read_file, run_command,
   set_disk_fault, start_command, write_file,
@@ -142,5 +143,79 @@ test "after the story, a later run prints the whole glossary, however it wraps" 
     page = game.respond("glossary").lines
     expect page.size > 40 and page.count(line => line.size > page_width) >= 2
     expect printed.ends_with(without_wrapping(page.join(" ")))
+  })
+}
+
+// The last release whose saves had no words wrote this, for seed 23 on trip 5.
+const save_v1: [u8] = embed "golden/save_v1.json"
+
+// Lines that finish that trip, each with part of what that release replied.
+const rest_of_trip: List<(Text, Text)> = [
+  ("look", "[##~~~...................] restless | $6 | She wants: bussie"),
+  ("point bus", `You point at the bus. "Bussie!" That's the word she's been using.`),
+  ("say bussie", `corrects you. "Bussie!" She thumps out the word as it sounds to her: 1 beat.`),
+  ("say bike", `Bike? She tries the word herself. "Bykie!"`),
+  ("offer bus", `The bus! She sags with relief. "Bussie!"`),
+  ("no", "[####....................] cheerful | $6 | Enter to go on"),
+  ("", `She points at the bucket. "Biggie kuppie!"`),
+  ("offer airplane", `"Epwie!"`),
+  ("no", "but not today"),
+  ("", "She wants: swippie"),
+  ("offer slippers", `"Swippie!"`),
+  ("yes", "[######..................] restless | $1 | Enter to go on"),
+  (
+    "",
+    `"Bussie" was the bus, as you worked out. At 25 months it was buh. -> bussie She cuts a word short and adds -ie. "Epwie"`,
+  ),
+  ("glossary bus", "bus: buh (25) -> bussie (28-30) Your note on bussie (30): something outside?"),
+]
+
+test "a save from before trips kept their words finishes its trip as it would have" with scenarios {
+  with_machine(() => {
+    write_file("at_once/game.json", save_v1)
+    write_file("in_turns/game.json", save_v1)
+    var printed = run_command("--save in_turns").stdout, typed = ""
+    for (line, expected) in rest_of_trip {
+      recap = run_command("--save in_turns").stdout
+      reply = run_command("--save in_turns", input: "{line}\n").stdout.trim_prefix(recap)
+      expect without_wrapping(reply).contains(expected)
+      printed += reply
+      typed += "{line}\n"
+    }
+
+    // Quitting between the moves made no difference.
+    expect run_command("--save at_once", input: typed).stdout == printed
+  })
+}
+
+test "a save from before trips kept their words keeps its whole glossary" with scenarios {
+  with_machine(() => {
+    write_file("s/game.json", save_v1)
+    _ = run_command("--save s")
+    (was, now) = (json.parse(save_v1), json.parse(read_file("s/game.json") else ""))
+    expect was.at("glossary").at("entries").items().count() == 48
+    expect now.at("glossary").json() == was.at("glossary").json()
+  })
+}
+
+test "the example in README.md runs as it's shown" with scenarios {
+  with_machine(() => {
+    printed = run_command("--save rosa --seed 31", input: "\nis it sweet?\nsay chocolate\n").stdout
+    expect printed.contains("""
+      The snack aisle: bagel, chocolate, cookie, cracker, honey.
+        She spots the bagel. "Baybay!"
+        She shows you the cookie. "Googoo!"
+
+      Then she grabs your sleeve with both hands. "Gaga!"
+
+      [#~~.....................] cheerful | $6 | She wants: gaga
+
+      Is it sweet? She nods. Yes.
+
+      [##~~~...................] restless | $6 | She wants: gaga
+
+      The chocolate! She beams. You are a genius. "Gaga!"
+      It costs $2. Can she have it?
+      """)
   })
 }

@@ -4,9 +4,11 @@ import error
 import io
 import printf
 import unicode/wrapping
+import ./child
 import ./fairness
 import ./game { Game, Response }
 import ./saving
+import ./speech
 import ./trip
 
 const page_width = 79
@@ -25,6 +27,11 @@ claim never uses Game.respond except [take_turn]
 
 // Every new trip comes from the planner that checks that it's fair.
 claim never uses trip.Trip.new except [fairness.draw_trip]
+
+// Her words are only worked out as a child or a trip is made, or a save is read. Nothing in the
+// middle of a trip can depend on this release's habits, dictionary or list of offensive forms.
+claim never uses speech.Speech.word_for except [child.generate, game.start_trip, saving.load]
+claim never uses speech.sounds_of except [child.generate, game.start_trip, saving.load]
 
 // Work out what a toddler is asking for, before the shopping trip ends in a tantrum.
 data Options {

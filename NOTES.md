@@ -4,16 +4,15 @@
 - The spec doesn't say how long she keeps growing. Here there are eight trips, six weeks apart, and the story ends on her third birthday. The glossary can still be read after that.
 - "Being understood" is taken to mean that the player names or offers the very thing that she wants. Repeating her own word back only counts as being heard, unless it's also a name for that thing, as "grape" is for grapes. Being heard only calms upset that has built up, so as a first move it may leave the bar as it is. Should it always calm her?
 - The spec doesn't say what's too rude for her to say. Here it's English slurs and obscenities, and forms that sound like them. Nursery words such as "poo" and "fart" are allowed, and so are ordinary words such as "gay". Should these go too: "mammie" (hammer, pajamas), "bussie" (bus), and names that are only rude if run together, which are "owd ike" (loud bike), "ote it" (cold stick), and "arrit it" and "awit it" (rabbit stick)?
-- A save has her habits, and not her words. So a release that changes the offensive list or a habit can change a word in a trip that's under way, and doesn't check that trip for fairness again. Must rules 1 and 5 hold across releases? Each trip would then have to save its words.
 - Her speech matures by trading babyish habits for milder ones, and not by getting more words right. Of the 120 names, she mispronounces about 110 on each of the first seven trips, and 95 on the last. About one child in eight ends with no more right than she began with. Should it clear up faster?
 
 ## Rules that must always hold
-1. Within one trip, the same word always comes out the same way.
+1. Within one trip, the same word always comes out the same way, even if I upgrade the game halfway through. That covers her name for each thing, how she copies each word, and the steps on the way home.
 2. What she wants is fixed before she asks, and is something she has seen.
 3. Being understood always calms her somewhat, even when the answer is no.
 4. She never misleads me: her answers are true, the right guess always works, and a wrong one never does.
-5. A player who has worked out how she talks can get through the trip without a tantrum, and needs no luck.
-6. My glossary never loses a word or a note, even if I quit or the power fails.
+5. A player who has worked out how she talks can get through the trip without a tantrum, and needs no luck, even if I upgrade the game halfway through.
+6. My glossary never loses a word or a note, even if I quit, upgrade the game or the power fails.
 
 ## Other rules
 - A trip has four stops. She wants nothing in the parking lot, and one thing in each of three aisles. The shelves hold more as she grows.

@@ -2,8 +2,8 @@
 // would still need luck. It plays each trip in advance, by the real rules.
 import random { Rng }
 import ./child { Child, TripIndex }
+import ./lexicon { Lexicon }
 import ./route { Stop }
-import ./speech { Speech }
 import ./things { Feature, Thing }
 import ./trip { Move, Trip, Wait }
 
@@ -11,7 +11,7 @@ import ./trip { Move, Trip, Wait }
 const max_plans = 100
 
 // The things that she has seen by stop `at` and would ask for with `word`.
-fn suspects_for(word: Str, speech: Speech, stops: [Stop], at: Size) -> List<Thing> {
+fn suspects_for(word: Str, speech: Lexicon, stops: [Stop], at: Size) -> List<Thing> {
   stops[..at + 1].flat_map(stop => stop.things).filter(thing => speech.name_for(thing) == word)
 }
 
@@ -55,7 +55,7 @@ fn gets_through(take trip: Trip) -> Bool {
 }
 
 // Every plan with the same shelves in which she'd ask with the same words.
-fn lookalikes(speech: Speech, stops: [Stop]) -> List<List<Stop>> {
+fn lookalikes(speech: Lexicon, stops: [Stop]) -> List<List<Stop>> {
   var plans: List<List<Stop>> = [[]]
   for at, stop in stops {
     choices: List<Stop> = match stop.want {
@@ -71,14 +71,15 @@ fn lookalikes(speech: Speech, stops: [Stop]) -> List<List<Stop>> {
 }
 
 // Whether a careful player gets through, whichever things her words turn out to mean.
-fn is_fair(speech: Speech, stops: [Stop]) -> Bool {
+fn is_fair(speech: Lexicon, stops: [Stop]) -> Bool {
   lookalikes(speech, stops).all(plan => gets_through(Trip(copy speech, plan)))
 }
 
 pub fn draw_trip(edit rng: Rng, child: Child, index: TripIndex, old_words: [Thing]) -> Trip {
+  claim result.speech == Lexicon(child.stages[index])
   claim is_fair(result.speech, result.stops)
 
-  speech = child.stages[index]
+  speech = Lexicon(child.stages[index])
   for _ in 0..max_plans {
     stops = route.plan(edit rng, child, index, old_words)
     if is_fair(speech, stops) { return Trip(speech, stops) }

@@ -1,14 +1,15 @@
+import ./speech { Speech }
 import ./things { Place }
 
 // She calls everything sweet a cookie, and everything round a ball.
-const vague = Speech { stretches: [:cookie, :ball] }
+fn vague() -> Lexicon { Lexicon(Speech { stretches: [:cookie, :ball] }) }
 
 fn stop_at(place: Place, things: [Thing], want: Thing?) -> Stop {
   Stop { place, things, chatter: [], want }
 }
 
 test "a word may mean anything that fits it, from this stop or an earlier one" {
-  plans = lookalikes(vague, [
+  plans = lookalikes(vague(), [
     stop_at(:outside, [:moon, :cat], none),
     stop_at(:home, [:plate, :soap], :plate),
     stop_at(:snacks, [:bagel, :candy, :honey], :honey),
@@ -24,9 +25,9 @@ test "a trip is unfair if it takes luck, even where the player would have had it
     stop_at(:snacks, Place.snacks.things(), :moon),
     stop_at(:fridges, Place.fridges.things(), :juice),
   ]
-  expect gets_through(Trip(vague, stops))
-  expect not is_fair(vague, stops)
-  expect is_fair(Speech {}, stops)
+  expect gets_through(Trip(vague(), stops))
+  expect not is_fair(vague(), stops)
+  expect is_fair(Lexicon(Speech {}), stops)
 }
 
 // If this failed, the game would have become harder, and planning again would be hiding it.
@@ -37,7 +38,7 @@ test "the first plan is nearly always kept" {
     girl = child.generate(edit rng)
     index: TripIndex = seed % child.trip_count
     old_words = rng.sample(Thing.all, 5 * index)
-    if not is_fair(girl.stages[index], route.plan(edit rng, girl, index, old_words)) {
+    if not is_fair(Lexicon(girl.stages[index]), route.plan(edit rng, girl, index, old_words)) {
       turned_down += 1
     }
   }

@@ -73,7 +73,7 @@ fn Game.record_words(edit self, reply: Reply) {
   match reply {
     :named(thing) | :pushed_away(thing) | :understood(thing) => @record_name(thing)
     :copied(thing) => {
-      form = @trip.speech.pronounce(thing.name)
+      form = @trip.speech.copy_of(thing)
       @glossary.record(Entry { thing, form, age_in_months: @age(), is_copy: true })
     }
     :moved_on => @record_chatter()
@@ -151,7 +151,7 @@ fn Game.next_trip(edit self) -> List<Text> {
   var lines: List<Text> = [
     @heading(),
     "",
-    narration.growth(@child.stages[@index - 1], @trip.speech),
+    narration.growth(@child.stages[@index - 1], @child.stages[@index]),
     "",
   ]
   lines + narration.arrival(@trip)

@@ -1,6 +1,7 @@
 import codec
 import sha256
 import ./habits { Habit }
+import ./lexicon { Lexicon }
 import ./route { Stop }
 import ./speech { Speech, Stretch }
 import ./things { Feature, Place, Thing }
@@ -248,10 +249,10 @@ test "a trip that would have taken luck is planned again" {
 }
 
 // She has seen everything, and has just asked for `want`.
-fn Game.asking_for(self, want: Thing, take speech: Speech) -> Game {
+fn Game.asking_for(self, want: Thing, speech: Speech) -> Game {
   var game = Game {
     ..self,
-    trip: Trip(speech, [
+    trip: Trip(Lexicon(speech), [
       Stop { place: :outside, things: Thing.all, chatter: [], want: none },
       Stop { place: want.place, things: [], chatter: [], want },
     ]),
@@ -438,7 +439,7 @@ test "a word comes out one way all trip, whether she uses it alone, in a name or
     _ = game.enter("")
   }
 
-  speech = copy game.trip.speech
+  speech = copy game.child.stages[index]
   game = game.asking_for(game.child.gaga, speech)
   asked = game.trip.request() else panic("she's asking")
   for thing in Thing.all {
@@ -577,8 +578,8 @@ fn words_of(trip: Trip) -> Text {
   Thing.all
     .map(thing => {
       meant = trip.speech.word_for(thing)
-      beats = speech.syllable_count(meant)
-      (name, copied) = (trip.speech.name_for(thing), trip.speech.pronounce(thing.name))
+      beats = trip.speech.beats_for(thing)
+      (name, copied) = (trip.speech.name_for(thing), trip.speech.copy_of(thing))
       steps = trip.speech.explain(thing).map(step => "{step.form}: {step.reason}").join("; ")
       "{thing.name}, {meant}, {beats}, {name}, {copied}, {steps}\n"
     })

@@ -59,6 +59,13 @@ test "another seed doesn't replace a saved child, but can have its own folder" w
   })
 }
 
+// Cuts one thing out of the trip's words.
+fn without_term(save: Str, thing: Str) -> Text {
+  terms = json.parse(save).at("trip").at("speech").at("terms").items()
+  term = terms.first_where(term => term.at("thing").as_text() == thing) else panic("it's there")
+  save.replace("{term.json()},", "")
+}
+
 test "a damaged save is reported and left alone" with scenarios {
   with_machine(() => {
     _ = run_command("--save s", input: "\n")
@@ -68,12 +75,23 @@ test "a damaged save is reported and left alone" with scenarios {
       good.first_bytes(200),
       good.replace(`"at":1`, `"at":9`),
       good.replace(`"upset":0`, `"upset":99`),
+      without_term(good, "airplane"),
       good.replace(`"phase":"asking"`, `"phase":"understood"`).replace(`"at":1`, `"at":0`),
     )
     write_file("s/game.json", damaged)
     result = run_command("--save s", input: "\n")
     expect result.exit_code == 1 and result.stderr.contains("game.json is damaged")
     expect read_file("s/game.json") == damaged
+  })
+}
+
+test "a word that has been blanked in the save doesn't crash the game" with scenarios {
+  with_machine(() => {
+    _ = run_command("--save s")
+    good = read_file("s/game.json") else panic("it was saved")
+    write_file("s/game.json", good.replace(`"name":"gaga"`, `"name":""`))
+    result = run_command("--save s", input: "\n")
+    expect result.exit_code == 0 and result.stdout.contains(`"!"`)
   })
 }
 
@@ -188,13 +206,15 @@ test "a save from before trips kept their words finishes its trip as it would ha
   })
 }
 
-test "a save from before trips kept their words keeps its whole glossary" with scenarios {
+test "a save from before trips kept their words keeps its whole glossary, and gains its words"
+    with scenarios {
   with_machine(() => {
     write_file("s/game.json", save_v1)
     _ = run_command("--save s")
     (was, now) = (json.parse(save_v1), json.parse(read_file("s/game.json") else ""))
     expect was.at("glossary").at("entries").items().count() == 48
     expect now.at("glossary").json() == was.at("glossary").json()
+    expect now.at("trip").at("speech").json().contains(`"name":"bussie"`)
   })
 }
 

@@ -6,7 +6,8 @@ import ./things { Thing }
 import ./trip { Refusal, Reply, Trip, fuss_limit }
 
 fn capitalized(text: Str) -> Text {
-  text.first_bytes(1).upper_ascii() + text.last_bytes(text.size - 1)
+  first = text.first_bytes(1)
+  first.upper_ascii() + text.trim_prefix(first)
 }
 
 // She shouts when she's close to the edge.
@@ -125,7 +126,7 @@ pub fn arrival(trip: Trip) -> List<Text> {
 }
 
 fn thumping(trip: Trip, want: Thing) -> Text {
-  beats = speech.syllable_count(trip.speech.word_for(want)).with_noun("beat", "beats")
+  beats = trip.speech.beats_for(want).with_noun("beat", "beats")
   "She thumps out the word as it sounds to her: {beats}."
 }
 
@@ -173,7 +174,7 @@ pub fn tell(before: Trip, reply: Reply, trip: Trip, age_in_months: Int) -> List<
       "You try the {thing.name}. She pushes your hand away, and tells you what that is. {name_aloud(trip, thing)}",
     ]
     :copied(thing) => [
-      "{capitalized(thing.name)}? She tries the word herself. {exclaim(trip, trip.speech.pronounce(thing.name))} Then she shakes her head.",
+      "{capitalized(thing.name)}? She tries the word herself. {exclaim(trip, trip.speech.copy_of(thing))} Then she shakes her head.",
     ]
     :heard => [heard(trip, want else panic("she was asking"), age_in_months)]
     :half_understood => [

@@ -1,9 +1,10 @@
+import ./lexicon { Lexicon }
 import ./route { Stop }
 import ./speech { Speech }
 import ./trip { Move }
 
 fn trip_after(moves: [Move]) -> Trip {
-  var trip = Trip(Speech { habits: [:simplifying, :no_endings, :voicing] }, [
+  var trip = Trip(Lexicon(Speech { habits: [:simplifying, :no_endings, :voicing] }), [
     Stop { place: :outside, things: [:cat, :moon], chatter: [], want: none },
     Stop { place: :snacks, things: [:cookie, :cracker], chatter: [:cookie], want: :cracker },
     Stop { place: :toys, things: [:guitar], chatter: [], want: :guitar },
@@ -77,7 +78,7 @@ test "looking shows only what she has seen, and only the names that she has used
 }
 
 test "the beats are those of the word that she's trying to say, which she needn't correct" {
-  trip = Trip(Speech { stretches: [:ball], nicknamed: [:coffee] }, trip_after([]).stops)
+  trip = Trip(Lexicon(Speech { stretches: [:ball], nicknamed: [:coffee] }), trip_after([]).stops)
   expect heard(trip, :tomato, 33).ends_with(": 1 beat.")
   expect heard(trip, :coffee, 33).ends_with(": 3 beats.")
   expect heard(trip, :tomato, 33).starts_with("She nods hard.")

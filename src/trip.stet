@@ -1,7 +1,7 @@
 // The rules of one shopping trip: what each move tells the player, and what it costs her.
 import json { Json }
+import ./lexicon { Lexicon }
 import ./route { Stop }
-import ./speech { Speech }
 import ./things { Feature, Thing, find_thing }
 
 // She has a tantrum when her fuss reaches this.
@@ -79,7 +79,7 @@ fn wants_are_seen(stops: [Stop]) -> Bool {
 }
 
 pub type Trip {
-  pub readonly speech: Speech,
+  pub readonly speech: Lexicon,
   pub readonly stops: List<Stop>,
   pub readonly at: Size = 0,
   pub readonly phase: Phase = :settled,
@@ -88,17 +88,18 @@ pub type Trip {
   pub readonly dollars: u8 = spare_dollars,
   pub readonly understood: List<Thing> = [],
 }
+  claim @speech.is_complete()
   claim @at < @stops.size
   claim wants_are_seen(@stops)
   claim if @phase is :asking | :understood { @stops[@at].want is not none }
   claim (@phase is :tantrum) or @mood.fuss(@phase) < fuss_limit
-  // Nothing changes how she talks, or what she'll want, once the trip has begun.
+  // Nothing changes her words, or what she'll want, once the trip has begun.
   claim every method { @speech == old @speech and @stops == old @stops }
 
 pub Trip is Json
 
-pub fn Trip.new(take speech: Speech, take stops: List<Stop>) -> Trip {
-  require stops.size > 0, wants_are_seen(stops)
+pub fn Trip.new(take speech: Lexicon, take stops: List<Stop>) -> Trip {
+  require speech.is_complete(), stops.size > 0, wants_are_seen(stops)
 
   Trip { speech, stops }
 }

@@ -1,9 +1,10 @@
 import random
 import ./child
+import ./speech { Speech }
 
 // She wants the orange, which she calls "baw", and then the dog from the parking lot.
 fn sample_trip() -> Trip {
-  Trip(Speech { habits: [:no_endings], stretches: [:ball] }, [
+  Trip(Lexicon(Speech { habits: [:no_endings], stretches: [:ball] }), [
     Stop { place: :outside, things: [:dog, :moon], chatter: [:moon], want: none },
     Stop { place: :produce, things: [:apple, :orange, :carrot], chatter: [], want: :orange },
     Stop { place: :toys, things: [:guitar], chatter: [], want: :dog },
@@ -73,7 +74,7 @@ test "the word that she has stretched is half of the answer, once" {
 }
 
 test "so is a name that she has made up, or a part of it" {
-  var trip = Trip(Speech { habits: [:no_endings], nicknamed: [:milk] }, [
+  var trip = Trip(Lexicon(Speech { habits: [:no_endings], nicknamed: [:milk] }), [
     Stop { place: :outside, things: [], chatter: [], want: none },
     Stop { place: :fridges, things: [:milk, :juice], chatter: [], want: :milk },
   ])
@@ -83,7 +84,7 @@ test "so is a name that she has made up, or a part of it" {
 }
 
 test "repeating a stretched word that she says properly starts her waiting afresh" {
-  var trip = Trip(Speech { stretches: [:ball] }, sample_trip().stops)
+  var trip = Trip(Lexicon(Speech { stretches: [:ball] }), sample_trip().stops)
   _ = trip.play(:go_on)
   for _ in 0..5 { _ = trip.play(:point(:dog)) }
   expect trip.play(:say("ball")) == :half_understood
@@ -94,7 +95,7 @@ test "repeating a stretched word that she says properly starts her waiting afres
 }
 
 test "her own word is the right guess if it's also a name for the thing" {
-  var trip = Trip(Speech { habits: [:simplifying] }, [
+  var trip = Trip(Lexicon(Speech { habits: [:simplifying] }), [
     Stop { place: :outside, things: [], chatter: [], want: none },
     Stop { place: :clothes, things: [:boots], chatter: [], want: :boots },
   ])
@@ -179,7 +180,7 @@ fn work_it_out(edit trip: Trip, player: Player, edit rng: random.Rng) {
 fn gets_through(player: Player, seed: u32, index: child.TripIndex) -> Bool {
   var rng = random.new(seed)
   girl = child.generate(edit rng)
-  var trip = Trip(girl.stages[index], route.plan(edit rng, girl, index, []))
+  var trip = Trip(Lexicon(girl.stages[index]), route.plan(edit rng, girl, index, []))
   while not trip.is_over() {
     if trip.phase is :understood {
       _ = trip.play(:say_yes) catch _ { trip.play(:say_no) }

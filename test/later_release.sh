@@ -29,5 +29,5 @@ try_release() {
   printf "$moves" | "$1/main" --save "$1/old" | diff expected -
 }
 
-try_release barring speech.stet 's/^const offensive: List<Text> = \[/& "googoo",/'
+try_release barring speech.stet 's/^pub const offensive: List<Text> = \[/& "googoo",/'
 try_release doubling habits.stet 's/{ :a } else { stressed.vowel }/{ :a } else if stressed.vowel is :oo { :oh } else { stressed.vowel }/'

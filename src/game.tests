@@ -626,3 +626,44 @@ test "a save from before trips kept their words has that release's, however she 
 
   expect codec.hex(hash.digest()[..8]) == expected
 }
+
+// Offers the right thing at once and answers no, until this trip begins.
+fn game_on_trip(seed: u32, number: Int) -> Game {
+  var game = Game(seed)
+  for _ in 1..number {
+    _ = game.finish_trip()
+    _ = game.enter("")
+  }
+
+  game
+}
+
+fn Game.forms_towards(self, thing: Thing) -> List<Text> {
+  @trip.speech.explain(thing).map(step => step.form)
+}
+
+test "she doesn't call the hammer mammie" {
+  expect game_on_trip(672, 2).trip.speech.name_for(:hammer) == "hammie"
+}
+
+test "she doesn't say bussie, even in a made-up name or on the way home" {
+  expect game_on_trip(23, 5).trip.speech.name_for(:bus) == "bus"
+
+  game = game_on_trip(11, 6)
+  expect game.trip.speech.name_for(:airplane) == "thkyie buth"
+  expect game.forms_towards(:airplane) == ["sky bus", "skyie bus", "thkyie buth"]
+}
+
+test "she doesn't call the motorcycle an owd ike" {
+  game = game_on_trip(192, 5)
+  expect game.trip.speech.name_for(:motorcycle) == "owd bike"
+  expect game.forms_towards(:motorcycle) == ["loud bike", "owd bike"]
+}
+
+test "after a trip that was saved with bussie she stops saying it, but the glossary keeps it" {
+  var game = json.decode_saved<Game>(save_v1)
+  expect game.finish_trip().contains(`"Bussie" was the bus`)
+  expect game.enter("").contains("Trip 6 of 8")
+  expect game.trip.speech.name_for(:bus) == "bus" and game.trip.speech.copy_of(:bus) == "bus"
+  expect game.enter("glossary bus").contains("bus: buh (25) -> bussie (28-30)")
+}

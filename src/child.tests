@@ -91,20 +91,29 @@ const never_inside: List<Text> = [
 ]
 
 const never_alone: List<Text> = [
-  "abbo", "abo", "arse", "ass", "assie", "blackie", "coon", "cum", "dago", "darkie", "daygo", "gyp",
-  "homo", "hore", "jap", "koon", "kum", "kummie", "packie", "poon", "poonie", "rape", "tard", "tit",
-  "wog", "wop", "yid",
+  "abbo", "abo", "arse", "ass", "assie", "blackie", "bussy", "coon", "cum", "dago", "darkie",
+  "daygo", "gyp", "homo", "hore", "jap", "koon", "kum", "kummie", "mammy", "packie", "poon",
+  "poonie", "rape", "tard", "tit", "wog", "wop", "yid",
 ]
+
+// A word is no less rude for being spelled her way, with an i or an ie where English has a y.
+fn as_heard(text: Str) -> Text { text.replace("ie", "i").replace("y", "i") }
+
+const heard_inside: List<Text> = never_inside.map(word => as_heard(word))
+const heard_alone: List<Text> = never_alone.map(word => as_heard(word))
+
+pub fn sounds_rude(form: Str) -> Bool {
+  heard = as_heard(form)
+  run_together = heard.replace(" ", "")
+  heard_inside.any(part => run_together.contains(part))
+    or heard_alone.any(word => word == run_together or heard.words().has(word))
+}
 
 test "she can't say a well-known slur or obscenity, even across the two words of a name" {
   sets = possible_habits()
   heard = phrases().flat_map(phrase => forms_of(phrase, sets))
   expect heard.size > 5000
-  expect heard.filter(form => {
-    run_together = form.replace(" ", "")
-    never_inside.any(part => run_together.contains(part))
-      or never_alone.any(word => word == run_together or form.words().has(word))
-  }) == []
+  expect heard.filter(form => sounds_rude(form)) == []
 }
 
 test "a child who once said something offensive no longer does, even on the way home" {

@@ -667,3 +667,17 @@ test "after a trip that was saved with bussie she stops saying it, but the gloss
   expect game.trip.speech.name_for(:bus) == "bus" and game.trip.speech.copy_of(:bus) == "bus"
   expect game.enter("glossary bus").contains("bus: buh (25) -> bussie (28-30)")
 }
+
+test "no trip of a new game has a rude name, copy or step" (seed: u32) {
+  var game = Game(seed)
+  while not game.has_ended() {
+    forms = Thing.all.flat_map(thing => {
+      [game.trip.speech.name_for(thing), game.trip.speech.copy_of(thing)]
+        + game.forms_towards(thing)
+    })
+
+    expect forms.filter(form => child.sounds_rude(form)) == []
+    _ = game.finish_trip()
+    _ = game.enter("")
+  }
+}

@@ -13,13 +13,16 @@
 4. She never misleads me: her answers are true, the right guess always works, and a wrong one never does.
 5. A player who has worked out how she talks can get through the trip without a tantrum, and needs no luck, even if I upgrade the game halfway through.
 6. My glossary never loses a word or a note, even if I quit, upgrade the game or the power fails.
+7. In a trip that begins under this release, she says none of the barred forms.
 
 ## Other rules
 - A trip has four stops. She wants nothing in the parking lot, and one thing in each of three aisles. The shelves hold more as she grows.
 - The first thing that a child ever wants comes out as "gaga". Other things may too.
 - She favors wants whose names she garbles most, and those whose names have changed since you heard them. She doesn't chatter about a thing that she'll ask for on that trip.
 - Before each trip she outgrows one habit for good, and may pick up another. She stretches two words at first, and none on the last two trips. From the fifth she makes up names, such as "moo juice".
+- English slurs, obscenities and forms that sound like them are barred, also within a made-up name and in the steps on the way home. They include "mammie", "bussie" and "ike", which is barred by itself so that "loud bike" can't become "owd ike". Nursery words such as "poo" and ordinary words such as "gay" are allowed, and so are "ote it", "arrit it" and "awit it".
 - A habit leaves a word alone if it would make it offensive.
+- A form that's in the glossary stays there, even once it's barred.
 - The tantrum comes at a fuss of 24. Wanting something is 2, until she's understood. Pointing or moving on adds 1, a question 2, a wrong guess 3, and giving up 8. Her third and fourth turns of waiting each add 1 more, the next two add 2, and later ones add 3.
 - Being understood calms up to 2 more, and a yes up to 3. Repeating her word, and saying the adult word that she has stretched or part of a name that she has made up, each calm up to 2, once for each request, and a word that is both does both. Repeating it also starts her waiting afresh. Tiredness is never calmed.
 - Each trip has $6 to spare. You can't say yes to what costs more than is left, isn't for sale or isn't for children.

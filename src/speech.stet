@@ -81,13 +81,14 @@ pub fn syllable_count(phrase: Str) -> Int {
 
 // Habits can turn a harmless word into a slur or an obscenity, or into something that sounds like
 // one. A habit that would do so leaves that word alone. A space stands for the word's start or end.
-// "Ick" is here for what it makes after "old", in her name for a popsicle.
+// "Ick" and "ike" are here for what they make after a d, in her names for a popsicle and a
+// motorcycle.
 // child.tests fails on any form that nobody has read, so that this list keeps up with the game.
 pub const offensive: List<Text> = [
-  " abbo ", " ass", "blackie", "boob", " bugga ", "bugger", "dick", "fock", "gollie", "gook",
-  " gyp", " ho ", " ick ", "kock", "kuck", " kum", " mick ", "migga", "munt", "neeg", "negg",
-  " nip ", " nyg", " pis", " poon", "porn", "skwaw", "tidd", "tit", "twat", "twut", "wank", "wog",
-  "wop",
+  " abbo ", " ass", "blackie", "boob", " bugga ", "bugger", " bussie ", "dick", "fock", "gollie",
+  "gook", " gyp", " ho ", " ick ", " ike ", "kock", "kuck", " kum", " mammie ", " mick ", "migga",
+  "munt", "neeg", "negg", " nip ", " nyg", " pis", " poon", "porn", "skwaw", "tidd", "tit", "twat",
+  "twut", "wank", "wog", "wop",
 ]
 
 fn is_barred(form: Str, barred: [Text]) -> Bool {

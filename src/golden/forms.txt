@@ -1,7 +1,7 @@
 airplane: airbane airblane airpane airplane airplie bairbair bairbane bairblane bairplie bebbane bebbay bebe beblay bebwane bebway bellie bepwie ebbane ebbay eblay ebwane ebway ellie eplay eppane eppay epwane epway epwie ewie pairpair pairpane pairplane pairplie pellie pepe peplay peppane peppay pepwane pepway pepwie pewie
-bike: bike bite bydie bye bygie bykie bytie dibe dye gibe gye ibe ike ite kibe kye tibe tye ydie ygie ykie ytie
+bike: bike bite bydie bye bygie bykie bytie dibe dye gibe gye ibe kibe kye tibe tye ydie ygie ykie ytie
 bird: berdie bergie bird bud buddie buggie buh derb dub duh erb erd erdie ergie ub ud uddie uggie
-bus: buddie buh bus bussie but buth buthie buttie dub duh sub suh thub thuh tub tuh ub uddie uss ussie ut uth uthie uttie
+bus: buh bus but buth dub duh sub suh thub thuh tub tuh ub uss ut uth
 butterfly: blubbye bubbye bublye bubu bubwye buckaflye buckafwye buckafye buckerflye buckerfye buckie buddablye buddabwye buddabye buddaflye buddafwye buddafye budderblye budderbye budderflye budderfye buddie buffye buflie buflye bufwie bufwye buggaflye buggafwye buggafye buggie bullie buplie buplye buppye bupwie bupwye buttaflye buttafwye buttafye buttaplye buttapwye buttapye butterfly butterfye butterplye butterpye buttie buwie dubbablye dubbabwye dubbaflye dubbafwye dubbafye dubberblye dubberbye dubberflye dubberfye flubbye fubbye fwubbye plubbye pubbye pwubbye tubbaflye tubbafwye tubbafye tubbaplye tubbapwye tubbapye tubberflye tubberfye tubberplye tubberpye ubbafwye ubbafye ubbapwye ubberblye ubberflye ubberfye ubberplye ubberpye ubbye ublye uckafwye uckafye uckerflye uckerfye uckie uddabwye uddafwye uddafye udderblye udderbye udderflye udderfye uddie uffye uflie uflye ufwie ufwye uggafwye uggerflye uggerfye uggie uplie uplye uppye upwye uttafwye uttafye uttapwye uttapye utterflye utterfye utterplye utterpye uttie
 car: ah ar arie car dah dar darie doie gah gar garie goie kah karie koie oie tah tar tarie toie
 cat: ack ackie addie aggie at attie cat da dack daddie dat ga gaddie gaggie gat ka kackie kattie ta tack tat tattie
@@ -94,7 +94,7 @@ helmet: ehat elhat elmat elmie emmat emmie hehe helmet helmie hemma hemmat hemmi
 jacket: ackat ackie addat addie aggat aggie ajat attat attie dacka dackat dackie dada daddat daddie dagga daggat daggie daja dajat datta dattat dattie gadda gaddat gaga gaggat gaggie gaja gajat jacka jacket jackie jadda jaddat jaddie jagga jaggat jaggie jaja jatta jattat jattie kackat kackie kadda kaddat kaja kajat kaka tadda taddat taja tajat tata tattat tattie
 mitten: dimma dimman ickan ickie iddan iddie iggan iggie imman ittan ittie micka mickan mickie midda middan middie miggie mimi mitta mitten mittie timma timman
 necklace: dede della detlas detlat detlath detlie detwas eklas eklat eklath eklie eknas eknat eknath ekwas ekwat ekwath ekwie etlas etlat etlath etlie etnas etnat etnath etwas etwie gege geklas geklat geklath geklie gekwas gekwat gekwath gekwie gella gellie gewa keke keklas keklat keklath keklie kekwas kekwat kekwath kekwie kella kellie kewa kewie leknas leknat leknath lenna letnas letnat letnath necklace neklat neklath neklie nekwas nekwat nekwath nekwie nella nellie nene netlas netlat netlath netlie netwas netwie newa newie tella tellie tete tetlas tetlat tetlath tetlie tetwas tetwie tewa weknas weknat weknath wenna wetnas wetnat wetnath
-pajamas: adammad addad ajammath ajammaz ajath ajaz amaddad amajath amajaz ammad ammath ammaz ammie badamma badammad bajamma bajammath bajammaz bamadda bamaddad bamaja bamajath bamajaz bamamma bamammad bamammath bamammaz dada damma dammad dammie jaja jamma jammath jammaz jammie madda maddad maja majath majaz mama mammad mammath mammaz mammie padamma padammad pajamas pajamma pajammath pamadda pamaddad pamaja pamajath pamajaz pamamma pamammad pamammath pamammaz
+pajamas: adammad addad ajammath ajammaz ajath ajaz amaddad amajath amajaz ammad ammath ammaz ammie badamma badammad bajamma bajammath bajammaz bamadda bamaddad bamaja bamajath bamajaz bamamma bamammad bamammath bamammaz dada damma dammad dammie jaja jamma jammath jammaz jammie madda maddad maja majath majaz mama mammad mammath mammaz padamma padammad pajamas pajamma pajammath pamadda pamaddad pamaja pamajath pamajaz pamamma pamammad pamammath pamammaz
 scarf: arbie arf arfie ark arp arpie art bark dah darbie darf darfie darp doff dop fah fark fart fot gah garbie garf garfie garp gobbie goff goffie gop kah karf karfie karp karpie koff koffie kop koppie ock off offie op oppie pah park part pock scarf skah skarfie skoff skoffie stah starf starfie stoff stoffie tah tarf tarfie tarp tarpie thdah thdarf thdarfie thdoff thgah thgarf thgarfie thgoff thgoffie thkah thkarf thkarfie thkoff thkoffie thtah thtarf thtarfie thtoff thtoffie toff toffie top toppie
 shoe: doo dooie oo ooie shoe shooie thoo thooie too tooie
 slippers: bibba bibbad bibbath bibbaz bibberd bibberth bibberz bibbie bibi billa billerd billerth billerz biwaz ibbad ibbath ibbaz ibberd ibberth ibberz ibbie illerd illerth illerz ippad ippath ippaz ipperd ipperth ipperz ippie iwaz libba libberd libberth libberz libbie lili lippa lipperd lipperth lipperz lippie pilla pillerd pillerth pillerz pipi pippa pippad pippath pippaz pipperd pipperth pipperz pippie piwa piwad piwath piwaz slibba slibberz slibbie slippa slippers slippie slisli swibba swibbaz swibbie swippa swippaz swippie swiswi thlibba thlibberth thlibbie thlippa thlipperth thlippie thlithli thwibba thwibbath thwibbie thwippa thwippath thwippie thwithwi wibba wibbad wibbath wibbaz wibbie wippa wippad wippath wippaz wippie wiwi
@@ -108,7 +108,7 @@ candle: andie andle ando angie angle ango ankle anko antle anto candle dacka dad
 cup: bubbie buck buh bup but cup dubbie duh dup gubbie guh gup kuh kuppie puck puh pup puppie put tuh tup tuppie ubbie uck up uppie ut
 flashlight: ashfite ashflite ashfwite ashlie ashlite ashwie ashwite atblite athfite athflite athfwite athlie athlite athwie athwite atlie atlite atpite atplite atpwite atwie atwite baba ballye batlie batlite batwite blabla blallie blallye blatlie blatlite bwabwa bwatwie bwatwite bwawye fafa fallie fallye fashlie fashlite fashwie fashwite fathlie fathlite fathwie fathwite fawie fawye flafla flallie flallye flashlie flashlight flathlie flathlite fwafwa fwashwie fwashwite fwathwie fwathwite fwawie fwawye lablye laffye laflye laplye lappye lashfite lashflite latbite latblite lathfite lathflite latpite latplite pallie pallye papa patlie patlite patwie patwite pawye plallie plallye plapla platlie platlite pwapwa pwatwie pwatwite pwawie pwawye waffye wafwye wapwye washfite washfwite watbwite wathfite wathfwite watpite watpwite
 flower: blowa blowblow blower blowie bowa bowbow bower bowie bwowa bwowbwow bwowie flowa flower flowflow flowie fowa fower fowfow fowie fwowa fwowfwow fwowie owa ower owie plowa plower plowie plowplow powa power powie powpow pwowa pwowie pwowpwow
-hammer: aha aher amma ammer ammie haha hamma hammer hammie maha maher mama mammer mammie
+hammer: aha aher amma ammer ammie haha hamma hammer hammie maha maher mama mammer
 ladder: adda adder addie agga agger aggie aller awa dalla daller dawa ladda ladder laddie lagga lagger laggie lala wadda waddie wagga waggie wawa
 pillow: bibi billie billo biwie biwo ibbo illie illo ippo iwie iwo libbo lippo pillie pillow pipi piwie piwo wibbo wippo
 plate: ape ate aydie aygie aykie aytie bate bay baydie baygie blate blay blaydie blaygie bwate bway bwaydie bwaygie dape day pate pay paykie paytie plate play playkie playtie pwate pway pwaykie pwaytie tape tay

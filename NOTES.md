@@ -1,10 +1,7 @@
 # Notes
 
 ## Open questions
-- The spec doesn't say how long she keeps growing. Here there are eight trips, six weeks apart, and the story ends on her third birthday. The glossary can still be read after that.
-- "Being understood" is taken to mean that the player names or offers the very thing that she wants. Repeating her own word back only counts as being heard, unless it's also a name for that thing, as "grape" is for grapes. Being heard only calms upset that has built up, so as a first move it may leave the bar as it is. Should it always calm her?
-- The spec doesn't say what's too rude for her to say. Here it's English slurs and obscenities, and forms that sound like them. Nursery words such as "poo" and "fart" are allowed, and so are ordinary words such as "gay". Should these go too: "mammie" (hammer, pajamas), "bussie" (bus), and names that are only rude if run together, which are "owd ike" (loud bike), "ote it" (cold stick), and "arrit it" and "awit it" (rabbit stick)?
-- Her speech matures by trading babyish habits for milder ones, and not by getting more words right. Of the 120 names, she mispronounces about 110 on each of the first seven trips, and 95 on the last. About one child in eight ends with no more right than she began with. Should it clear up faster?
+- The way home recalls a thing's earlier name from the glossary, as in "At 30 months it was bussie." It does so even if that form has since been barred, because it's the parent's record and not something that she says on this trip. Should it leave such a name out?
 
 ## Rules that must always hold
 1. Within one trip, the same word always comes out the same way, even if I upgrade the game halfway through. That covers her name for each thing, how she copies each word, and the steps on the way home.
@@ -16,10 +13,13 @@
 7. In a trip that begins under this release, she says none of the barred forms.
 
 ## Other rules
+- There are eight trips, six weeks apart, and the story ends on her third birthday. The glossary can still be read after that.
+- She's understood when the player names or offers the very thing. Repeating her own word only counts as being heard, unless it's also a name for that thing, as "grape" is for grapes. Being heard only calms upset that has built up.
 - A trip has four stops. She wants nothing in the parking lot, and one thing in each of three aisles. The shelves hold more as she grows.
 - The first thing that a child ever wants comes out as "gaga". Other things may too.
 - She favors wants whose names she garbles most, and those whose names have changed since you heard them. She doesn't chatter about a thing that she'll ask for on that trip.
 - Before each trip she outgrows one habit for good, and may pick up another. She stretches two words at first, and none on the last two trips. From the fifth she makes up names, such as "moo juice".
+- Her speech matures by trading babyish habits for milder ones, and by telling more things apart. She goes on mispronouncing most names, since the puzzle needs her mistakes.
 - English slurs, obscenities and forms that sound like them are barred, also within a made-up name and in the steps on the way home. They include "mammie", "bussie" and "ike", which is barred by itself so that "loud bike" can't become "owd ike". Nursery words such as "poo" and ordinary words such as "gay" are allowed, and so are "ote it", "arrit it" and "awit it".
 - A habit leaves a word alone if it would make it offensive.
 - A form that's in the glossary stays there, even once it's barred.

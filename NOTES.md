@@ -1,7 +1,7 @@
 # Notes
 
 ## Open questions
-- The way home recalls a thing's earlier name from the glossary, as in "At 30 months it was bussie." It does so even if that form has since been barred, because it's the parent's record and not something that she says on this trip. Should it leave such a name out?
+- `suppose` is to refuse "a habit that no child has together with one in the theory". No child has doubling with gliding, since she outgrows one before she can pick up the other, yet the ticket's case 4 accepts that pair. So only the eleven pairs that clash at any age are refused. Should pairs that only miss each other in time be refused too?
 
 ## Rules that must always hold
 1. Within one trip, the same word always comes out the same way, even if I upgrade the game halfway through. That covers her name for each thing, how she copies each word, and the steps on the way home.
@@ -11,9 +11,14 @@
 5. A player who has worked out how she talks can get through the trip without a tantrum, and needs no luck, even if I upgrade the game halfway through.
 6. My glossary never loses a word or a note, even if I quit, upgrade the game or the power fails.
 7. In a trip that begins under this release, she says none of the barred forms.
+8. `habits`, `suppose`, `forget`, `predict` and `theory` never give away anything that I haven't been shown. Their replies depend only on what I've typed and what the game has told me, never on her real habits, her unheard words or what she wants.
+9. Those commands never change the trip, my glossary or what she'll want later.
+10. In a trip that began under this release, her true habits and stretched words, in her order, fit every counted word, and list what she's asking for unless she has made up its name.
+11. My theory and the marks in `habits` are saved as surely as the glossary.
+12. A theory never makes up names, and never gives a barred form, even as a step.
 
 ## Other rules
-- There are eight trips, six weeks apart, and the story ends on her third birthday. The glossary can still be read after that.
+- There are eight trips, six weeks apart, and the story ends on her third birthday. The glossary can still be read after that, and the theory worked on, with the last trip's words.
 - She's understood when the player names or offers the very thing. Repeating her own word only counts as being heard, unless it's also a name for that thing, as "grape" is for grapes. Being heard only calms upset that has built up.
 - A trip has four stops. She wants nothing in the parking lot, and one thing in each of three aisles. The shelves hold more as she grows.
 - The first thing that a child ever wants comes out as "gaga". Other things may too.
@@ -22,7 +27,7 @@
 - Her speech matures by trading babyish habits for milder ones, and by telling more things apart. She goes on mispronouncing most names, since the puzzle needs her mistakes.
 - English slurs, obscenities and forms that sound like them are barred, also within a made-up name and in the steps on the way home. They include "mammie", "bussie" and "ike", which is barred by itself so that "loud bike" can't become "owd ike". Nursery words such as "poo" and ordinary words such as "gay" are allowed, and so are "ote it", "arrit it" and "awit it".
 - A habit leaves a word alone if it would make it offensive.
-- A form that's in the glossary stays there, even once it's barred.
+- A form that's in the glossary stays there, even once it's barred. The way home may quote it, as in "At 30 months it was bussie", and so may `theory`, as what she said.
 - The tantrum comes at a fuss of 24. Wanting something is 2, until she's understood. Pointing or moving on adds 1, a question 2, a wrong guess 3, and giving up 8. Her third and fourth turns of waiting each add 1 more, the next two add 2, and later ones add 3.
 - Being understood calms up to 2 more, and a yes up to 3. Repeating her word, and saying the adult word that she has stretched or part of a name that she has made up, each calm up to 2, once for each request, and a word that is both does both. Repeating it also starts her waiting afresh. Tiredness is never calmed.
 - Each trip has $6 to spare. You can't say yes to what costs more than is left, isn't for sale or isn't for children.
@@ -31,4 +36,9 @@
 - A tantrum ends the trip, and not the story.
 - A word that she's asking with enters the glossary when it's understood, or when the trip ends.
 - A note hangs on one word, or on a two-word name that's in quotes or that she's asking with. A lookup takes her word, either half of a two-word name, or any name for the thing. A note that's made after her birthday has her age on the last trip.
+- A theory has at most four habits and two stretched words. `suppose` refuses an unknown name, what's there already, what I've been told that she has outgrown, a habit that clashes with one in the theory, and one too many, and gives the first of those reasons that applies. `forget` refuses what isn't there. A refusal changes nothing.
+- A theory's habits apply in the order of `habits`. If two stretched words fit, the one supposed first wins, but a stretched word still names its own thing. A stretched word can be typed as any name for its thing, such as "cars".
+- `theory` tests each name and each copy that the glossary has from this trip, and a copy without stretching. A name counts as made up if it's two words. The things that her word could mean are in the order of `look`, and include those that I've ruled out.
+- A new trip drops from my theory what she has just outgrown, and says so. Nothing else changes it for me.
+- A save from before there were theories opens with an empty one, and with marks for all that she has outgrown. It has none for earlier ways home, apart from the one that it stopped on.
 - The program exits with 1 if the save is damaged, in use or can't be written, or if `--seed` names another child than the saved one. It never overwrites a save that it can't read.

@@ -1,4 +1,5 @@
 // Reads what the player types.
+import ./notebook { Inquiry }
 import ./things { Feature, Thing, find_thing }
 import ./trip { Move }
 
@@ -8,6 +9,7 @@ pub type Command =
   | look_at(Thing)
   | glossary(Text?)
   | note(word: Text, text: Text)
+  | inquire(Inquiry)
   | help
   | quit
 
@@ -107,6 +109,7 @@ pub fn parse(line: Str, request: Str?) -> Command {
     ["glossary" | "g", first, _, ..] if articles.has(first) => :glossary(words[2..].join(" "))
     ["glossary" | "g", ..] => :glossary(words[1..].join(" "))
     ["note", ..] => note(line, request)
+    ["habits"] => :inquire(:habits)
     ["help"] => :help
     ["quit"] | ["exit"] => :quit
     ["look"] | ["l"] | ["look", "around"] => :look

@@ -6,6 +6,8 @@ import ./commands { Command, Mistake }
 import ./fairness
 import ./glossary { Entry, Glossary, Note }
 import ./narration
+import ./notebook { Clues }
+import ./quirks { Mark }
 import ./things { Thing }
 import ./trip { Move, Reply, Trip, is_guess_of }
 
@@ -38,6 +40,7 @@ const help: List<Text> = [
   "  look [THING]     See all that she has seen today, or one thing closely.",
   "  glossary [WORD]  Read her words so far, or look one up.",
   "  note WORD TEXT   Add a note of your own to the glossary.",
+  "  habits           List how a child may talk, and what you've been shown.",
   "  help, quit",
   "",
   "In the bar, # is tiredness, which only grows, and ~ is upset, which you can calm. When it's full, she has a tantrum. Looking and reading are free.",
@@ -183,6 +186,20 @@ fn Game.read_glossary(self, word: Str?) -> List<Text> {
   ["{@child.name}'s words, with her age in months:"] + page
 }
 
+// Each trip so far began by saying what she had outgrown since the one before.
+fn Game.outgrown(self) -> List<Mark> {
+  var marks = List<Mark>()
+  for index in 1..=@index {
+    for quirk in quirks.outgrown(@child.stages[index - 1], @child.stages[index]) {
+      marks.push(Mark { quirk, age_in_months: age_in_months(index) })
+    }
+  }
+
+  marks
+}
+
+fn Game.clues(self) -> Clues { Clues { outgrown: @outgrown() } }
+
 fn Game.run(edit self, command: Command) -> List<Text> {
   match command {
     :play(move) => @play(move)
@@ -194,6 +211,7 @@ fn Game.run(edit self, command: Command) -> List<Text> {
       @glossary.add_note(Note { word, text, age_in_months: @age() })
       ["Noted."]
     }
+    :inquire(inquiry) => notebook.answer(inquiry, @clues())
     :help => help
     :quit => []
   }

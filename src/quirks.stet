@@ -1,0 +1,46 @@
+// The things that a player can find out about how she talks, and what the game has said of each.
+import ./habits { Habit }
+import ./speech { Speech, Stretch }
+
+pub type Quirk = habit(Habit) | stretch(Stretch)
+
+// The habits are in the order that they apply.
+pub const all_quirks: List<Quirk> =
+  Habit.all.map(habit => Quirk.habit(habit)) + Stretch.all.map(stretch => Quirk.stretch(stretch))
+
+// What the player calls it.
+pub fn Quirk.label(self) -> Text {
+  match self {
+    :habit(:no_endings) => "endings"
+    :habit(:no_beginning) => "beginnings"
+    :habit(habit) => "{habit.name}"
+    :stretch(stretch) => "{stretch.word.name}"
+  }
+}
+
+// This follows "she", and is how a step on the way home gives it as a reason.
+pub fn Quirk.description(self) -> Text {
+  match self {
+    :habit(habit) => "{habit.description}"
+    :stretch(stretch) => "uses this word for {stretch.scope}"
+  }
+}
+
+fn Quirk.is_in(self, speech: Speech) -> Bool {
+  match self {
+    :habit(habit) => speech.habits.has(habit)
+    :stretch(stretch) => speech.stretches.has(stretch)
+  }
+}
+
+// What she grew out of between two trips.
+pub fn outgrown(before: Speech, now: Speech) -> List<Quirk> {
+  all_quirks.filter(quirk => quirk.is_in(before) and not quirk.is_in(now))
+}
+
+// Her age when the player was told something about a quirk.
+pub data Mark { quirk: Quirk, age_in_months: Int }
+
+pub fn first_age(marks: [Mark], quirk: Quirk) -> Int? {
+  marks.first_where(mark => mark.quirk == quirk)?.age_in_months
+}

@@ -14,6 +14,7 @@ import ./trip { Move, Reply, Trip, is_guess_of }
 pub data Outcome { understood: List<Thing>, had_tantrum: Bool }
 
 // `outcomes` has the trips before the current one, or all of them once the story has ended.
+// `shown` has what was shown on the way home from each of those trips.
 pub type Game {
   pub readonly seed: u32,
   child: Child,
@@ -21,6 +22,7 @@ pub type Game {
   trip: Trip,
   outcomes: List<Outcome>,
   glossary: Glossary,
+  shown: List<Mark> = [],
 }
 
 pub Game is Json { is_saved = true }
@@ -143,8 +145,16 @@ pub fn Game.recap(self) -> List<Text> {
   lines + @status()
 }
 
+// What each way home so far has shown, with this trip's once it's over.
+fn Game.shown_so_far(self) -> List<Mark> {
+  if not @trip.is_over() or @has_ended() { return @shown }
+  steps = @trip.asked_for().flat_map(want => @trip.speech.explain(want))
+  @shown + quirks.shown_by(steps).map(quirk => Mark { quirk, age_in_months: @age() })
+}
+
 fn Game.next_trip(edit self) -> List<Text> {
   if @has_ended() { return @birthday() }
+  @shown = @shown_so_far()
   @outcomes.push(Outcome { understood: @trip.understood, had_tantrum: @trip.phase is :tantrum })
 
   @index = TripIndex.of(@index + 1) else return @birthday()
@@ -198,7 +208,7 @@ fn Game.outgrown(self) -> List<Mark> {
   marks
 }
 
-fn Game.clues(self) -> Clues { Clues { outgrown: @outgrown() } }
+fn Game.clues(self) -> Clues { Clues { shown: @shown_so_far(), outgrown: @outgrown() } }
 
 fn Game.run(edit self, command: Command) -> List<Text> {
   match command {

@@ -627,6 +627,16 @@ test "a save from before trips kept their words has that release's, however she 
   expect codec.hex(hash.digest()[..8]) == expected
 }
 
+test "the steps that an earlier release saved are still known for what they show" {
+  quirk = each(quirks.all_quirks)
+  trip = trip_saved_with(match quirk {
+    :habit(habit) => Speech { habits: [habit], nicknamed: [:moon] }
+    :stretch(stretch) => Speech { stretches: [stretch], nicknamed: [:moon] }
+  })
+
+  expect quirks.shown_by(Thing.all.flat_map(thing => trip.speech.explain(thing))) == [quirk]
+}
+
 // Offers the right thing at once and answers no, until this trip begins.
 fn game_on_trip(seed: u32, number: Int) -> Game {
   var game = Game(seed)

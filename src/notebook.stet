@@ -3,12 +3,13 @@
 import ./quirks { Mark, Quirk, all_quirks, first_age }
 
 // All that the answers may go by. The game has already told the player each of these.
-pub data Clues { outgrown: List<Mark> }
+pub data Clues { shown: List<Mark>, outgrown: List<Mark> }
 
 pub type Inquiry = habits
 
 fn entry_for(quirk: Quirk, clues: Clues) -> List<Text> {
   var marks = List<Text>()
+  if first_age(clues.shown, quirk) is some(age) { marks.push("shown at {age} months") }
   if first_age(clues.outgrown, quirk) is some(age) { marks.push("outgrown at {age} months") }
 
   var lines: List<Text> = ["  {quirk.label().pad_end(12)} She {quirk.description()}."]

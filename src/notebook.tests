@@ -1,5 +1,7 @@
 // These tests type their lines into whole games, and go by what's printed.
+import random
 import ./game { Game }
+import ./things { Thing }
 
 // The reply to a line, without the bar that follows it.
 fn Game.enter(edit self, line: Str) -> Text { @respond(line).lines.join("\n").cut_text("\n\n[").0 }
@@ -45,10 +47,61 @@ test "habits lists all fourteen in order, and then the eleven words, with no mar
   expect game.marks() == []
 }
 
-test "a habit is marked as outgrown once a new trip has said so" {
+test "the way home marks what it shows, and a new trip marks what she has outgrown" {
   var game = asking_for_gaga()
-  expect game.enter_all(first_trip + [""]).contains("On the way home")
-  expect not game.enter("habits").contains("outgrown")
+  for line in first_trip {
+    _ = game.enter(line)
+    expect game.marks() == []
+  }
+
+  // She also has backing, and stretches hat.
+  expect game.enter("").contains("On the way home")
+  shown = ["harmony", "doubling", "voicing", "car"].map(name => "{name} (shown at 24 months)")
+  expect game.marks() == shown
+
   expect game.enter("").contains("She no longer says a long word's loudest syllable twice.")
-  expect game.marks() == ["doubling (outgrown at 25 months)"]
+  expect game.marks()
+    == [shown[0], "doubling (shown at 24 months, outgrown at 25 months)", shown[2], shown[3]]
+}
+
+// The marks that a player would have made by hand from what was printed, one reply at a time.
+fn marks_by_hand(replies: [Text]) -> List<Text> {
+  all_quirks.filter_map(quirk => {
+    (step, growth) = match quirk {
+      :habit(habit) => (" She {habit.description}.", "She no longer {habit.description}.")
+      :stretch(stretch) => (
+        " She uses this word for {stretch.scope}.",
+        "She has stopped saying {stretch.word.name} for {stretch.scope}.",
+      )
+    }
+
+    var age = "24", shown: Text? = none, outgrown: Text? = none
+    for reply in replies {
+      if reply.starts_with("=== Trip") { age = reply.cut_text(" months old").0.last_bytes(2) }
+      if shown is none and reply.contains(step) { shown = "shown at {age} months" }
+      if reply.contains(growth) { outgrown = "outgrown at {age} months" }
+    }
+
+    marks = [shown, outgrown].filter_map(mark => mark)
+    if marks.is_empty() { none } else { "{quirk.label()} ({marks.join(", ")})" }
+  })
+}
+
+// The things that `look` lists, in its order.
+fn Game.shelves(edit self) -> List<Thing> {
+  @enter("look").lines().flat_map(line => {
+    labels = line.trim_suffix(".").cut(':').1 else ""
+    labels.split(',').filter_map(label => Thing.from_name(try label.words().first()))
+  })
+}
+
+test "all year, with or without tantrums, the marks are just what has been printed" (seed: u32) {
+  var game = Game(seed), replies = List<Text>(), rng = random.new(seed)
+  while replies.last() is not some(last) or not last.contains("is three ===") {
+    guess = rng.choice(game.shelves()) else panic("she has seen something")
+    for line in ["offer {guess.name}", "no", "give up", ""] { replies.push(game.enter(line)) }
+    expect game.marks() == marks_by_hand(replies)
+  }
+
+  expect game.marks().count(marks => marks.contains("outgrown")) == 10
 }

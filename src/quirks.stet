@@ -1,6 +1,6 @@
 // The things that a player can find out about how she talks, and what the game has said of each.
 import ./habits { Habit }
-import ./speech { Speech, Stretch }
+import ./speech { Speech, Step, Stretch }
 
 pub type Quirk = habit(Habit) | stretch(Stretch)
 
@@ -36,6 +36,12 @@ fn Quirk.is_in(self, speech: Speech) -> Bool {
 // What she grew out of between two trips.
 pub fn outgrown(before: Speech, now: Speech) -> List<Quirk> {
   all_quirks.filter(quirk => quirk.is_in(before) and not quirk.is_in(now))
+}
+
+// The quirks that these steps give as their reasons. A saved step has only the words, so a release
+// that rewords a description has to match the old words here too.
+pub fn shown_by(steps: [Step]) -> List<Quirk> {
+  all_quirks.filter(quirk => steps.any(step => step.reason == quirk.description()))
 }
 
 // Her age when the player was told something about a quirk.

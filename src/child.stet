@@ -62,9 +62,11 @@ const clashes: List<(Habit, Habit)> = [
   (:swapping, :backing),
 ]
 
-fn fits(habit: Habit, others: [Habit]) -> Bool {
-  others.all(other => not clashes.has((habit, other)) and not clashes.has((other, habit)))
+pub fn clash(one: Habit, other: Habit) -> Bool {
+  clashes.has((one, other)) or clashes.has((other, one))
 }
+
+fn fits(habit: Habit, others: [Habit]) -> Bool { others.all(other => not clash(habit, other)) }
 
 // Adds habits from `unused`, in its order, until there are `count`.
 fn pick_up(edit habits: List<Habit>, edit unused: List<Habit>, count: Int) {

@@ -1,5 +1,6 @@
 // Reads what the player types.
 import ./notebook { Inquiry }
+import ./quirks { Quirk, find_quirk }
 import ./things { Feature, Thing, find_thing }
 import ./trip { Move }
 
@@ -16,6 +17,7 @@ pub type Command =
 pub type Mistake =
   | unknown_command
   | no_such_thing(Text)
+  | no_such_quirk(Text)
   | no_such_question
   | needs_more(Text)
   | incomplete_note
@@ -45,6 +47,12 @@ fn thing_in(verb: Str, words: [Text]) -> Thing {
   if words.is_empty() { fail Mistake.needs_more(verb) }
   name = object_of(words)
   find_thing(name) else fail Mistake.no_such_thing(name)
+}
+
+fn quirk_in(verb: Str, words: [Text]) -> Quirk {
+  if words.is_empty() { fail Mistake.needs_more(verb) }
+  name = object_of(words)
+  find_quirk(name) else fail Mistake.no_such_quirk(name)
 }
 
 // Her own word is taken as it stands, even if it looks like a plural.
@@ -110,6 +118,9 @@ pub fn parse(line: Str, request: Str?) -> Command {
     ["glossary" | "g", ..] => :glossary(words[1..].join(" "))
     ["note", ..] => note(line, request)
     ["habits"] => :inquire(:habits)
+    ["theory"] => :inquire(:theory)
+    ["suppose", ..] => :inquire(:suppose(quirk_in("suppose", words[1..])))
+    ["forget", ..] => :inquire(:forget(quirk_in("forget", words[1..])))
     ["help"] => :help
     ["quit"] | ["exit"] => :quit
     ["look"] | ["l"] | ["look", "around"] => :look

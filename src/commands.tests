@@ -88,3 +88,10 @@ test "a line with no letters is a move only if it's blank, and then it's Enter" 
 test "no line makes it panic" (line: Text, request: Text?) {
   _ = parse(line, request) catch _ { Command.help }
 }
+
+test "a habit is typed by its name in the list, and a stretched word by any name for its thing" {
+  expect parse("Suppose endings.", none) == :inquire(:suppose(:habit(:no_endings)))
+  expect parse(each("forget cookie", "forget the cookies"), none)
+    == :inquire(:forget(:stretch(:cookie)))
+  expect parse("suppose no_endings", none) fails :no_such_quirk("no_endings")
+}

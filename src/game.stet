@@ -8,6 +8,7 @@ import ./glossary { Entry, Glossary, Note }
 import ./narration
 import ./notebook { Clues }
 import ./quirks { Mark }
+import ./theory { Theory }
 import ./things { Thing }
 import ./trip { Move, Reply, Trip, is_guess_of }
 
@@ -23,6 +24,7 @@ pub type Game {
   outcomes: List<Outcome>,
   glossary: Glossary,
   shown: List<Mark> = [],
+  theory: Theory = Theory(),
 }
 
 pub Game is Json { is_saved = true }
@@ -43,6 +45,9 @@ const help: List<Text> = [
   "  glossary [WORD]  Read her words so far, or look one up.",
   "  note WORD TEXT   Add a note of your own to the glossary.",
   "  habits           List how a child may talk, and what you've been shown.",
+  "  suppose NAME     Add a habit or a stretched word to your theory of her.",
+  "  forget NAME      Take one out of your theory.",
+  "  theory           Test your theory, and see what her word could mean.",
   "  help, quit",
   "",
   "In the bar, # is tiredness, which only grows, and ~ is upset, which you can calm. When it's full, she has a tantrum. Looking and reading are free.",
@@ -161,13 +166,12 @@ fn Game.next_trip(edit self) -> List<Text> {
   @trip = start_trip(@seed, @child, @index, @glossary)
   @record_chatter()
 
-  var lines: List<Text> = [
-    @heading(),
-    "",
-    narration.growth(@child.stages[@index - 1], @child.stages[@index]),
-    "",
-  ]
-  lines + narration.arrival(@trip)
+  (before, now) = (@child.stages[@index - 1], @child.stages[@index])
+  dropped = @theory.drop(quirks.outgrown(before, now))
+
+  var lines: List<Text> = [@heading(), "", narration.growth(before, now)]
+  if not dropped.is_empty() { lines.push(notebook.tell_dropped(dropped)) }
+  lines + [""] + narration.arrival(@trip)
 }
 
 fn Game.play(edit self, move: Move) -> List<Text> {
@@ -184,6 +188,8 @@ fn explain(mistake: Mistake) -> Text {
   match mistake {
     :unknown_command => "That isn't a command, a thing or her word. Type help for the commands."
     :no_such_thing(name) => "There's no {name} here. Type look for what she has seen."
+    :no_such_quirk(name) =>
+      "There's no habit or stretched word called {name}. Type habits for their names."
     :no_such_question => "She wouldn't follow that. Type help for what you can ask."
     :needs_more(verb) => "Type {verb} and then a word."
     :incomplete_note => "Type note, then a word, and then what you want to remember about it."
@@ -221,7 +227,7 @@ fn Game.run(edit self, command: Command) -> List<Text> {
       @glossary.add_note(Note { word, text, age_in_months: @age() })
       ["Noted."]
     }
-    :inquire(inquiry) => notebook.answer(inquiry, @clues())
+    :inquire(inquiry) => notebook.answer(edit @theory, inquiry, @clues())
     :help => help
     :quit => []
   }

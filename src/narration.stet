@@ -5,7 +5,7 @@ import ./speech { Speech }
 import ./things { Thing }
 import ./trip { Refusal, Reply, Trip, fuss_limit }
 
-fn capitalized(text: Str) -> Text {
+pub fn capitalized(text: Str) -> Text {
   first = text.first_bytes(1)
   first.upper_ascii() + text.trim_prefix(first)
 }

@@ -1,14 +1,19 @@
 // Answers the commands for working out how she talks. Nothing here is given the child or the trip,
 // so that no answer can depend on what the player hasn't been shown.
-import ./quirks { Mark, Quirk, all_quirks, first_age }
+import ./habits { Habit }
+import ./narration { capitalized }
+import ./quirks { Mark, Quirk, first_age }
+import ./speech { Stretch }
+import ./theory { Objection, Theory, max_habits, max_stretches }
 
 // All that the answers may go by. The game has already told the player each of these.
 pub data Clues { shown: List<Mark>, outgrown: List<Mark> }
 
-pub type Inquiry = habits
+pub type Inquiry = habits | theory | suppose(Quirk) | forget(Quirk)
 
-fn entry_for(quirk: Quirk, clues: Clues) -> List<Text> {
+fn entry_for(quirk: Quirk, theory: Theory, clues: Clues) -> List<Text> {
   var marks = List<Text>()
+  if theory.quirks.has(quirk) { marks.push("in your theory") }
   if first_age(clues.shown, quirk) is some(age) { marks.push("shown at {age} months") }
   if first_age(clues.outgrown, quirk) is some(age) { marks.push("outgrown at {age} months") }
 
@@ -17,17 +22,57 @@ fn entry_for(quirk: Quirk, clues: Clues) -> List<Text> {
   lines
 }
 
-fn list_quirks(clues: Clues) -> List<Text> {
+fn list_quirks(theory: Theory, clues: Clues) -> List<Text> {
   var lines: List<Text> = ["The habits that a child may have, in the order that they apply:"]
-  for quirk in all_quirks.filter(quirk => quirk is :habit(_)) { lines += entry_for(quirk, clues) }
+  for habit in Habit.all { lines += entry_for(:habit(habit), theory, clues) }
 
   lines += ["", "The words that a child may stretch:"]
-  for quirk in all_quirks.filter(quirk => quirk is :stretch(_)) { lines += entry_for(quirk, clues) }
+  for stretch in Stretch.all { lines += entry_for(:stretch(stretch), theory, clues) }
   lines
 }
 
-pub fn answer(inquiry: Inquiry, clues: Clues) -> List<Text> {
-  match inquiry {
-    :habits => list_quirks(clues)
+fn summary(theory: Theory) -> Text {
+  if theory.quirks.is_empty() {
+    return "Your theory is empty. Type habits for what to suppose."
   }
+
+  habits = theory.habits().map(habit => Quirk.habit(habit).label())
+  stretches: List<Text> = theory.stretches().map(one => "{one.word.name} for {one.scope}")
+  "Your theory: {(habits + stretches).join(", ")}."
+}
+
+fn report(theory: Theory) -> List<Text> { [summary(theory)] }
+
+fn refusal(quirk: Quirk, objection: Objection) -> Text {
+  name = quirk.label()
+  match objection {
+    :already_supposed => "{capitalized(name)} is already in your theory."
+    :not_supposed => "{capitalized(name)} isn't in your theory."
+    :outgrown => "You can't suppose {name}, since she has outgrown it."
+    :clashes_with(other) => "You can't suppose {name}, since it clashes with {Quirk.habit(other).label()}. No child has both."
+    :too_many_habits =>
+      "You can't suppose {name}, since a theory has at most {max_habits} habits. Forget one first."
+    :too_many_stretches => "You can't suppose {name}, since a theory has at most {max_stretches} stretched words. Forget one first."
+  }
+}
+
+pub fn answer(edit theory: Theory, inquiry: Inquiry, clues: Clues) -> List<Text> {
+  match inquiry {
+    :habits => return list_quirks(theory, clues)
+    :theory => {}
+    :suppose(quirk) => theory.suppose(
+      quirk,
+      clues.outgrown.map(mark => mark.quirk),
+    ) catch objection {
+      return [refusal(quirk, objection)]
+    }
+    :forget(quirk) => theory.forget(quirk) catch objection { return [refusal(quirk, objection)] }
+  }
+
+  report(theory)
+}
+
+pub fn tell_dropped(dropped: [Quirk]) -> Text {
+  names = capitalized(dropped.map(quirk => quirk.label()).join(" and "))
+  "{names} {if dropped.size == 1 { "has" } else { "have" }} left your theory."
 }

@@ -1,6 +1,7 @@
 // These tests type their lines into whole games, and go by what's printed.
 import random
 import ./game { Game }
+import ./quirks { all_quirks }
 import ./things { Thing }
 
 // The reply to a line, without the bar that follows it.
@@ -104,4 +105,73 @@ test "all year, with or without tantrums, the marks are just what has been print
   }
 
   expect game.marks().count(marks => marks.contains("outgrown")) == 10
+}
+
+fn Game.suppose_all(edit self, names: [Text]) -> Text {
+  @enter_all(names.map(name => "suppose {name}"))
+}
+
+// The reply to a line that has to leave the game as it was.
+fn Game.refusal_of(self, line: Str) -> Text {
+  var after = copy self
+  reply = after.enter(line)
+  expect after == self
+  reply
+}
+
+test "any one habit or word can be supposed and forgotten, and both reply as theory does" {
+  quirk = each(all_quirks)
+  var game = asking_for_gaga()
+  empty = game.enter("theory")
+  expect empty.starts_with("Your theory is empty.")
+
+  reply = game.enter("suppose {quirk.label()}")
+  expect reply.starts_with("Your theory: {quirk.label()}") and reply == game.enter("theory")
+  expect game.marks() == ["{quirk.label()} (in your theory)"]
+  expect game.enter("forget {quirk.label()}") == empty and game == asking_for_gaga()
+}
+
+test "what can't be supposed or forgotten is refused, with the reason and no change" {
+  var game = asking_for_gaga()
+  _ = game.suppose_all(["voicing", "doubling", "harmony", "car"])
+  expect game.refusal_of("suppose swapping").contains("it clashes with harmony")
+  expect game.refusal_of("{each("suppose", "forget")} banana")
+    .starts_with("There's no habit or stretched word called banana.")
+  expect game.refusal_of("suppose car") == "Car is already in your theory."
+  expect game.refusal_of("suppose") == "Type suppose and then a word."
+
+  expect game.suppose_all(["gliding", "ball"]).lines()[0]
+    == "Your theory: harmony, doubling, voicing, gliding, car for everything on wheels, ball for everything round."
+  expect game.refusal_of("suppose lisping").contains("at most 4 habits")
+  expect game.refusal_of("suppose hat").contains("at most 2 stretched words")
+
+  _ = game.enter("forget gliding")
+  expect game.refusal_of("forget gliding") == "Gliding isn't in your theory."
+}
+
+test "a new trip drops what she has outgrown, and says so, and it can't be supposed again" {
+  var game = asking_for_gaga()
+  _ = game.suppose_all(["voicing", "doubling", "harmony", "car"])
+  expect game.enter_all(first_trip + ["", ""]).contains("tricks.\nDoubling has left your theory.\n")
+  expect game.enter("theory").lines()[0]
+    == "Your theory: harmony, voicing, car for everything on wheels."
+  expect game.marks().has("doubling (shown at 24 months, outgrown at 25 months)")
+  expect game.refusal_of("suppose doubling").contains("she has outgrown it")
+}
+
+// Gives up on all that she asks for, and returns how the next trip, or her birthday, begins.
+fn Game.skip_trip(edit self) -> Text {
+  loop {
+    reply = @enter_all(["give up", ""])
+    if reply.starts_with("===") { return reply }
+  }
+}
+
+test "a stretched word is dropped too, but not a guess that was never right" {
+  var game = Game(31)
+  _ = game.suppose_all(["harmony", "lisping", "hat", "car"])
+  expect not game.skip_trip().contains("theory")
+  expect game.skip_trip().contains("Harmony and car have left your theory.")
+  expect game.enter("theory").lines()[0] == "Your theory: lisping, hat for everything you can wear."
+  expect game.refusal_of("suppose car").contains("she has outgrown it")
 }

@@ -1,6 +1,7 @@
 // The things that a player can find out about how she talks, and what the game has said of each.
 import ./habits { Habit }
 import ./speech { Speech, Step, Stretch }
+import ./things { find_thing }
 
 pub type Quirk = habit(Habit) | stretch(Stretch)
 
@@ -16,6 +17,12 @@ pub fn Quirk.label(self) -> Text {
     :habit(habit) => "{habit.name}"
     :stretch(stretch) => "{stretch.word.name}"
   }
+}
+
+// A stretched word may be typed as any name for its thing.
+pub fn find_quirk(name: Str) -> Quirk? {
+  label = find_thing(name)?.name else name
+  try all_quirks.first_where(quirk => quirk.label() == label)
 }
 
 // This follows "she", and is how a step on the way home gives it as a reason.

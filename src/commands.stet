@@ -17,6 +17,7 @@ pub type Command =
 pub type Mistake =
   | unknown_command
   | no_such_thing(Text)
+  | not_in_game(Text)
   | no_such_quirk(Text)
   | no_such_question
   | needs_more(Text)
@@ -47,6 +48,13 @@ fn thing_in(verb: Str, words: [Text]) -> Thing {
   if words.is_empty() { fail Mistake.needs_more(verb) }
   name = object_of(words)
   find_thing(name) else fail Mistake.no_such_thing(name)
+}
+
+// She needn't have seen this one, so a mistake doesn't send the player to `look`.
+fn any_thing_in(verb: Str, words: [Text]) -> Thing {
+  if words.is_empty() { fail Mistake.needs_more(verb) }
+  name = object_of(words)
+  find_thing(name) else fail Mistake.not_in_game(name)
 }
 
 fn quirk_in(verb: Str, words: [Text]) -> Quirk {
@@ -121,6 +129,7 @@ pub fn parse(line: Str, request: Str?) -> Command {
     ["theory"] => :inquire(:theory)
     ["suppose", ..] => :inquire(:suppose(quirk_in("suppose", words[1..])))
     ["forget", ..] => :inquire(:forget(quirk_in("forget", words[1..])))
+    ["predict", ..] => :inquire(:predict(any_thing_in("predict", words[1..])))
     ["help"] => :help
     ["quit"] | ["exit"] => :quit
     ["look"] | ["l"] | ["look", "around"] => :look

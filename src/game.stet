@@ -47,6 +47,7 @@ const help: List<Text> = [
   "  habits           List how a child may talk, and what you've been shown.",
   "  suppose NAME     Add a habit or a stretched word to your theory of her.",
   "  forget NAME      Take one out of your theory.",
+  "  predict THING    See what your theory calls a thing, step by step.",
   "  theory           Test your theory, and see what her word could mean.",
   "  help, quit",
   "",
@@ -188,6 +189,7 @@ fn explain(mistake: Mistake) -> Text {
   match mistake {
     :unknown_command => "That isn't a command, a thing or her word. Type help for the commands."
     :no_such_thing(name) => "There's no {name} here. Type look for what she has seen."
+    :not_in_game(name) => "There's no {name} anywhere in this game."
     :no_such_quirk(name) =>
       "There's no habit or stretched word called {name}. Type habits for their names."
     :no_such_question => "She wouldn't follow that. Type help for what you can ask."

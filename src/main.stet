@@ -7,6 +7,7 @@ import unicode/wrapping
 import ./child
 import ./fairness
 import ./game { Game, Response }
+import ./notebook
 import ./saving
 import ./speech
 import ./trip
@@ -29,9 +30,21 @@ claim never uses Game.respond except [take_turn]
 claim never uses trip.Trip.new except [fairness.draw_trip]
 
 // Her words are only worked out as a child or a trip is made, or a save is read. Nothing in the
-// middle of a trip can depend on this release's habits, dictionary or list of offensive forms.
-claim never uses speech.Speech.word_for except [child.generate, game.start_trip, saving.load]
-claim never uses speech.sounds_of except [child.generate, game.start_trip, saving.load]
+// middle of a trip can depend on this release's habits, dictionary or list of offensive forms,
+// apart from what the player's theory gives.
+claim never uses speech.Speech.word_for except [
+  child.generate,
+  game.start_trip,
+  saving.load,
+  notebook.answer,
+]
+
+claim never uses speech.sounds_of except [
+  child.generate,
+  game.start_trip,
+  saving.load,
+  notebook.answer,
+]
 
 // Work out what a toddler is asking for, before the shopping trip ends in a tantrum.
 data Options {

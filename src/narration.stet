@@ -1,7 +1,7 @@
 // Tells the player what happens on a trip. Whatever she says is in double quotes, and comes from
 // the trip's speech. Everything else she does by gesture, so that no other word muddies the clues.
 import ./glossary { Glossary }
-import ./speech { Speech }
+import ./speech { Speech, Step }
 import ./things { Thing }
 import ./trip { Refusal, Reply, Trip, fuss_limit }
 
@@ -226,6 +226,8 @@ pub fn refusal(reason: Refusal) -> Text {
   }
 }
 
+pub fn step_line(step: Step) -> Text { "  -> {step.form.pad_end(12)} She {step.reason}." }
+
 // Reveals what she asked for, and how each word came to sound as it did.
 pub fn review(trip: Trip, glossary: Glossary) -> List<Text> {
   var lines: List<Text> = ["On the way home, you think it over."]
@@ -238,9 +240,7 @@ pub fn review(trip: Trip, glossary: Glossary) -> List<Text> {
     }
 
     lines += ["", summary]
-    for step in trip.speech.explain(want) {
-      lines.push("  -> {step.form.pad_end(12)} She {step.reason}.")
-    }
+    lines += trip.speech.explain(want).map(step => step_line(step))
   }
 
   lines

@@ -1,15 +1,16 @@
 // Answers the commands for working out how she talks. Nothing here is given the child or the trip,
 // so that no answer can depend on what the player hasn't been shown.
 import ./habits { Habit }
-import ./narration { capitalized }
+import ./narration { capitalized, step_line }
 import ./quirks { Mark, Quirk, first_age }
 import ./speech { Stretch }
 import ./theory { Objection, Theory, max_habits, max_stretches }
+import ./things { Thing }
 
 // All that the answers may go by. The game has already told the player each of these.
 pub data Clues { shown: List<Mark>, outgrown: List<Mark> }
 
-pub type Inquiry = habits | theory | suppose(Quirk) | forget(Quirk)
+pub type Inquiry = habits | theory | suppose(Quirk) | forget(Quirk) | predict(Thing)
 
 fn entry_for(quirk: Quirk, theory: Theory, clues: Clues) -> List<Text> {
   var marks = List<Text>()
@@ -43,6 +44,12 @@ fn summary(theory: Theory) -> Text {
 
 fn report(theory: Theory) -> List<Text> { [summary(theory)] }
 
+fn predict(theory: Theory, thing: Thing) -> List<Text> {
+  speech = theory.speech()
+  lines: List<Text> = ["Your theory calls the {thing.name} \"{speech.name_for(thing)}\"."]
+  lines + speech.explain(thing).map(step => step_line(step))
+}
+
 fn refusal(quirk: Quirk, objection: Objection) -> Text {
   name = quirk.label()
   match objection {
@@ -59,6 +66,7 @@ fn refusal(quirk: Quirk, objection: Objection) -> Text {
 pub fn answer(edit theory: Theory, inquiry: Inquiry, clues: Clues) -> List<Text> {
   match inquiry {
     :habits => return list_quirks(theory, clues)
+    :predict(thing) => return predict(theory, thing)
     :theory => {}
     :suppose(quirk) => theory.suppose(
       quirk,

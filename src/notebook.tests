@@ -1,5 +1,6 @@
 // These tests type their lines into whole games, and go by what's printed.
 import random
+import ./child
 import ./game { Game }
 import ./quirks { all_quirks }
 import ./things { Thing }
@@ -174,4 +175,76 @@ test "a stretched word is dropped too, but not a guess that was never right" {
   expect game.skip_trip().contains("Harmony and car have left your theory.")
   expect game.enter("theory").lines()[0] == "Your theory: lisping, hat for everything you can wear."
   expect game.refusal_of("suppose car").contains("she has outgrown it")
+}
+
+// What the theory calls a thing, and the form after each step.
+fn Game.prediction(edit self, name: Str) -> (Text, List<Text>) {
+  lines = @enter("predict {name}").lines()
+  steps = lines[1..].map(line => "{line.trim_prefix("  -> ").cut(' ').0}")
+  (lines[0].split('"').get(1) else panic("it's in quotes"), steps)
+}
+
+test "a prediction has steps as on the way home, with habits in their listed order" {
+  var game = asking_for_gaga()
+  _ = game.suppose_all(["voicing", "doubling"])
+  expect game.prediction("chocolate").0 == "chacha"
+
+  _ = game.suppose_all(["harmony", "car"])
+  expect game.enter("predict chocolate") == """
+    Your theory calls the chocolate "gaga".
+      -> koklat       She lets a later k, g, p, b or m take over the start.
+      -> kaka         She says a long word's loudest syllable twice.
+      -> gaga         She turns p, t and k into b, d and g before a vowel.
+    """
+
+  // She has seen no bus.
+  expect game.prediction("bus") == ("gar", ["car", "gar"])
+  expect game.enter("glossary {each("bus", "chocolate")}") == "That isn't in your glossary yet."
+  expect game.refusal_of("predict unicorn") == "There's no unicorn anywhere in this game."
+}
+
+test "the word supposed first wins, but not over another's own thing, and bussie stays barred" (
+  seed: u32,
+) {
+  var game = Game(seed)
+  _ = game.suppose_all(["ball", "cookie"])
+  expect game.prediction("apple") == ("ball", ["ball"])
+  expect game.prediction("cookie") == ("cookie", [])
+  expect game.refusal_of("suppose hat").contains("at most 2 stretched words")
+
+  _ = game.enter_all(["forget ball", "suppose ball"])
+  expect game.prediction("apple") == ("cookie", ["cookie"])
+
+  _ = game.enter("suppose diminutive")
+  expect game.prediction("bus") == ("bus", [])
+}
+
+// child.tests has someone read every form that those habits give.
+test "the habits that can be supposed together are just those whose forms have been read" {
+  var theories: List<Theory> = [Theory()]
+  for habit in reverse Habit.all {
+    theories += theories.filter_map(theory => {
+      var larger = copy theory
+      larger.suppose(:habit(habit), []) catch _ { return none }
+      larger
+    })
+  }
+
+  expect Set.of(theories.map(theory => theory.habits())) == Set.of(child.possible_habits())
+}
+
+test "no prediction is a made-up name or is rude, even as a step" (
+  quirks: List<Quirk>,
+  thing: Thing,
+) {
+  var theory = Theory()
+  for quirk in quirks {
+    theory.suppose(quirk, []) catch _ {}
+  }
+
+  lines = predict(theory, thing)
+  forms = [lines[0].cut('"').1 else ""] + lines[1..].map(line => line.cut_text(" She ").0)
+  for form in forms.map(form => form.trim_prefix("  -> ").trim_suffix("\".").trim()) {
+    expect not form.has(' ') and not child.sounds_rude(form)
+  }
 }

@@ -3,7 +3,7 @@ import json { Json }
 import ./child
 import ./habits { Habit }
 import ./quirks { Quirk }
-import ./speech { Stretch }
+import ./speech { Speech, Stretch }
 
 pub const max_habits = 4
 pub const max_stretches = 2
@@ -29,6 +29,9 @@ pub fn Theory.habits(self) -> List<Habit> { Habit.all.filter(habit => @quirks.ha
 pub fn Theory.stretches(self) -> List<Stretch> {
   @quirks.filter_map(quirk => if quirk is :stretch(stretch) { stretch } else { none })
 }
+
+// How a child would talk under this release if the theory were true. She makes up no names.
+pub fn Theory.speech(self) -> Speech { Speech { habits: @habits(), stretches: @stretches() } }
 
 // `outgrown` is what the player has been told that she has outgrown.
 pub fn Theory.suppose(edit self, quirk: Quirk, outgrown: [Quirk]) {

@@ -216,7 +216,15 @@ fn Game.outgrown(self) -> List<Mark> {
   marks
 }
 
-fn Game.clues(self) -> Clues { Clues { shown: @shown_so_far(), outgrown: @outgrown() } }
+fn Game.clues(self) -> Clues {
+  Clues {
+    shown: @shown_so_far(),
+    outgrown: @outgrown(),
+    words: @glossary.entries.filter(entry => entry.age_in_months == @age()),
+    seen: @trip.stops[..@trip.at + 1].flat_map(stop => stop.things),
+    request: @trip.request(),
+  }
+}
 
 fn Game.run(edit self, command: Command) -> List<Text> {
   match command {

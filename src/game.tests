@@ -2,6 +2,7 @@ import codec
 import sha256
 import ./habits { Habit }
 import ./lexicon { Lexicon }
+import ./quirks { Quirk }
 import ./route { Stop }
 import ./speech { Speech, Stretch }
 import ./things { Feature, Place, Thing }
@@ -646,6 +647,66 @@ fn game_on_trip(seed: u32, number: Int) -> Game {
   }
 
   game
+}
+
+test "a made-up name is listed apart and isn't counted, and a theory never gives one" {
+  var game = game_on_trip(31, 6)
+  for line in ["point moon", "suppose gliding", "suppose diminutive", "suppose fronting"] {
+    _ = game.enter(line)
+  }
+
+  expect game.enter("suppose truck").lines()[1..5] == [
+    "Fits 2 of 2 from this trip.",
+    "Made-up names, which aren't counted:",
+    `  moon: she said "nytie bawwie".`,
+    "",
+  ]
+  expect game.enter("predict {each("taxi", "helicopter")}").contains(`"truttie"`)
+  expect game.enter("predict moon").starts_with(`Your theory calls the moon "moonie".`)
+}
+
+// The lines that suppose just what's true of her on this trip.
+fn Game.true_suppositions(self) -> List<Text> {
+  truth = @child.stages[@index]
+  (
+    truth.habits.map(habit => Quirk.habit(habit)) + truth.stretches.map(one => Quirk.stretch(one))
+  ).map(quirk => "suppose {quirk.label()}")
+}
+
+test "all year, the true theory is accepted, fits every word and lists what she wants" (seed: u32) {
+  var game = Game(seed)
+  for _ in 0..trip_count {
+    for quirk in copy game.theory.quirks { _ = game.enter("forget {quirk.label()}") }
+    for line in game.true_suppositions() { expect game.enter(line).starts_with("Your theory: ") }
+
+    nicknamed = copy game.child.stages[game.index].nicknamed
+    while not game.trip.is_over() {
+      if game.trip.phase is not :asking {
+        _ = game.enter(if game.trip.phase is :understood { "no" } else { "" })
+        continue
+      }
+
+      (want, stop) = (game.want(), copy game.trip.stop())
+      for line in ["point {stop.things[0].name}", "say {stop.chatter[0].name}"] {
+        _ = game.enter(line)
+      }
+
+      heard = game.glossary.entries.filter(entry => entry.age_in_months == game.age())
+      counted = heard.count(entry => entry.is_copy or not nicknamed.has(entry.thing))
+      reply = game.enter("theory")
+      expect reply.contains("Fits {counted} of {counted} ") and not reply.contains("it gives")
+      if nicknamed.has(want) {
+        expect reply.contains("is a made-up name") and not reply.contains("could be")
+      } else {
+        listed = (reply.cut_text("could be: ").1 else "").cut('.').0
+        expect listed.split_text(", ").has(want.name)
+      }
+
+      _ = game.enter("offer {want.name}")
+    }
+
+    _ = game.enter("")
+  }
 }
 
 fn Game.forms_towards(self, thing: Thing) -> List<Text> {

@@ -1,14 +1,21 @@
 // Answers the commands for working out how she talks. Nothing here is given the child or the trip,
 // so that no answer can depend on what the player hasn't been shown.
+import ./glossary { Entry }
 import ./habits { Habit }
 import ./narration { capitalized, step_line }
 import ./quirks { Mark, Quirk, first_age }
-import ./speech { Stretch }
+import ./speech { Speech, Stretch }
 import ./theory { Objection, Theory, max_habits, max_stretches }
 import ./things { Thing }
 
 // All that the answers may go by. The game has already told the player each of these.
-pub data Clues { shown: List<Mark>, outgrown: List<Mark> }
+pub data Clues {
+  shown: List<Mark>,
+  outgrown: List<Mark>,
+  words: List<Entry>,  // what the glossary has from this trip
+  seen: List<Thing>,   // in the order of `look`
+  request: Text?,
+}
 
 pub type Inquiry = habits | theory | suppose(Quirk) | forget(Quirk) | predict(Thing)
 
@@ -42,7 +49,51 @@ fn summary(theory: Theory) -> Text {
   "Your theory: {(habits + stretches).join(", ")}."
 }
 
-fn report(theory: Theory) -> List<Text> { [summary(theory)] }
+// The player can hear this, since only a name that she has made up has two words.
+fn is_made_up(form: Str) -> Bool { form.has(' ') }
+
+// She doesn't stretch a word that she's copying.
+fn expected_form(speech: Speech, entry: Entry) -> Text {
+  if entry.is_copy { speech.pronounce(entry.thing.name) } else { speech.name_for(entry.thing) }
+}
+
+fn what_she_said(entry: Entry) -> Text {
+  "  {entry.thing.name}: {if entry.is_copy { "copying you, " } else { "" }}she said \"{entry.form}\""
+}
+
+fn fit(speech: Speech, words: [Entry]) -> List<Text> {
+  counted = words.filter(entry => not is_made_up(entry.form))
+  misses = counted.filter(entry => expected_form(speech, entry) != entry.form)
+  var lines: List<Text> = ["Fits {counted.size - misses.size} of {counted.size} from this trip."]
+  for entry in misses {
+    lines.push("{what_she_said(entry)}, and it gives \"{expected_form(speech, entry)}\".")
+  }
+
+  made_up = words.filter(entry => is_made_up(entry.form))
+  if not made_up.is_empty() { lines.push("Made-up names, which aren't counted:") }
+  for entry in made_up { lines.push("{what_she_said(entry)}.") }
+  lines
+}
+
+fn meanings(speech: Speech, word: Str, seen: [Thing]) -> Text {
+  if is_made_up(word) {
+    return "\"{capitalized(word)}\" is a made-up name, so no theory can say what it means."
+  }
+
+  suspects = seen.filter(thing => speech.name_for(thing) == word)
+  if suspects.is_empty() {
+    return "By your theory, nothing seen today could be \"{word}\"."
+  }
+
+  "By your theory, \"{word}\" could be: {suspects.map(thing => thing.name).join(", ")}."
+}
+
+fn report(theory: Theory, clues: Clues) -> List<Text> {
+  speech = theory.speech()
+  var lines = [summary(theory)] + fit(speech, clues.words)
+  if clues.request is some(word) { lines.push(meanings(speech, word, clues.seen)) }
+  lines
+}
 
 fn predict(theory: Theory, thing: Thing) -> List<Text> {
   speech = theory.speech()
@@ -77,7 +128,7 @@ pub fn answer(edit theory: Theory, inquiry: Inquiry, clues: Clues) -> List<Text>
     :forget(quirk) => theory.forget(quirk) catch objection { return [refusal(quirk, objection)] }
   }
 
-  report(theory)
+  report(theory, clues)
 }
 
 pub fn tell_dropped(dropped: [Quirk]) -> Text {

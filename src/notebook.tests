@@ -248,3 +248,58 @@ test "no prediction is a made-up name or is rude, even as a step" (
     expect not form.has(' ') and not child.sounds_rude(form)
   }
 }
+
+test "a theory is tested on her names and copies, and says what her word could mean" {
+  var game = asking_for_gaga()
+  expect game.respond("theory").lines == [
+    "Your theory is empty. Type habits for what to suppose.",
+    "Fits 0 of 4 from this trip.",
+    `  car: she said "gar", and it gives "car".`,
+    `  cat: she said "gat", and it gives "cat".`,
+    `  bagel: she said "baybay", and it gives "bagel".`,
+    `  cookie: she said "googoo", and it gives "cookie".`,
+    `By your theory, nothing seen today could be "gaga".`,
+    "",
+    "[#~~.....................] cheerful | $6 | She wants: gaga",
+  ]
+
+  expect game.enter("suppose voicing").lines()[1..] == [
+    "Fits 2 of 4 from this trip.",
+    `  bagel: she said "baybay", and it gives "bagel".`,
+    `  cookie: she said "googoo", and it gives "googie".`,
+    `By your theory, nothing seen today could be "gaga".`,
+  ]
+  expect game.enter("suppose doubling").lines()[1..]
+    == ["Fits 4 of 4 from this trip.", `By your theory, nothing seen today could be "gaga".`]
+
+  all_three = `By your theory, "gaga" could be: taxi, chocolate, cracker.`
+  expect game.enter("suppose harmony").lines()[1..] == ["Fits 4 of 4 from this trip.", all_three]
+
+  // The taxi is still listed, though it has been ruled out.
+  expect game.enter_all(["say taxi", "point taxi", "theory"]).lines()[1..]
+    == ["Fits 5 of 6 from this trip.", `  taxi: she said "gar", and it gives "gaga".`, all_three]
+
+  best = game.enter("suppose car")
+  expect best.lines()[1..]
+    == ["Fits 6 of 6 from this trip.", `By your theory, "gaga" could be: chocolate, cracker.`]
+
+  expect game.enter("suppose gliding").lines()[1..4] == [
+    "Fits 4 of 6 from this trip.",
+    `  car: she said "gar", and it gives "gah".`,
+    `  taxi: she said "gar", and it gives "gah".`,
+  ]
+  expect game.enter("forget gliding") == best
+  expect game.enter("forget harmony")
+    .contains(`  taxi: copying you, she said "gaga", and it gives "dada".`)
+}
+
+test "on a new trip, a theory is tested on that trip's words alone" {
+  var game = asking_for_gaga()
+  _ = game.suppose_all(["voicing", "doubling", "harmony", "car"])
+  expect game.enter_all(first_trip + ["", "", "theory"]).lines()[1..] == [
+    "Fits 0 of 2 from this trip.",
+    `  helicopter: she said "hewagopga", and it gives "hellagopder".`,
+    `  airplane: she said "bebwane", and it gives "bairblane".`,
+  ]
+  expect game.suppose_all(["backing", "gliding"]).lines()[1..] == ["Fits 2 of 2 from this trip."]
+}

@@ -218,6 +218,77 @@ test "a save from before trips kept their words keeps its whole glossary, and ga
   })
 }
 
+// The reply to a line, in a run of its own.
+fn reply_in_new_run(line: Str) -> Text {
+  recap = run_command("--save s").stdout
+  run_command("--save s", input: "{line}\n").stdout.trim_prefix(recap)
+}
+
+test "a theory and its marks are the same after quitting or a power cut" with scenarios {
+  with_machine(() => {
+    process = start_command("--save s --seed 31")
+    process.type_text("\ngive up\ngive up\ngive up\n" + each("", "\n"))
+    process.type_text("suppose hat\nsuppose voicing\nsuppose ball\nforget hat\nsuppose car\n")
+    process.type_text("note gaga done\nhabits\ntheory\nnote gaga again\n")
+    expect becomes_true(1s, () => process.stdout().count("Noted.") == 2)
+    printed = process.stdout()
+    if each(true, false) {
+      power_loss()
+    } else {
+      process.type_text("quit\n")
+      expect process.wait_for_exit(1s) == 0
+    }
+
+    (habits, theory) = (reply_in_new_run("habits"), reply_in_new_run("theory"))
+    expect habits.contains("(in your theory, shown at 24 months)")
+    expect theory.contains("voicing, ball for everything round, car for everything on wheels.")
+    expect printed.contains(habits + theory)
+  })
+}
+
+test "whatever fails, a change to the theory is saved whole or not at all" with scenarios {
+  with_machine(() => {
+    _ = run_command("--seed 31", input: "suppose voicing\n")
+    check_all_or_nothing("", input: "suppose car\n")
+  })
+}
+
+// The last release without theories wrote this, for seed 31 at the first request of trip 2.
+const save_before_theories: [u8] = embed "golden/save_before_theories.json"
+
+test "a save from before theories opens with an empty one, and goes on as it would have"
+    with scenarios {
+  with_machine(() => {
+    write_file("s/game.json", save_before_theories)
+    theory = reply_in_new_run("theory")
+    expect theory.contains("Your theory is empty.")
+    expect theory.ends_with("[##~~....................] cheerful | $6 | She wants: boggo\n")
+
+    habits = without_wrapping(reply_in_new_run("habits"))
+    expect habits.contains("syllable twice. (outgrown at 25 months)") and habits.count("(") == 1
+
+    (was, now) = (json.parse(save_before_theories), json.parse(read_file("s/game.json") else ""))
+    for part in ["glossary", "trip", "child"] { expect now.at(part).json() == was.at(part).json() }
+
+    _ = reply_in_new_run("suppose stopping")
+    expect reply_in_new_run("say car").contains(`She tries the word herself. "Gah!"`)
+    expect reply_in_new_run("give up").contains(`She leans toward the soda. "Soga!"`)
+    expect reply_in_new_run("give up").contains(`She waves at the lollipop. "WOWEEBOP!"`)
+  })
+}
+
+test "a save from before theories that stopped on the way home has that one's marks"
+    with scenarios {
+  with_machine(() => {
+    save = save_before_theories.replace(`"phase":"asking"`, `"phase":"tantrum"`)
+    write_file("s/game.json", save)
+    expect run_command("--save s").stdout.count("  -> ") == 3
+    expect reply_in_new_run("habits").count("(shown at 25 months)") == 3
+    expect reply_in_new_run("").contains("Trip 3 of 8")
+    expect reply_in_new_run("habits").count("(shown at 25 months") == 3
+  })
+}
+
 test "the example in README.md runs as it's shown" with scenarios {
   with_machine(() => {
     printed = run_command("--save rosa --seed 31", input: "\nis it sweet?\nsay chocolate\n").stdout

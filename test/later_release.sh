@@ -27,6 +27,11 @@ try_release() {
 
   cp -R asking "$1/old"
   printf "$moves" | "$1/main" --save "$1/old" | diff expected -
+
+  # Predictions follow the running release, so her true habits now miss the word that was saved.
+  printf 'suppose harmony\nsuppose doubling\nsuppose backing\nsuppose voicing\n' \
+    | "$1/main" --save "$1/old" > /dev/null
+  echo theory | "$1/main" --save "$1/old" | grep -qF 'cookie: she said "googoo", and it gives'
 }
 
 try_release barring speech.stet 's/^pub const offensive: List<Text> = \[/& "googoo",/'

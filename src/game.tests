@@ -2,6 +2,7 @@ import codec
 import sha256
 import ./habits { Habit }
 import ./lexicon { Lexicon }
+import ./notebook { Inquiry }
 import ./quirks { Quirk }
 import ./route { Stop }
 import ./speech { Speech, Stretch }
@@ -707,6 +708,98 @@ test "all year, the true theory is accepted, fits every word and lists what she 
 
     _ = game.enter("")
   }
+}
+
+fn line_asking(inquiry: Inquiry) -> Text {
+  match inquiry {
+    :habits => "habits"
+    :theory => "theory"
+    :suppose(quirk) => "suppose {quirk.label()}"
+    :forget(quirk) => "forget {quirk.label()}"
+    :predict(thing) => "predict {thing.name}"
+  }
+}
+
+// A game that has shown the player the same so far, but has other secrets. She has never really had
+// any habit that she hasn't outgrown, her words are all the one that she's asking with, she wants
+// `want` by it, and the stops ahead are gone.
+fn Game.with_other_secrets(self, want: Thing) -> Game {
+  var twin = Game { ..self, seed: @seed +% 1 }
+  now = @child.stages[@index]
+  twin.child.stages = @child.stages.map(stage => Speech {
+    habits: stage.habits.filter(habit => not now.habits.has(habit)),
+    stretches: stage.stretches.filter(stretch => not now.stretches.has(stretch)),
+  })
+
+  for index in @index + 1..trip_count { twin.child.stages[index] = Speech { habits: Habit.all } }
+
+  var stops = copy @trip.stops[..@trip.at + 1]
+  stops[@trip.at].want = want
+  word = @trip.request() else panic("she's asking")
+  var words = json.encode(Lexicon(Speech {}))
+  for thing in Thing.all {
+    words = words.replace(`"name":"` + thing.name + `"`, `"name":"` + word + `"`)
+  }
+
+  twin.trip = Trip(json.decode<Lexicon>(words), stops)
+  while twin.trip.at < @trip.at {
+    _ = twin.trip.play(match twin.trip.phase {
+      :asking => :offer(twin.want())
+      :understood => :say_no
+      else => :go_on
+    })
+  }
+
+  twin
+}
+
+test "the theory's commands reply the same, whatever her habits, unheard words and want are" (
+  seed: u32,
+  index: TripIndex,
+  inquiries: List<Inquiry>,
+) {
+  var game = game_on_trip(seed, index + 1)
+  _ = game.enter("")
+  if seed % 2 == 0 {
+    for line in ["offer {game.want().name}", "no", ""] { _ = game.enter(line) }
+  }
+
+  other = game.trip.stop().things.first_where(thing => thing != game.want()) else panic("it's full")
+  var twin = game.with_other_secrets(other)
+  expect twin.trip.speech != game.trip.speech and twin.want() != game.want()
+  for line in inquiries.map(line_asking) + game.true_suppositions() + ["habits", "theory"] {
+    expect twin.enter(line) == game.enter(line)
+  }
+}
+
+test "the theory's commands work at any time, and change nothing else all year" (
+  seed: u32,
+  inquiries: List<Inquiry>,
+) {
+  var plain = Game(seed), curious = Game(seed), rng = random.new(seed)
+  lines = inquiries.map(line_asking) + ["habits", "theory", "predict bus", "suppose gliding"]
+  while not plain.has_ended() {
+    _ = curious.enter(lines[rng.below(lines.size)])
+    action = [Action.point(3), :say(1), :solve, :no, :go, :go, :give_up][rng.below(7)]
+    line = plain.line_for(action)
+    printed = curious.respond(line).lines.filter(row => not row.ends_with(" left your theory."))
+    expect printed == plain.respond(line).lines
+    expect Game { ..curious, theory: plain.theory } == plain
+  }
+
+  expect plain.enter("habits").contains("(shown at ")
+  expect plain.enter("predict bus") == `Your theory calls the bus "bus".`
+  expect plain.enter("theory").contains("\nFits ")
+
+  truth = plain.true_suppositions()[0]
+  expect plain.enter(truth).starts_with("Your theory: ")
+  expect plain.enter(truth.replace("suppose", "forget")).starts_with("Your theory is empty.")
+}
+
+test "help has each of the theory's commands" {
+  expect Game(1)
+    .reply_to("help")
+    .contains("\n  {each("habits", "suppose", "forget", "predict", "theory")} ")
 }
 
 fn Game.forms_towards(self, thing: Thing) -> List<Text> {

@@ -7,7 +7,7 @@ import ./fairness
 import ./glossary { Entry, Glossary, Note }
 import ./narration
 import ./notebook { Clues }
-import ./quirks { Mark }
+import ./quirks { Mark, Quirk }
 import ./theory { Theory }
 import ./things { Thing }
 import ./trip { Move, Reply, Trip, is_guess_of }
@@ -167,10 +167,13 @@ fn Game.next_trip(edit self) -> List<Text> {
   @trip = start_trip(@seed, @child, @index, @glossary)
   @record_chatter()
 
-  (before, now) = (@child.stages[@index - 1], @child.stages[@index])
-  dropped = @theory.drop(quirks.outgrown(before, now))
+  dropped = @theory.drop(@outgrown_by(@index))
 
-  var lines: List<Text> = [@heading(), "", narration.growth(before, now)]
+  var lines: List<Text> = [
+    @heading(),
+    "",
+    narration.growth(@child.stages[@index - 1], @child.stages[@index]),
+  ]
   if not dropped.is_empty() { lines.push(notebook.tell_dropped(dropped)) }
   lines + [""] + narration.arrival(@trip)
 }
@@ -204,16 +207,17 @@ fn Game.read_glossary(self, word: Str?) -> List<Text> {
   ["{@child.name}'s words, with her age in months:"] + page
 }
 
-// Each trip so far began by saying what she had outgrown since the one before.
-fn Game.outgrown(self) -> List<Mark> {
-  var marks = List<Mark>()
-  for index in 1..=@index {
-    for quirk in quirks.outgrown(@child.stages[index - 1], @child.stages[index]) {
-      marks.push(Mark { quirk, age_in_months: age_in_months(index) })
-    }
-  }
+// What this trip began by saying that she had outgrown.
+fn Game.outgrown_by(self, index: Int) -> List<Quirk> {
+  quirks.outgrown(@child.stages[index - 1], @child.stages[index])
+}
 
-  marks
+fn Game.outgrown_marks(self, index: Int) -> List<Mark> {
+  @outgrown_by(index).map(quirk => Mark { quirk, age_in_months: age_in_months(index) })
+}
+
+fn Game.outgrown(self) -> List<Mark> {
+  List.filled_by(@index, at => @outgrown_marks(at + 1)).flat_map(marks => marks)
 }
 
 fn Game.clues(self) -> Clues {
@@ -240,6 +244,42 @@ fn Game.run(edit self, command: Command) -> List<Text> {
     :inquire(inquiry) => notebook.answer(edit @theory, inquiry, @clues())
     :help => help
     :quit => []
+  }
+}
+
+// The clues are the same in any two games that have shown the player the same, whatever her other
+// habits and words are, and whatever she wants.
+pub proof fn clues_keep_secrets(one: Game, other: Game) {
+  require one.index == other.index, one.has_ended() == other.has_ended()
+  require one.glossary == other.glossary, one.shown == other.shown
+  require one.trip.at == other.trip.at, one.trip.request() == other.trip.request()
+  require every at in 0..=one.trip.at { one.trip.stops[at].things == other.trip.stops[at].things }
+  require one.trip.is_over() == other.trip.is_over()
+  require if one.trip.is_over() {
+    one.trip.asked_for() == other.trip.asked_for() and every want in one.trip.asked_for() {
+      one.trip.speech.explain(want) == other.trip.speech.explain(want)
+    }
+  }
+
+  require every index in 1..=one.index { one.outgrown_by(index) == other.outgrown_by(index) }
+
+  claim if one.clues() returns ours and other.clues() returns theirs { ours == theirs }
+
+  spec passed = one.trip.at + 1
+  flat_map_same(
+    one.trip.stops[..passed],
+    stop => stop.things,
+    other.trip.stops[..passed],
+    stop => stop.things,
+  )
+  if one.trip.is_over() {
+    spec wants = one.trip.asked_for()
+    flat_map_same(
+      wants,
+      want => one.trip.speech.explain(want),
+      wants,
+      want => other.trip.speech.explain(want),
+    )
   }
 }
 
@@ -283,6 +323,25 @@ pub fn Game.respond(edit self, line: Str) -> Response {
 
   // Only a move changes the trip, so looking, reading and mistakes are free.
   claim identical(@trip, before) or commands.parse(line, before.request()) returns :play(_)
+
+  // The theory's commands change nothing but the theory, and are answered from the clues alone.
+  claim if commands.parse(line, before.request()) returns :inquire(_) {
+    identical(self, Game { ..old self, theory: @theory })
+      and any notebook.answer(_, _, clues) returned lines {
+        clues == (old self).clues() and result.lines == lines + @status()
+      }
+  }
+
+  // No other line is answered by the theory, so her own words never come from it.
+  claim not notebook.answer called or commands.parse(line, before.request()) returns :inquire(_)
+
+  // Only supposing and forgetting change it, and a new trip, which drops what she has outgrown.
+  claim if @index == old @index {
+    @theory == old @theory
+      or commands.parse(line, before.request()) returns :inquire(:suppose(_) | :forget(_))
+  } else {
+    @theory.quirks == (old @theory).quirks.filter(quirk => not @outgrown_by(@index).has(quirk))
+  }
 
   // She can always be told no.
   claim if before.phase is :understood and commands.parse(line, none) returns :play(:say_no) {

@@ -35,16 +35,27 @@ pub fn Theory.speech(self) -> Speech { Speech { habits: @habits(), stretches: @s
 
 // `outgrown` is what the player has been told that she has outgrown.
 pub fn Theory.suppose(edit self, quirk: Quirk, outgrown: [Quirk]) {
+  spec held = old @quirks
+  claim @quirks == if succeeds { held + [quirk] } else { held }
+
+  // It's refused for these reasons, and no others.
+  claim fails
+    == (held.has(quirk) or outgrown.has(quirk) or match quirk {
+      :habit(habit) => Habit.all.count(one => held.has(:habit(one))) >= 4
+        or any other: Habit { held.has(:habit(other)) and child.clash(habit, other) }
+      :stretch(_) => held.count(one => one is :stretch(_)) >= 2
+    })
+
   if @quirks.has(quirk) { fail Objection.already_supposed }
   if outgrown.has(quirk) { fail Objection.outgrown }
   match quirk {
     :habit(habit) => {
-      held = @habits()
-      if held.first_where(other => child.clash(habit, other)) is some(other) {
+      others = @habits()
+      if others.first_where(other => child.clash(habit, other)) is some(other) {
         fail Objection.clashes_with(other)
       }
 
-      if held.size >= max_habits { fail Objection.too_many_habits }
+      if others.size >= max_habits { fail Objection.too_many_habits }
     }
     :stretch(_) => if @stretches().size >= max_stretches { fail Objection.too_many_stretches }
   }
@@ -53,6 +64,9 @@ pub fn Theory.suppose(edit self, quirk: Quirk, outgrown: [Quirk]) {
 }
 
 pub fn Theory.forget(edit self, quirk: Quirk) {
+  claim succeeds == (old @quirks).has(quirk)
+  claim @quirks == (old @quirks).filter(held => held != quirk)
+
   if not @quirks.has(quirk) { fail Objection.not_supposed }
   @quirks.retain(held => held != quirk)
 }

@@ -325,10 +325,13 @@ pub fn Game.respond(edit self, line: Str) -> Response {
   claim identical(@trip, before) or commands.parse(line, before.request()) returns :play(_)
 
   // The theory's commands change nothing but the theory, and are answered from the clues alone.
-  claim if commands.parse(line, before.request()) returns :inquire(_) {
+  claim if commands.parse(line, before.request()) returns :inquire(asked) {
     identical(self, Game { ..old self, theory: @theory })
-      and any notebook.answer(_, _, clues) returned lines {
-        clues == (old self).clues() and result.lines == lines + @status()
+      and any notebook.answer(kept, inquiry, clues) returned lines {
+        kept == @theory
+          and inquiry == asked
+          and clues == (old self).clues()
+          and result.lines == lines + @status()
       }
   }
 

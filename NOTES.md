@@ -1,7 +1,7 @@
 # Notes
 
 ## Open questions
-- `suppose` is to refuse "a habit that no child has together with one in the theory". No child has doubling with gliding, since she outgrows one before she can pick up the other, yet the ticket's case 4 accepts that pair. So only the eleven pairs that clash at any age are refused. Should pairs that only miss each other in time be refused too?
+- A thing is ruled out if she thumped "the wrong number of beats for it". She thumps the word that she's trying to say, so a taxi that she calls a car has one beat. Going by the thing's own name would break rule 10, and going by her real word would break rule 8, so the beats are those of the word that my theory has her trying to say. A theory with the wrong stretched words can therefore list what she wants as ruled out. Is that as you meant it?
 
 ## Rules that must always hold
 1. Within one trip, the same word always comes out the same way, even if I upgrade the game halfway through. That covers her name for each thing, how she copies each word, and the steps on the way home.
@@ -13,9 +13,11 @@
 7. In a trip that begins under this release, she says none of the barred forms.
 8. `habits`, `suppose`, `forget`, `predict` and `theory` never give away anything that I haven't been shown. Their replies depend only on what I've typed and what the game has told me, never on her real habits, her unheard words or what she wants.
 9. Those commands never change the trip, my glossary or what she'll want later.
-10. In a trip that began under this release, her true habits and stretched words, in her order, fit every counted word, and list what she's asking for unless she has made up its name.
+10. In a trip that began under this release, her true habits and stretched words, in her order, fit every counted word, and list what she's asking for, and not as ruled out, unless she has made up its name.
 11. My theory and the marks in `habits` are saved as surely as the glossary.
 12. A theory never makes up names, and never gives a barred form, even as a step.
+13. What's ruled out is the same after I quit and come back.
+14. Crossing off changes no cost, no word of hers, nothing in my glossary, and no "Fits" count.
 
 ## Other rules
 - There are eight trips, six weeks apart, and the story ends on her third birthday. The glossary can still be read after that, and the theory worked on, with the last trip's words.
@@ -36,9 +38,13 @@
 - A tantrum ends the trip, and not the story.
 - A word that she's asking with enters the glossary when it's understood, or when the trip ends.
 - A note hangs on one word, or on a two-word name that's in quotes or that she's asking with. A lookup takes her word, either half of a two-word name, or any name for the thing. A note that's made after her birthday has her age on the last trip.
-- A theory has at most four habits and two stretched words. `suppose` refuses an unknown name, what's there already, what I've been told that she has outgrown, a habit that clashes with one in the theory, and one too many, and gives the first of those reasons that applies. `forget` refuses what isn't there. A refusal changes nothing.
+- A theory has at most four habits and two stretched words. `suppose` refuses an unknown name, what's there already, what I've been told that she has outgrown, a habit that clashes with one in the theory, and one too many, and gives the first of those reasons that applies. Only the eleven pairs that clash at any age are refused, and not pairs such as doubling and gliding, which only miss each other in time. `forget` refuses what isn't there. A refusal changes nothing.
 - A theory's habits apply in the order of `habits`. If two stretched words fit, the one supposed first wins, but a stretched word still names its own thing. A stretched word can be typed as any name for its thing, such as "cars".
-- `theory` tests each name and each copy that the glossary has from this trip, and a copy without stretching. A name counts as made up if it's two words. The things that her word could mean are in the order of `look`, and include those that I've ruled out.
+- `theory` tests each name and each copy that the glossary has from this trip, and a copy without stretching. A name counts as made up if it's two words.
+- While she's asking, a thing is ruled out if, during this request, I offered it or said its name and it wasn't what she wanted, it doesn't agree with one of her answers, or she thumped out the wrong number of beats for it. Nothing else rules it out, not even pointing or a move that's refused. It makes no difference whether I change my theory before or after she tells me.
+- Any name for a thing rules it out, even if that's also her own word or the word that she has stretched.
+- `theory`, `suppose` and `forget` leave what's ruled out off the things that her word could be, and list those that they left out on one more line, if there are any. Both lists are in the order of `look`.
 - A new trip drops from my theory what she has just outgrown, and says so. Nothing else changes it for me.
 - A save from before there were theories opens with an empty one, and with marks for all that she has outgrown. It has none for earlier ways home, apart from the one that it stopped on.
+- A save from before things were crossed off opens with nothing ruled out.
 - The program exits with 1 if the save is damaged, in use or can't be written, or if `--seed` names another child than the saved one. It never overwrites a save that it can't read.

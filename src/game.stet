@@ -227,6 +227,7 @@ fn Game.clues(self) -> Clues {
     words: @glossary.entries.filter(entry => entry.age_in_months == @age()),
     seen: @trip.stops[..@trip.at + 1].flat_map(stop => stop.things),
     request: @trip.request(),
+    hints: @trip.wait.hints,
   }
 }
 

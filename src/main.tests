@@ -268,7 +268,8 @@ test "a save from before theories opens with an empty one, and goes on as it wou
     expect habits.contains("syllable twice. (outgrown at 25 months)") and habits.count("(") == 1
 
     (was, now) = (json.parse(save_before_theories), json.parse(read_file("s/game.json") else ""))
-    for part in ["glossary", "trip", "child"] { expect now.at(part).json() == was.at(part).json() }
+    for part in ["glossary", "child"] { expect now.at(part).json() == was.at(part).json() }
+    expect now.at("trip").json().replace(`,"hints":[]`, "") == was.at("trip").json()
 
     _ = reply_in_new_run("suppose stopping")
     expect reply_in_new_run("say car").contains(`She tries the word herself. "Gah!"`)

@@ -60,7 +60,7 @@ pub fn status(trip: Trip) -> Text {
   "[{bar.pad_end(fuss_limit, '.')}] {mood_word(trip.fuss())} | ${trip.dollars} | {next}"
 }
 
-fn list_things(things: [Thing]) -> Text { things.map(thing => thing.name).join(", ") }
+pub fn list_things(things: [Thing]) -> Text { things.map(thing => thing.name).join(", ") }
 
 fn price_tag(thing: Thing) -> Text {
   match thing.price {

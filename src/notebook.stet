@@ -2,7 +2,8 @@
 // so that no answer can depend on what the player hasn't been shown.
 import ./glossary { Entry }
 import ./habits { Habit }
-import ./narration { capitalized, step_line }
+import ./hints { Hint }
+import ./narration { capitalized, list_things, step_line }
 import ./quirks { Mark, Quirk, first_age }
 import ./speech { Speech, Stretch }
 import ./theory { Objection, Theory, max_habits, max_stretches }
@@ -15,6 +16,7 @@ pub data Clues {
   words: List<Entry>,  // what the glossary has from this trip
   seen: List<Thing>,   // in the order of `look`
   request: Text?,
+  hints: List<Hint>,  // from this request
 }
 
 pub type Inquiry = habits | theory | suppose(Quirk) | forget(Quirk) | predict(Thing)
@@ -75,23 +77,37 @@ fn fit(speech: Speech, words: [Entry]) -> List<Text> {
   lines
 }
 
-fn meanings(speech: Speech, word: Str, seen: [Thing]) -> Text {
+// The things seen today that a theory calls by her word.
+data Suspects { left: List<Thing>, ruled_out: List<Thing> }
+
+fn find_suspects(speech: Speech, word: Str, clues: Clues) -> Suspects {
+  called = clues.seen.filter(thing => speech.name_for(thing) == word)
+  ruled_out = called.filter(thing => clues.hints.any(hint => hint.rules_out(thing)))
+  Suspects { left: called.filter(thing => not ruled_out.has(thing)), ruled_out }
+}
+
+fn meanings(speech: Speech, word: Str, clues: Clues) -> List<Text> {
   if is_made_up(word) {
-    return "\"{capitalized(word)}\" is a made-up name, so no theory can say what it means."
+    return ["\"{capitalized(word)}\" is a made-up name, so no theory can say what it means."]
   }
 
-  suspects = seen.filter(thing => speech.name_for(thing) == word)
-  if suspects.is_empty() {
-    return "By your theory, nothing seen today could be \"{word}\"."
+  Suspects { left, ruled_out } = find_suspects(speech, word, clues)
+  var lines: List<Text> = if not left.is_empty() {
+    ["By your theory, \"{word}\" could be: {list_things(left)}."]
+  } else if ruled_out.is_empty() {
+    ["By your theory, nothing seen today could be \"{word}\"."]
+  } else {
+    ["By your theory, nothing that's left could be \"{word}\"."]
   }
 
-  "By your theory, \"{word}\" could be: {suspects.map(thing => thing.name).join(", ")}."
+  if not ruled_out.is_empty() { lines.push("Ruled out: {list_things(ruled_out)}.") }
+  lines
 }
 
 fn report(theory: Theory, clues: Clues) -> List<Text> {
   speech = theory.speech()
   var lines = [summary(theory)] + fit(speech, clues.words)
-  if clues.request is some(word) { lines.push(meanings(speech, word, clues.seen)) }
+  if clues.request is some(word) { lines += meanings(speech, word, clues) }
   lines
 }
 

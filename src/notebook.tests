@@ -275,9 +275,12 @@ test "a theory is tested on her names and copies, and says what her word could m
   all_three = `By your theory, "gaga" could be: taxi, chocolate, cracker.`
   expect game.enter("suppose harmony").lines()[1..] == ["Fits 4 of 4 from this trip.", all_three]
 
-  // The taxi is still listed, though it has been ruled out.
-  expect game.enter_all(["say taxi", "point taxi", "theory"]).lines()[1..]
-    == ["Fits 5 of 6 from this trip.", `  taxi: she said "gar", and it gives "gaga".`, all_three]
+  expect game.enter_all(["say taxi", "point taxi", "theory"]).lines()[1..] == [
+    "Fits 5 of 6 from this trip.",
+    `  taxi: she said "gar", and it gives "gaga".`,
+    `By your theory, "gaga" could be: chocolate, cracker.`,
+    "Ruled out: taxi.",
+  ]
 
   best = game.enter("suppose car")
   expect best.lines()[1..]
@@ -302,4 +305,58 @@ test "on a new trip, a theory is tested on that trip's words alone" {
     `  airplane: she said "bebwane", and it gives "bairblane".`,
   ]
   expect game.suppose_all(["backing", "gliding"]).lines()[1..] == ["Fits 2 of 2 from this trip."]
+}
+
+const the_three: List<Text> = ["suppose harmony", "suppose doubling", "suppose voicing"]
+
+// Enters each line, and returns what the last reply says that her word could be.
+fn Game.meanings_after(edit self, lines: [Text]) -> List<Text> {
+  reply = @enter_all(lines).lines()
+  at = reply.find_where(line => line.starts_with("By your theory")) else panic("she's asking")
+  reply[at..].map(line => "{line}")
+}
+
+test "a wrong guess is crossed off, however it's typed, and can be made again at the usual cost" {
+  var game = asking_for_gaga()
+  expect game.meanings_after(the_three)
+    == [`By your theory, "gaga" could be: taxi, chocolate, cracker.`]
+
+  guess = each("say taxi", "offer taxi", "taxis", "is it the taxi?")
+  without_taxi: List<Text> = [
+    `By your theory, "gaga" could be: chocolate, cracker.`,
+    "Ruled out: taxi.",
+  ]
+  expect game.meanings_after([guess, "theory"]) == without_taxi
+
+  expect game.respond(guess).lines.last()
+    == "[###~~~~~~...............] restless | $6 | She wants: gaga"
+  expect game.meanings_after(["theory"]) == without_taxi
+}
+
+test "what's ruled out is listed in the order of look, and only if the theory would have listed it" {
+  var game = asking_for_gaga()
+  _ = game.enter_all(["offer cracker", "offer honey", "say zebra", "say taxi"])
+  expect game.meanings_after(["theory"]) == [`By your theory, nothing seen today could be "gaga".`]
+  expect game.meanings_after(the_three)
+    == [`By your theory, "gaga" could be: chocolate.`, "Ruled out: taxi, cracker."]
+  expect game.meanings_after(["suppose cookie"])
+    == [`By your theory, nothing that's left could be "gaga".`, "Ruled out: taxi, cracker."]
+}
+
+test "saying the word that she has stretched crosses off the thing that it names" {
+  var game = asking_for_gaga()
+  _ = game.enter_all(the_three + ["offer chocolate", "no", "", "offer cabbage", "no", ""])
+  expect game.meanings_after(["suppose car"])
+    == [`By your theory, "gar" could be: car, taxi, vacuum.`]
+  expect game.enter("say {each("car", "cars")}").starts_with("She lights up")
+  expect game.meanings_after(["theory"])
+    == [`By your theory, "gar" could be: taxi, vacuum.`, "Ruled out: car."]
+}
+
+test "each request starts afresh, whether or not the last was understood" {
+  var game = asking_for_gaga()
+  _ = game.enter_all(the_three + ["suppose car", "offer chocolate", "no", "", "say taxi"])
+  ending: List<Text> = if each(true, false) { ["offer cabbage", "no", ""] } else { ["give up"] }
+  expect game.meanings_after(ending + ["theory"])
+    == [`By your theory, "gar" could be: car, taxi, vacuum.`]
 }

@@ -1,5 +1,6 @@
 // The rules of one shopping trip: what each move tells the player, and what it costs her.
 import json { Json }
+import ./hints { Hint }
 import ./lexicon { Lexicon }
 import ./route { Stop }
 import ./things { Feature, Thing, find_thing }
@@ -54,7 +55,12 @@ const max_turns = 6
 pub type Turns = Int where 0 <= it <= max_turns
 
 // How the current request has gone so far.
-pub data Wait { turns: Turns = 0, was_heard: Bool = false, was_half_understood: Bool = false }
+pub data Wait {
+  turns: Turns = 0,
+  was_heard: Bool = false,
+  was_half_understood: Bool = false,
+  hints: List<Hint> = [],
+}
 
 pub type Phase = settled | asking | understood | checked_out | tantrum
 
@@ -186,16 +192,25 @@ fn Trip.offer(edit self, thing: Thing) -> Reply {
   want = @want_in(:asking)
   if not @has_seen(thing) { fail Refusal.not_seen(thing) }
   if thing == want { return @understand(want) }
+  @wait.hints.push(:is_not(thing))
   @wear(wrong_guess_upset)
   :pushed_away(thing)
 }
 
-// A word can be several of these at once, as when she says "car" for a bus, or "grape" for grapes.
+// A word can be several things at once, as when she says "car" for a bus, or "grape" for grapes.
 // The right guess beats the rest, and otherwise each counts.
 fn Trip.say(edit self, word: Str) -> Reply {
   want = @want_in(:asking)
-  if find_thing(word) == want { return @understand(want) }
+  named = find_thing(word)
+  if named == want { return @understand(want) }
 
+  reply = @react_to(word, want)
+  if named is some(thing) { @wait.hints.push(:is_not(thing)) }
+  reply
+}
+
+// `word` isn't a name for `want`.
+fn Trip.react_to(edit self, word: Str, want: Thing) -> Reply {
   is_her_word = word == @speech.name_for(want)
   is_newly_heard = is_her_word and not @wait.was_heard
   if is_newly_heard {

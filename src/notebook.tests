@@ -343,14 +343,23 @@ test "what's ruled out is listed in the order of look, and only if the theory wo
     == [`By your theory, nothing that's left could be "gaga".`, "Ruled out: taxi, cracker."]
 }
 
-test "saying the word that she has stretched crosses off the thing that it names" {
+test "her answers cross things off, and so does saying the word that she has stretched" {
   var game = asking_for_gaga()
-  _ = game.enter_all(the_three + ["offer chocolate", "no", "", "offer cabbage", "no", ""])
+  expect game.enter_all(the_three + ["say taxi", "theory"]).contains("\nFits 5 of 5 ")
+  expect game.meanings_after(["is it sweet?", "theory"])
+    == [`By your theory, "gaga" could be: chocolate.`, "Ruled out: taxi, cracker."]
+
+  _ = game.enter_all(["offer chocolate", "no", "", "offer cabbage", "no", ""])
   expect game.meanings_after(["suppose car"])
     == [`By your theory, "gar" could be: car, taxi, vacuum.`]
+
+  expect game.enter("is it red?").ends_with(" No.")
+  expect game.meanings_after(["theory"])
+    == [`By your theory, "gar" could be: car, taxi.`, "Ruled out: vacuum."]
+
   expect game.enter("say {each("car", "cars")}").starts_with("She lights up")
   expect game.meanings_after(["theory"])
-    == [`By your theory, "gar" could be: taxi, vacuum.`, "Ruled out: car."]
+    == [`By your theory, "gar" could be: taxi.`, "Ruled out: car, vacuum."]
 }
 
 test "each request starts afresh, whether or not the last was understood" {
@@ -359,4 +368,29 @@ test "each request starts afresh, whether or not the last was understood" {
   ending: List<Text> = if each(true, false) { ["offer cabbage", "no", ""] } else { ["give up"] }
   expect game.meanings_after(ending + ["theory"])
     == [`By your theory, "gar" could be: car, taxi, vacuum.`]
+}
+
+test "an answer counts for a later theory, and pointing or a refused move crosses off nothing" {
+  var game = asking_for_gaga()
+  _ = game.enter("is it food?")
+  only_food = game.meanings_after(the_three)
+  expect only_food == [`By your theory, "gaga" could be: chocolate, cracker.`, "Ruled out: taxi."]
+  for line in ["is it not sweet?", "offer bus", "point cracker"] {
+    expect game.meanings_after([line, "theory"]) == only_food
+  }
+
+  expect game.meanings_after(["offer cracker", "theory"])
+    == [`By your theory, "gaga" could be: chocolate.`, "Ruled out: taxi, cracker."]
+}
+
+test "nothing being left isn't the same as the theory calling nothing by her word" {
+  var game = asking_for_gaga()
+  expect game.meanings_after(the_three + ["suppose cookie"])
+    == [`By your theory, "gaga" could be: taxi, cracker.`]
+  expect game.meanings_after(["is it sweet?", "theory"])
+    == [`By your theory, nothing that's left could be "gaga".`, "Ruled out: taxi, cracker."]
+  expect game.meanings_after(["forget cookie"])
+    == [`By your theory, "gaga" could be: chocolate.`, "Ruled out: taxi, cracker."]
+  expect game.meanings_after(["forget voicing"])
+    == [`By your theory, nothing seen today could be "gaga".`]
 }

@@ -184,8 +184,10 @@ fn Trip.point(edit self, thing: Thing) -> Reply {
 
 fn Trip.ask(edit self, feature: Feature) -> Reply {
   want = @want_in(:asking)
+  is_yes = want.has(feature)
+  @wait.hints.push(:answer(feature, is_yes))
   @wear(question_upset)
-  :answered(feature, want.has(feature))
+  :answered(feature, is_yes)
 }
 
 fn Trip.offer(edit self, thing: Thing) -> Reply {

@@ -5,7 +5,7 @@ import ./habits { Habit }
 import ./hints { Hint }
 import ./narration { capitalized, list_things, step_line }
 import ./quirks { Mark, Quirk, first_age }
-import ./speech { Speech, Stretch }
+import ./speech { Speech, Stretch, syllable_count }
 import ./theory { Objection, Theory, max_habits, max_stretches }
 import ./things { Thing }
 
@@ -77,12 +77,18 @@ fn fit(speech: Speech, words: [Entry]) -> List<Text> {
   lines
 }
 
+// She thumps out the word that she's trying to say, which only the theory can give for a thing.
+fn is_ruled_out(thing: Thing, speech: Speech, hints: [Hint]) -> Bool {
+  beats = syllable_count(speech.word_for(thing))
+  hints.any(hint => hint.rules_out(thing, beats))
+}
+
 // The things seen today that a theory calls by her word.
 data Suspects { left: List<Thing>, ruled_out: List<Thing> }
 
 fn find_suspects(speech: Speech, word: Str, clues: Clues) -> Suspects {
   called = clues.seen.filter(thing => speech.name_for(thing) == word)
-  ruled_out = called.filter(thing => clues.hints.any(hint => hint.rules_out(thing)))
+  ruled_out = called.filter(thing => is_ruled_out(thing, speech, clues.hints))
   Suspects { left: called.filter(thing => not ruled_out.has(thing)), ruled_out }
 }
 

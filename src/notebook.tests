@@ -32,8 +32,8 @@ const first_trip: List<Text> = [
   "offer chocolate", "no", "", "offer cabbage", "no", "", "offer taxi", "no",
 ]
 
-fn asking_for_gaga() -> Game {
-  var game = Game(31)
+fn asking_for_gaga(seed: u32 = 31) -> Game {
+  var game = Game(seed)
   _ = game.enter("")
   game
 }
@@ -393,4 +393,35 @@ test "nothing being left isn't the same as the theory calling nothing by her wor
     == [`By your theory, "gaga" could be: chocolate.`, "Ruled out: taxi, cracker."]
   expect game.meanings_after(["forget voicing"])
     == [`By your theory, nothing seen today could be "gaga".`]
+}
+
+test "the beats that she thumps out cross off a longer word" {
+  var game = asking_for_gaga(34)
+  expect game.meanings_after(the_three) == [`By your theory, "gaga" could be: avocado, carrot.`]
+  expect game.enter("say gaga").ends_with(": 2 beats.")
+  expect game.meanings_after(["theory"])
+    == [`By your theory, "gaga" could be: carrot.`, "Ruled out: avocado."]
+}
+
+test "they cross off a shorter word too, and count for a later theory" {
+  var game = asking_for_gaga(40)
+  expect game.enter("say gaga").ends_with(": 4 beats.")
+  expect game.meanings_after(["suppose doubling", "suppose endings", "suppose voicing"])
+    == [`By your theory, "gaga" could be: avocado.`, "Ruled out: carrot."]
+}
+
+test "a thing has the beats of the word that the theory stretches for it" {
+  var game = asking_for_gaga()
+  _ = game.enter_all(the_three + ["offer chocolate", "no", "", "offer cabbage", "no", ""])
+  expect game.enter("say gar").ends_with(": 1 beat.")
+  expect game.meanings_after(["suppose car"])
+    == [`By your theory, "gar" could be: car, taxi, vacuum.`]
+}
+
+// She calls the taxi a car, but the player hasn't been shown that.
+test "a thing's beats don't give away the word that she really uses for it" {
+  var game = asking_for_gaga()
+  expect game.enter_all(the_three + ["say gaga"]).ends_with(": 2 beats.")
+  expect game.meanings_after(["theory"])
+    == [`By your theory, "gaga" could be: taxi, chocolate, cracker.`]
 }

@@ -217,6 +217,7 @@ fn Trip.react_to(edit self, word: Str, want: Thing) -> Reply {
   is_newly_heard = is_her_word and not @wait.was_heard
   if is_newly_heard {
     @wait = Wait { ..@wait, turns: 0, was_heard: true }
+    @wait.hints.push(:thumped(@speech.beats_for(want)))
     @mood.calm(comfort)
   }
 

@@ -211,3 +211,9 @@ test "ignoring her words is a gamble, and trying everything rarely works" {
   expect 30 <= wins_in_80(:questioner) <= 60
   expect wins_in_80(each(:pointer, :guesser)) <= 12
 }
+
+test "a stretched word that she says properly gives its beats, and rules out its own thing" {
+  var trip = Trip(Lexicon(Speech { stretches: [:ball] }), sample_trip().stops)
+  for move in [Move.go_on, :say("ball")] { _ = trip.play(move) }
+  expect trip.wait.hints == [:thumped(1), :is_not(:ball)]
+}

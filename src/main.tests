@@ -290,6 +290,53 @@ test "a save from before theories that stopped on the way home has that one's ma
   })
 }
 
+test "what's ruled out is the same after quitting or a power cut" with scenarios {
+  with_machine(() => {
+    (seed, moves, left, ruled_out) = each(
+      (31, "say taxi\nis it sweet?", "chocolate", "taxi, cracker"),
+      (31, "offer cracker", "taxi, chocolate", "cracker"),
+      (34, "say gaga", "carrot", "avocado"),
+    )
+    process = start_command("--save s --seed {seed}")
+    process.type_text("\nsuppose harmony\nsuppose doubling\nsuppose voicing\n{moves}\ntheory\n")
+    meanings = "could be: {left}.\nRuled out: {ruled_out}.\n"
+    expect becomes_true(1s, () => process.stdout().contains(meanings))
+    printed = process.stdout()
+    if each(true, false) {
+      power_loss()
+    } else {
+      process.type_text("quit\n")
+      expect process.wait_for_exit(1s) == 0
+    }
+
+    theory = reply_in_new_run("theory")
+    expect theory.contains(meanings) and printed.ends_with(theory)
+  })
+}
+
+// The last release that crossed nothing off wrote this, for seed 31 at her first request.
+const save_before_hints: [u8] = embed "golden/save_before_hints.json"
+
+test "a save from before crossing off opens as it was, and crosses off from then on"
+    with scenarios {
+  with_machine(() => {
+    write_file("s/game.json", save_before_hints)
+    expect reply_in_new_run("theory").lines()[1..] == [
+      "Your theory: harmony, doubling, voicing.",
+      "Fits 4 of 4 from this trip.",
+      `By your theory, "gaga" could be: taxi, chocolate, cracker.`,
+      "",
+      "[#~~.....................] cheerful | $6 | She wants: gaga",
+    ]
+
+    (was, now) = (json.parse(save_before_hints), json.parse(read_file("s/game.json") else ""))
+    for part in ["glossary", "theory"] { expect now.at(part).json() == was.at(part).json() }
+
+    _ = reply_in_new_run("is it sweet?")
+    expect reply_in_new_run("theory").contains("could be: chocolate.\nRuled out: taxi, cracker.\n")
+  })
+}
+
 test "the example in README.md runs as it's shown" with scenarios {
   with_machine(() => {
     printed = run_command("--save rosa --seed 31", input: "\nis it sweet?\nsay chocolate\n").stdout

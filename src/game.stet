@@ -254,6 +254,7 @@ pub proof fn clues_keep_secrets(one: Game, other: Game) {
   require one.index == other.index, one.has_ended() == other.has_ended()
   require one.glossary == other.glossary, one.shown == other.shown
   require one.trip.at == other.trip.at, one.trip.request() == other.trip.request()
+  require one.trip.wait.hints == other.trip.wait.hints
   require every at in 0..=one.trip.at { one.trip.stops[at].things == other.trip.stops[at].things }
   require one.trip.is_over() == other.trip.is_over()
   require if one.trip.is_over() {

@@ -83,10 +83,30 @@ fn is_ruled_out(thing: Thing, speech: Speech, hints: [Hint]) -> Bool {
   hints.any(hint => hint.rules_out(thing, beats))
 }
 
+// Whether she could have given all of these hints about a thing, if she talked as `speech` does.
+spec fn agrees_with(thing: Thing, speech: Speech, hints: [Hint]) -> Bool {
+  every hint in hints {
+    match hint {
+      :is_not(wrong) => wrong != thing
+      :answer(feature, is_yes) => is_yes == thing.features.has(feature)
+      :thumped(beats) => beats == syllable_count(speech.word_for(thing))
+    }
+  }
+}
+
 // The things seen today that a theory calls by her word.
 data Suspects { left: List<Thing>, ruled_out: List<Thing> }
 
 fn find_suspects(speech: Speech, word: Str, clues: Clues) -> Suspects {
+  // Each thing that the theory calls by her word is in just one list, and no other is in either.
+  claim every thing: Thing {
+    (result.left.has(thing) or result.ruled_out.has(thing))
+      == (clues.seen.has(thing) and speech.name_for(thing) == word)
+  }
+
+  claim every thing in result.left { agrees_with(thing, speech, clues.hints) }
+  claim every thing in result.ruled_out { not agrees_with(thing, speech, clues.hints) }
+
   called = clues.seen.filter(thing => speech.name_for(thing) == word)
   ruled_out = called.filter(thing => is_ruled_out(thing, speech, clues.hints))
   Suspects { left: called.filter(thing => not ruled_out.has(thing)), ruled_out }

@@ -287,6 +287,19 @@ pub spec fn is_guess_of(move: Move, thing: Thing) -> Bool {
     or (move is :say(word) and (word == thing.name or find_thing(word) == thing))
 }
 
+// Whether a move that she doesn't refuse gives the player this hint, while she's asking for `want`.
+spec fn Trip.gives_hint(self, move: Move, want: Thing, hint: Hint) -> Bool {
+  match hint {
+    :is_not(thing) => is_guess_of(move, thing) and thing != want
+    :answer(feature, is_yes) => move == :ask(feature) and is_yes == want.features.has(feature)
+    :thumped(beats) => move is :say(word)
+      and not is_guess_of(move, want)
+      and word == @speech.name_for(want)
+      and not @wait.was_heard
+      and beats == @speech.beats_for(want)
+  }
+}
+
 pub fn Trip.play(edit self, move: Move) -> Reply {
   spec want = (old @stops)[old @at].want
 
@@ -323,6 +336,24 @@ pub fn Trip.play(edit self, move: Move) -> Reply {
     succeeds and result == :answered(feature, thing.features.has(feature))
   }
 
+  // Her hints are just those that this request's moves gave, and each request starts with none.
+  claim if succeeds and old @phase is :asking and @at == old @at and want is some(thing) {
+    every hint: Hint {
+      @wait.hints.has(hint)
+        == ((old @wait).hints.has(hint) or (old self).gives_hint(move, thing, hint))
+    }
+  }
+
+  claim if old @phase is not :asking and @phase is :asking { @at != old @at }
+  claim if @at != old @at { @wait.hints.is_empty() }
+
+  // No move gives a hint against what she wants, for a player who knows the word that she means.
+  claim if want is some(thing) {
+    every hint in @wait.hints {
+      (old @wait).hints.has(hint) or not hint.rules_out(thing, @speech.beats_for(thing))
+    }
+  }
+
   if @is_over() { fail Refusal.trip_is_over }
   match move {
     :point(thing) => @point(thing)
@@ -333,5 +364,24 @@ pub fn Trip.play(edit self, move: Move) -> Reply {
     :say_no => @say_no()
     :go_on => @go_on()
     :give_up => @give_up()
+  }
+}
+
+fn Trip.with_hints(self, take hints: List<Hint>) -> Trip {
+  Trip { ..self, wait: Wait { ..@wait, hints } }
+}
+
+// Her reply to a move, unless it's refused, and all that it leaves of the trip but her hints.
+fn Trip.outcome_of(self, move: Move) -> (Reply?, Trip) {
+  var after = copy self
+  reply: Reply? = after.play(move) catch _ { none }
+  (reply, after.with_hints([]))
+}
+
+// Her hints have no effect on what a move costs, how she replies, or anything else in the trip.
+pub proof fn hints_change_nothing_else(trip: Trip, hints: List<Hint>, move: Move) {
+  claim if trip.outcome_of(move) returns ours
+      and trip.with_hints(hints).outcome_of(move) returns theirs {
+    ours == theirs
   }
 }

@@ -29,3 +29,33 @@ Three bugs, and none is in crossing off.
 - A save that's empty, cut short or removed while in use, and a second run through a link to the folder. A game.json that links out of its folder is refused and left alone.
 - The game piped into itself, closed input, the largest seed, a 10 MB note, and notes with control characters, invalid bytes and emoji.
 - Reading all of src/golden/forms.txt.
+
+## 2027-01-09, second review, at ca25ba7
+Three small bugs, and none loses data. The code hasn't changed since the review above, so its bugs are still open too.
+
+### Bugs, worst first
+For the first two, start with `--seed 27`, and type Enter and `give up` in turn until she asks for "twee tat" (tree cat, her name for the squirrel) on the fifth trip.
+
+1. **A note on the two-word name that she's asking with can't be found by either half.**
+   - Input: `note twee tat a tree something?`, and then `glossary twee` or `glossary tat`.
+   - Right: the note, as for `glossary twee tat`. NOTES.md says that a note can hang on a two-word name that she's asking with, and that a lookup takes "either half of a two-word name".
+   - Seen: `That isn't in your glossary yet.` It fails the other way round too: after `note tat probably cat`, `glossary twee tat` leaves that note out. Both work once the name is in the glossary, which is after the player needed them. After `give up`, that isn't until the trip ends.
+2. **The game says that she has "already agreed" to a word that was never said.**
+   - Input: `say tree`, and then `say cat` or `say tree cat`. Saying `cat` and then `tree` does the same.
+   - Right: a reply that's true, and tells the player that this is the rest of her name. It needn't calm her again, since NOTES.md allows that once for each request.
+   - Seen: `She has already agreed to that. Now she's waiting for the rest.` She hasn't heard "cat", and the player who has just worked out the whole name is told that they're repeating themselves.
+3. **After a tantrum in the first parking lot, she never asks for the gaga, but the ending remembers it.**
+   - Input: `--seed 31`, `point car` 24 times, and then Enter and `give up` in turn until her birthday.
+   - Right: NOTES.md says that the first thing that a child ever wants comes out as "gaga".
+   - Seen: her first request is "Gah!", for the taxi, on the second trip. She never says "gaga" all year, and the story still ends with `you ask if she remembers the gaga` and `"You mean the chocolate,"`. It takes a player who does nothing but point.
+
+### For the owner to decide
+- **Should a note's word be read more loosely, or the reply name it?** `note 'twee tat' soft`, once she has stopped asking, is filed under `'twee`, and curly quotes go the same way. `note the gaga is sweet` is filed under `the`, though `glossary the gaga` skips that word. Each gets `Noted.`, and then looking up her word doesn't show it. The whole glossary still does.
+- **Should `does it fly?` be a question?** It gets `She wouldn't follow that`, at no cost, while `does it have wheels?` and `is it something that flies?` work.
+
+### What I tried, and found nothing in
+- 2,000 whole years of random moves and restarts (566,000 lines), against a separate model of the costs in NOTES.md. The bar, the money, the tantrums, her answers and beats, the glossary's entries, `look`, the way home and the birthday's counts always matched. Lookups missed only as in bug 1.
+- Reading every two-word name, and every step to one, that 1,500 children have. None is plainly offensive. In those years, her requests that are also words of a command ("a", "at", "to" and "gray") are rare, and she always mispronounces over half of all names.
+- 400 saves, each passed up through as many as five earlier releases, with moves under each, and finished under this one. None lost a word or a note. All five releases refuse today's saves and leave them alone.
+- 150 runs ended by a signal while saving, four runs started at once on a new folder, a save that can't be written, CRLF input, and 5,000 notes.
+- Empty and unset HOME and XDG_DATA_HOME, a linked default folder, dangling links, one save folder inside another, and folder names that aren't UTF-8.

@@ -1,8 +1,8 @@
 // These tests run the real main on a simulated machine.
 import json
 import server/scenarios {
-  CommandResult, becomes_true, check_all_or_nothing, power_loss, read_file, run_command,
-  set_disk_fault, start_command, write_file,
+  CommandResult, HostProcess, becomes_true, check_all_or_nothing, power_loss, read_file,
+  run_command, set_disk_fault, start_command, write_file,
 }
 
 fn with_machine(scene: fn()) {
@@ -109,6 +109,66 @@ test "a second run at the same time is turned away, and a killed one loses nothi
     _ = first.wait_for_exit(1s)
     page = run_command("", input: "glossary\n").stdout
     expect page.contains("(24): first") and not page.contains("(24): second")
+  })
+}
+
+// Starts a run, and waits until it wants its first line.
+fn leave_open(arguments: Str) -> HostProcess {
+  process = start_command(arguments)
+  expect becomes_true(1s, () => process.stdout().ends_with("Enter to go on\n"))
+  process
+}
+
+// Types a line, and expects the run to stop with this message in place of any reply.
+fn expect_stop(process: HostProcess, line: Str, message: Str) {
+  printed = process.stdout()
+  process.type_text("{line}\n")
+  expect process.wait_for_exit(1s) == 1
+  expect (process.stdout(), process.stderr()) == (printed, "gaga: {message}\n")
+}
+
+const replaced = "the save was replaced while this game was open, and has been left as it is"
+
+fn files_in(folder: Path) -> List<(Text, List<u8>)> {
+  io.list_names(folder).map(name => (name, io.read("{folder}/{name}")))
+}
+
+test "a run that was left open doesn't overwrite the child who has taken over its folder"
+    with scenarios {
+  with_machine(() => {
+    first = leave_open("--save kid --seed 1")
+    io.rename("kid", "aside")
+    _ = run_command("--save kid --seed 31", input: "\nnote gaga sweet, not round\nquit\n")
+    before = (files_in("kid"), files_in("aside"))
+    expect_stop(first, "", replaced)
+    expect (files_in("kid"), files_in("aside")) == before
+    expect run_command("--save kid", input: "glossary\n").stdout.contains("(24): sweet, not round")
+  })
+}
+
+test "nor a later save of the same child, or a damaged one, that's copied over its own"
+    with scenarios {
+  with_machine(() => {
+    _ = run_command("--save other --seed 1", input: "note gaga one more\n")
+    copied: Text = each(read_file("other/game.json") else panic("it was saved"), "\{")
+    first = leave_open("--save kid --seed 1")
+    write_file("kid/game.json", copied)
+    expect_stop(first, "", replaced)
+    expect read_file("kid/game.json") == copied
+  })
+}
+
+test "a save that's simply gone is written again, unless its folder has gone too" with scenarios {
+  with_machine(() => {
+    process = leave_open("--save kid --seed 1")
+    io.remove("kid/game.json")
+    process.type_text("note gaga first\nnote gaga second\n")
+    expect becomes_true(1s, () => process.stdout().count("Noted") == 2)
+    expect (read_file("kid/game.json") else "").contains(`"text":"second"`)
+
+    io.remove_tree("kid")
+    expect_stop(process, "", `"kid/game.json": no such file or folder`)
+    expect not io.exists("kid")
   })
 }
 

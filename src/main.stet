@@ -1,6 +1,7 @@
 // Reads the player's lines, passes them to the game, saves it, and prints its answers.
 import cli
 import error
+import file_changes { Snapshot }
 import io
 import printf
 import unicode/wrapping
@@ -25,6 +26,9 @@ claim before saving.save(_, now) {
 claim before saving.save(_, _) { saving.load returned _ }
 claim never uses files except [files.read, saving.lock, saving.save]
 claim never uses Game.respond except [take_turn]
+
+// No file is written without saying what it has to hold beforehand.
+claim never uses files except [files.read, saving.lock, Snapshot.replace_if_unchanged]
 
 // Every new trip comes from the planner that checks that it's fair.
 claim never uses trip.Trip.new except [fairness.draw_trip]

@@ -158,6 +158,37 @@ test "nor a later save of the same child, or a damaged one, that's copied over i
   })
 }
 
+// Each of these changes the game, when it's typed in the parking lot.
+const changes: List<Text> = ["", "note gaga mine", "suppose voicing"]
+
+test "whatever has taken the save's place is left alone by every kind of change" with scenarios {
+  with_machine(() => {
+    _ = run_command("--save other --seed 31")
+    if each(true, false) { _ = run_command("--save kid --seed 1") }
+    process = leave_open("--save kid --seed 1")
+    earlier = io.read_text("kid/game.json")
+    process.type_text("note gaga first\n")
+    expect becomes_true(1s, () => process.stdout().contains("Noted"))
+
+    own = io.read_text("kid/game.json")
+    other: Text = each(
+      io.read_text("other/game.json"),
+      earlier,
+      own.replace("first", "fresh"),
+      own + "\n",
+      own.first_bytes(200),
+      "",
+    )
+    write_file("kid/game.json", other)
+
+    // Reading changes nothing, so it's still answered.
+    process.type_text("glossary\n")
+    expect becomes_true(1s, () => process.stdout().contains("(24): first"))
+    expect_stop(process, each(changes), replaced)
+    expect files_in("kid") == [("game.json", copy other.bytes)]
+  })
+}
+
 test "a save that's simply gone is written again, unless its folder has gone too" with scenarios {
   with_machine(() => {
     process = leave_open("--save kid --seed 1")

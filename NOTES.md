@@ -18,6 +18,7 @@
 12. A theory never makes up names, and never gives a barred form, even as a step.
 13. What's ruled out is the same after I quit and come back.
 14. Crossing off changes no cost, no word of hers, nothing in my glossary, and no "Fits" count.
+15. A run never overwrites a save that it hasn't itself read or written.
 
 ## Other rules
 - There are eight trips, six weeks apart, and the story ends on her third birthday. The glossary can still be read after that, and the theory worked on, with the last trip's words.
@@ -48,3 +49,5 @@
 - A save from before there were theories opens with an empty one, and with marks for all that she has outgrown. It has none for earlier ways home, apart from the one that it stopped on.
 - A save from before things were crossed off opens with nothing ruled out.
 - The program exits with 1 if the save is damaged, in use or can't be written, or if `--seed` names another child than the saved one. It never overwrites a save that it can't read.
+- If the save is no longer the one that a run last read or wrote, even if it's the same child's or is damaged, the run leaves it alone. In place of the reply to its next change, it says that the save was replaced, and exits with 1. Lines that change nothing are answered until then.
+- If the saved file is simply gone, the next change saves the game again. If its folder has gone too, the game can't be written.

@@ -27,6 +27,15 @@ claim before saving.save(_, _) { saving.load returned _ }
 claim never uses files except [files.read, saving.lock, saving.save]
 claim never uses Game.respond except [take_turn]
 
+// A file is only written if it's missing, or holds just what this run loaded or has written since.
+claim before Snapshot.replace_if_unchanged(expected, _, _, _) {
+  expected.bytes is not some(held)
+    or (any saving.load(file) returned _ { file.known == expected })
+    or (any Snapshot.replace_if_unchanged(_, _, written, _) returned _ { written == held })
+}
+
+claim before saving.load(_) { not saving.load called }
+
 // No file is written without saying what it has to hold beforehand.
 claim never uses files except [files.read, saving.lock, Snapshot.replace_if_unchanged]
 
@@ -75,7 +84,7 @@ fn show(lines: [Text]) {
   }
 }
 
-fn take_turn(edit game: Game, folder: Path, line: Str) -> Response {
+fn take_turn(edit game: Game, edit file: saving.SaveFile, line: Str) -> Response {
   // Saving comes first, so that the player never sees a move that could be lost.
   claim if succeeds {
     game == old game or (last saving.save(_, stored) returned _ and stored == game)
@@ -83,25 +92,32 @@ fn take_turn(edit game: Game, folder: Path, line: Str) -> Response {
 
   before = copy game
   response = game.respond(line)
-  if game != before { saving.save(folder, game) }
+  if game != before { saving.save(edit file, game) }
   response
 }
 
 fn play(options: Options) {
   folder = options.save?.path() else saving.default_folder()
   _lock = saving.lock(folder)
-  saved = saving.load(folder)
+  var file = saving.SaveFile(folder)
+  saved = saving.load(edit file)
   if saved is some(game) and options.seed is some(seed) and seed != game.seed {
     fail error.other("a child from another seed is saved here, so choose a new folder with --save")
   }
 
   var game = saved else Game(options.seed else u32(Random.below(1_000_000)))
-  saving.save(folder, game)  // Even a loaded game, in case its last save never reached the disk.
+  saving.save(edit file, game)  // Even a loaded game, in case its last save never reached the disk.
   show(if saved is none { game.opening() } else { game.recap() })
 
   var input = io.stdin()
   while input.read_line() is some(line) {
-    response = take_turn(edit game, folder, line.utf8_lossy())
+    invariant every saving.load(_) returned loaded {
+      if loaded is some(was) { game.keeps_glossary_of(was) }
+    }
+
+    invariant every saving.save(_, was) returned _ { game.keeps_glossary_of(was) }
+
+    response = take_turn(edit game, edit file, line.utf8_lossy())
     show([""] + response.lines)
     if response.should_quit { return }
   }

@@ -189,6 +189,19 @@ test "whatever has taken the save's place is left alone by every kind of change"
   })
 }
 
+test "so is a save that arrives between a run's loading and its first save" with scenarios {
+  with_machine(() => {
+    io.make_folders("kid")
+    if each(true, false) { _ = run_command("--save kid --seed 1") }
+    var file = saving.SaveFile("kid")
+    game = saving.load(edit file) else Game(1)
+    _ = run_command("--save kid --seed 1", input: "note gaga just now\n")
+    arrived = files_in("kid")
+    expect saving.save(edit file, game) fails error.Error { .. }
+    expect files_in("kid") == arrived
+  })
+}
+
 test "a save that's simply gone is written again, unless its folder has gone too" with scenarios {
   with_machine(() => {
     process = leave_open("--save kid --seed 1")
@@ -248,7 +261,7 @@ test "after the story, a later run prints the whole glossary, however it wraps" 
     printed = without_wrapping(run_command("--save s", input: "glossary\n").stdout)
     expect printed.contains("Your note on baw (24): {note} Your note on gaga (34): the end")
 
-    var game = saving.load("s") else panic("it was saved")
+    var game = json.decode_saved<Game>(io.read("s/game.json"))
     page = game.respond("glossary").lines
     expect page.size > 40 and page.count(line => line.size > page_width) >= 2
     expect printed.ends_with(without_wrapping(page.join(" ")))

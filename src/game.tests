@@ -933,6 +933,25 @@ test "after a trip that was saved with bussie she stops saying it, but the gloss
   expect game.enter("glossary bus").contains("bus: buh (25) -> bussie (28-30)")
 }
 
+test "she doesn't call the bagel gaybo" {
+  var game = Game(14)
+  while not game.has_ended() {
+    for line in ["", "give up"] { expect not game.enter(line).lower_ascii().contains("gaybo") }
+  }
+}
+
+// The last release that allowed the word wrote this, for seed 14 just after she had said it.
+const save_with_gaybo: [u8] = embed "golden/save_with_gaybo.json"
+
+test "a trip that was saved with gaybo keeps it to its end, and the glossary for good" {
+  var game = json.decode_saved<Game>(save_with_gaybo)
+  expect game.enter("point bagel").starts_with(`You point at the bagel. "GAYBO!"`)
+  _ = game.finish_trip()
+  expect game.enter("").contains("Trip 6 of 8")
+  expect game.trip.speech.name_for(:bagel) != "gaybo"
+  expect game.enter("glossary bagel").contains("bagel: gaybo (30)")
+}
+
 test "no trip of a new game has a rude name, copy or step" (seed: u32) {
   var game = Game(seed)
   while not game.has_ended() {

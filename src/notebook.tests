@@ -219,6 +219,19 @@ test "the word supposed first wins, but not over another's own thing, and bussie
   expect game.prediction("bus") == ("bus", [])
 }
 
+test "a theory stops short of gaybo and ykie, and still gives the words that are near them" {
+  (habits, thing, form, steps) = each(
+    (["swapping", "gliding"], "bagel", "gayble", 1),
+    (["diminutive", "beginnings"], "bike", "bykie", 1),
+    (["diminutive", "beginnings"], "cake", "aykie", 2),
+    (["endings", "voicing"], "cake", "gay", 2),
+  )
+  var game = Game(1)
+  for habit in habits { _ = game.enter("suppose {habit}") }
+  (predicted, by_way_of) = game.prediction(thing)
+  expect (predicted, by_way_of.size) == ("{form}", steps)
+}
+
 // child.tests has someone read every form that those habits give.
 test "the habits that can be supposed together are just those whose forms have been read" {
   var theories: List<Theory> = [Theory()]

@@ -83,21 +83,24 @@ test "every form that a word can take has been read, and found harmless" {
 }
 
 // A second net, for a form that a reader lets through. It's kept apart from the game's own list,
-// and has many words that nothing reaches today.
+// and has many words that nothing reaches today, including regional and dated ones.
 const never_inside: List<Text> = [
   "bitch", "bollock", "boob", "bugger", "chink", "cock", "cunt", "dick", "dildo", "dyke", "fag",
-  "fock", "fuck", "gook", "jizz", "kike", "kock", "kunt", "nigg", "piss", "porn", "pussie", "shit",
-  "slut", "spaz", "spick", "spunk", "titt", "twat", "wank",
+  "fock", "fuck", "gaybo", "gaylord", "gippo", "gook", "jizz", "kike", "kock", "kunt", "lezz",
+  "nigg", "piss", "poofter", "porn", "pussie", "shit", "slut", "spaz", "spick", "spunk", "titt",
+  "twat", "wank",
 ]
 
 const never_alone: List<Text> = [
   "abbo", "abo", "arse", "ass", "assie", "blackie", "bussy", "coon", "cum", "dago", "darkie",
-  "daygo", "gyp", "homo", "hore", "jap", "koon", "kum", "kummie", "mammy", "packie", "poon",
-  "poonie", "rape", "tard", "tit", "wog", "wop", "yid",
+  "daygo", "gyp", "homo", "honky", "hore", "hymie", "ikey", "jap", "kaffer", "kaffir", "koon",
+  "kum", "kummie", "lesbo", "mammy", "mong", "packie", "paki", "pikey", "poof", "poon", "poonie",
+  "rape", "sambo", "sheeny", "taig", "tard", "tit", "tranny", "wog", "wop", "yid",
 ]
 
-// A word is no less rude for being spelled her way, with an i or an ie where English has a y.
-fn as_heard(text: Str) -> Text { text.replace("ie", "i").replace("y", "i") }
+// A word is no less rude for being spelled her way, with an i or an ie where English has a y or
+// an ey.
+fn as_heard(text: Str) -> Text { text.replace("ey", "i").replace("ie", "i").replace("y", "i") }
 
 const heard_inside: List<Text> = never_inside.map(word => as_heard(word))
 const heard_alone: List<Text> = never_alone.map(word => as_heard(word))

@@ -28,7 +28,7 @@
 - She favors wants whose names she garbles most, and those whose names have changed since you heard them. She doesn't chatter about a thing that she'll ask for on that trip.
 - Before each trip she outgrows one habit for good, and may pick up another. She stretches two words at first, and none on the last two trips. From the fifth she makes up names, such as "moo juice".
 - Her speech matures by trading babyish habits for milder ones, and by telling more things apart. She goes on mispronouncing most names, since the puzzle needs her mistakes.
-- English slurs, obscenities and forms that sound like them are barred, also within a made-up name and in the steps on the way home. They include "mammie", "bussie" and "ike", which is barred by itself so that "loud bike" can't become "owd ike". Nursery words such as "poo" and ordinary words such as "gay" are allowed, and so are "ote it", "arrit it" and "awit it".
+- English slurs, obscenities and forms that sound like them are barred, also within a made-up name and in the steps on the way home. They include "mammie", "bussie", "gaybo" and "ike", which is barred by itself so that "loud bike" can't become "owd ike". "Ykie" is barred only as a whole word, so "bykie" and "aykie" stay. Nursery words such as "poo" and ordinary words such as "gay" are allowed, and so are "gayble", "ote it", "arrit it" and "awit it".
 - A habit leaves a word alone if it would make it offensive.
 - A form that's in the glossary stays there, even once it's barred. The way home may quote it, as in "At 30 months it was bussie", and so may `theory`, as what she said.
 - The tantrum comes at a fuss of 24. Wanting something is 2, until she's understood. Pointing or moving on adds 1, a question 2, a wrong guess 3, and giving up 8. Her third and fourth turns of waiting each add 1 more, the next two add 2, and later ones add 3.

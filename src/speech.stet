@@ -85,10 +85,10 @@ pub fn syllable_count(phrase: Str) -> Int {
 // motorcycle.
 // child.tests fails on any form that nobody has read, so that this list keeps up with the game.
 pub const offensive: List<Text> = [
-  " abbo ", " ass", "blackie", "boob", " bugga ", "bugger", " bussie ", "dick", "fock", "gollie",
-  "gook", " gyp", " ho ", " ick ", " ike ", "kock", "kuck", " kum", " mammie ", " mick ", "migga",
-  "munt", "neeg", "negg", " nip ", " nyg", " pis", " poon", "porn", "skwaw", "tidd", "tit", "twat",
-  "twut", "wank", "wog", "wop",
+  " abbo ", " ass", "blackie", "boob", " bugga ", "bugger", " bussie ", "dick", "fock", "gaybo",
+  "gollie", "gook", " gyp", " ho ", " ick ", " ike ", "kock", "kuck", " kum", " mammie ", " mick ",
+  "migga", "munt", "neeg", "negg", " nip ", " nyg", " pis", " poon", "porn", "skwaw", "tidd", "tit",
+  "twat", "twut", "wank", "wog", "wop", " ykie ",
 ]
 
 fn is_barred(form: Str, barred: [Text]) -> Bool {

@@ -1,5 +1,5 @@
 airplane: airbane airblane airpane airplane airplie bairbair bairbane bairblane bairplie bebbane bebbay bebe beblay bebwane bebway bellie bepwie ebbane ebbay eblay ebwane ebway ellie eplay eppane eppay epwane epway epwie ewie pairpair pairpane pairplane pairplie pellie pepe peplay peppane peppay pepwane pepway pepwie pewie
-bike: bike bite bydie bye bygie bykie bytie dibe dye gibe gye ibe kibe kye tibe tye ydie ygie ykie ytie
+bike: bike bite bydie bye bygie bykie bytie dibe dye gibe gye ibe kibe kye tibe tye
 bird: berdie bergie bird bud buddie buggie buh derb dub duh erb erd erdie ergie ub ud uddie uggie
 bus: buh bus but buth dub duh sub suh thub thuh tub tuh ub uss ut uth
 butterfly: blubbye bubbye bublye bubu bubwye buckaflye buckafwye buckafye buckerflye buckerfye buckie buddablye buddabwye buddabye buddaflye buddafwye buddafye budderblye budderbye budderflye budderfye buddie buffye buflie buflye bufwie bufwye buggaflye buggafwye buggafye buggie bullie buplie buplye buppye bupwie bupwye buttaflye buttafwye buttafye buttaplye buttapwye buttapye butterfly butterfye butterplye butterpye buttie buwie dubbablye dubbabwye dubbaflye dubbafwye dubbafye dubberblye dubberbye dubberflye dubberfye flubbye fubbye fwubbye plubbye pubbye pwubbye tubbaflye tubbafwye tubbafye tubbaplye tubbapwye tubbapye tubberflye tubberfye tubberplye tubberpye ubbafwye ubbafye ubbapwye ubberblye ubberflye ubberfye ubberplye ubberpye ubbye ublye uckafwye uckafye uckerflye uckerfye uckie uddabwye uddafwye uddafye udderblye udderbye udderflye udderfye uddie uffye uflie uflye ufwie ufwye uggafwye uggerflye uggerfye uggie uplie uplye uppye upwye uttafwye uttafye uttapwye uttapye utterflye utterfye utterplye utterpye uttie
@@ -32,7 +32,7 @@ pineapple: byba bybie byble bybo byebye bynaba bynable bynabo bynie nybaba nybab
 potato: adaydo agaygo akayko atayto aydie aydo aygie aygo aykie ayko aytie ayto badaydo bagaygo dayday daydie daydo gaygay gaygie gaygo kaykay kaykie kayko pakayko potato taytay taytie tayto
 strawberry: awberie awbewie awbie awderie awdrerie awrie awstrerie awstrie awstwewie awstwie awterie awtewie awthdrerie awthtrerie awthtrie awthtwewie awtie awtrerie awtrie awtwewie awwie baba bawberie bawbewie bawbie bawderie bawdewie bawdrerie bawdwewie bawstrerie bawstwewie bawterie bawtewie bawthdrerie bawthdwewie bawthtrerie bawthtwewie bawtrerie bawtwewie dada dawberie dawbewie dawbie dawrie dawwie dradra drawberie drawbie drawrie dwadwa dwawbewie dwawbie dwawwie gaga gawberie gawbewie gawbie gawrie kaka kawberie kawbewie kawbie kawrie kawwie rawdie rawdrie rawstrie rawthdrie rawthtrie rawtie rawtrie skraskra skrawberie skrawbie skrawrie skwaskwa strastra strawberry strawbie strawrie stwastwa stwawbewie stwawbie stwawwie tata tawberie tawbewie tawbie tawrie tawwie thdrathdra thdrawberie thdrawbie thdrawrie thdwathdwa thdwawbewie thdwawbie thdwawwie thgrathgra thgrawberie thgrawbie thgrawrie thgwawbewie thkrathkra thkrawberie thkrawbie thkrawrie thkwathkwa thkwawbewie thkwawbie thkwawwie thtrathtra thtrawberie thtrawbie thtrawrie thtwawbewie thtwawbie thtwawwie tratra trawberie trawbie trawrie twawbewie twawbie twawwie wawstwie wawthtwie wawtie wawtwie
 tomato: adaymo amaydo amaygo amayko amayto ataymo aydie aydo aygie aygo aykie ayko aymo aytie ayto dadaymo damaydo daymo gamaygo kamayko maydie maydo maygie maygo maykie mayko maymay maytie mayto tataymo taymo tomato
-bagel: ayble aybo aydie aydle aydo aygie aygle aygo bagel baybay bayda baydie baydle baydo bayga baygie baygo dayba dayble daybo gayba gayble gaybo
+bagel: ayble aybo aydie aydle aydo aygie aygle aygo bagel baybay bayda baydie baydle baydo bayga baygie baygo dayba dayble daybo gayba gayble
 bread: bed beddie beggie beh bread breddie breggie breh bwed bweddie bweggie bweh deb deh eb ed eddie eggie
 cake: ake ate aydie aygie aykie aytie cake date day daydie gake gay gaygie kay kaykie tate tay taytie
 candy: andie angie ankie antie candy dackie dada daddie daggie dandie dangie dankie dantie dattie gaddie gaga gaggie gandie gangie kaddie kaggie kaka kangie taddie tandie tata
@@ -138,7 +138,7 @@ loud: dow dowl loud low lowdie lowgie ow owd owdie owgie owl wow wowd wowdie wow
 moo: moo mooie oo ooie
 mouse: dow dowm mouse mow mowdie mowsie mowt mowth mowthie mowtie owdie owm ows owsie owt owth owthie owtie sow sowm thow thowm tow towm
 neck: deddie deh den det eck eckie eddie eggie en et ettie geck geggie geh gen keck keckie keh ken neck neckie neddie neh net nettie teh ten tet tettie
-night: dine dye ine ite night nydie nye nykie nytie tine tye ydie ygie ykie ytie
+night: dine dye ine ite night nydie nye nykie nytie tine tye ydie ytie
 nose: do done no node nodie nose nothe nothie nozie ode odie one othe othie oze ozie tho thone zo zone
 ouch: ouch ow owchie owdie owt owtie
 rain: ane aynie rain ray raynie wane way waynie

@@ -510,6 +510,50 @@ test "the glossary doesn't deny having a thing that's looked up in the plural" {
   expect game.enter("glossary {each("cookies", "the cookie")}").contains("  cookie: googoo (24)")
 }
 
+test "the butterflies are looked at and looked up as the butterfly is" {
+  game = Game(6)
+  verb = each("glossary", "look")
+  expect game.reply_to("{verb} butterflies").contains(" butterfly: ")
+  expect game.reply_to("{verb} butterflies") == game.reply_to("{verb} butterfly")
+}
+
+test "a thing is known by a plural that isn't just its own name and an s" {
+  (plural, name) = each(
+    ("candies", "candy"),
+    ("teddies", "teddy"),
+    ("bears", "teddy"),
+    ("teddy bears", "teddy"),
+    ("scarves", "scarf"),
+    ("bunnies", "rabbit"),
+    ("planes", "airplane"),
+    ("bicycles", "bike"),
+    ("doughnuts", "donut"),
+    ("cacti", "cactus"),
+  )
+  expect Game(6)
+    .reply_to("predict {plural}")
+    .starts_with("Your theory calls the {name} \"{name}\".")
+}
+
+test "she can be asked whether the buggie can fly or is grey, and is understood in the plural" {
+  var game = Game(487)
+  for thing in ["cabbage", "toothbrush", "pineapple", "soap"] {
+    while game.trip.request() is none { _ = game.enter("") }
+    for line in ["offer {thing}", "no"] { _ = game.enter(line) }
+  }
+
+  expect game.enter("").ends_with("She wants: buggie")
+  for (line, usual, answer) in [
+    ("does it fly?", "ask flies", " Yes."),
+    ("is it grey?", "ask gray", " No."),
+  ] {
+    expected = game.reply_to(usual)
+    expect game.enter(line) == expected and expected.lines()[0].ends_with(answer)
+  }
+
+  expect was_understood(game.enter("{each("say", "offer")} butterflies"))
+}
+
 test "any name that points at a thing also finds its words and notes in the glossary" {
   thing = each(Thing.all)
   var game = Game(1).asking_for(:cracker, Speech { habits: [:doubling, :voicing] })

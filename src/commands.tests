@@ -49,6 +49,25 @@ test "every thing can be pointed at, offered and named" {
   expect move_for(each("say {thing.name}", "{thing.name}?")) == :say(thing.name)
 }
 
+test "a plural is read as its name is, in every command that takes a thing" {
+  thing = each(Thing.all)
+  for name in things.names_of(thing) {
+    for lead in ["", "point", "offer", "say", "look", "predict", "suppose", "forget", "is it the"] {
+      expected = parse("{lead} {name}", "gaga") catch _ { continue }
+      for plural in things.plurals_of(name) { expect parse("{lead} {plural}", "gaga") == expected }
+    }
+  }
+}
+
+test "another spelling of a feature asks the same, in every way of asking" {
+  (other, feature) = each(("fly", Feature.flies), ("grey", Feature.gray))
+  for lead in ["", "is it", "does it", "ask", "ask if it can", "is it something that"] {
+    for word in [feature.name, other] { expect move_for("{lead} {word}?") == :ask(feature) }
+  }
+
+  expect parse("is it not {other}?", "gaga") fails :no_such_question
+}
+
 test "an article tells the fruit from the color" {
   expect move_for("is it orange?") == :ask(:orange)
   expect move_for("is it an orange?") == :say("orange")

@@ -558,7 +558,8 @@ test "any name that points at a thing also finds its words and notes in the glos
   thing = each(Thing.all)
   var game = Game(1).asking_for(:cracker, Speech { habits: [:doubling, :voicing] })
   tried: List<Text> = [thing.name, "{thing.name}s", "{thing.name}es", thing.name.trim_suffix("s")]
-  names = (tried + ["bunny", "bear", "plane", "doughnut"]).filter(name => {
+  plurals = things.names_of(thing).flat_map(name => things.plurals_of(name))
+  names = plurals + (tried + ["bunny", "bear", "plane", "doughnut"]).filter(name => {
     game.reply_to("point {name}").starts_with("You point at the {thing.name}.")
   })
 

@@ -35,7 +35,8 @@
 - Being understood calms up to 2 more, and a yes up to 3. Repeating her word, and saying the adult word that she has stretched or part of a name that she has made up, each calm up to 2, once for each request, and a word that is both does both. Repeating it also starts her waiting afresh. Tiredness is never calmed.
 - Each trip has $6 to spare. You can't say yes to what costs more than is left, isn't for sale or isn't for children.
 - You can point at or offer only what she has seen today, but can say the name of any thing in the game. Mistyped lines cost nothing, and nor does saying a word that's no thing's name, so trying the parts of a made-up name is often free.
-- A question asks about one feature. One with a "not", a second feature or a thing in it is turned down at no cost.
+- The ordinary English plural of any name for a thing, such as "bunnies", "scarves" or "cacti", works wherever that name does.
+- A question asks about one feature. One with a "not", a second feature or a thing in it is turned down at no cost. "Fly" and "grey" do for "flies" and "gray".
 - A tantrum ends the trip, and not the story.
 - A word that she's asking with enters the glossary when it's understood, or when the trip ends.
 - A note hangs on one word, or on a two-word name that's in quotes or that she's asking with. A lookup takes her word, either half of a two-word name, or any name for the thing. A note that's made after her birthday has her age on the last trip.

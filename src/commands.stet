@@ -1,7 +1,7 @@
 // Reads what the player types.
 import ./notebook { Inquiry }
 import ./quirks { Quirk, find_quirk }
-import ./things { Feature, Thing, find_thing }
+import ./things { Feature, Thing, feature_named, find_thing }
 import ./trip { Move }
 
 pub type Command =
@@ -35,7 +35,7 @@ const padding: List<Text> = [
 
 fn find_feature(phrase: Str) -> Feature? {
   [only] = phrase.words().filter(word => not padding.any(pad => pad == word)) else return none
-  Feature.from_name(only)
+  feature_named(only)
 }
 
 // What follows a command's verb, without the little words, unless that's all there is.
@@ -141,7 +141,7 @@ pub fn parse(line: Str, request: Str?) -> Command {
     ["is" | "does", "it", ..] => question(words[2..], request)
     ["ask" | "a", ..] => question(words[1..], request)
     _ if find_thing(object_of(words)) is not none => saying(words, request)
-    [only] if Feature.from_name(only) is some(feature) => :play(:ask(feature))
+    [only] if feature_named(only) is some(feature) => :play(:ask(feature))
     else => fail Mistake.unknown_command
   }
 }

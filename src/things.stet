@@ -35,6 +35,13 @@ pub table Feature | phrase: Str = name {
   white
 }
 
+// The feature that a player means by a word.
+pub table feature_named(word: Str) -> Feature? {
+  "fly"  => :flies
+  "grey" => :gray
+  else   => Feature.from_name(word)
+}
+
 pub type Price = dollars(u8) | not_for_sale | not_for_children
 
 // `sounds` is in the notation that sounds.parse reads.
@@ -178,7 +185,18 @@ const other_names: Map<Text, Thing> = Map.of_pairs([
   ("bicycle", Thing.bike),
   ("doughnut", Thing.donut),
   ("plane", Thing.airplane),
+])
+
+// The plurals that aren't a name with an s or an es.
+const other_plurals: Map<Text, Thing> = Map.of_pairs([
+  ("bunnies", Thing.rabbit),
+  ("busses", Thing.bus),
+  ("butterflies", Thing.butterfly),
+  ("cacti", Thing.cactus),
+  ("candies", Thing.candy),
+  ("scarves", Thing.scarf),
   ("strawberries", Thing.strawberry),
+  ("teddies", Thing.teddy),
 ])
 
 // The thing that a player means by a name. It accepts a plural for a singular, and the other way
@@ -192,5 +210,6 @@ pub fn find_thing(name: Str) -> Thing? {
   Thing.from_name("{name}s")
     else Thing.from_name(name.trim_suffix("s"))
     else Thing.from_name(name.trim_suffix("es"))
-    else try other_names.get(name)
+    else other_names.get(name.trim_suffix("s"))
+    else try other_plurals.get(name)
 }

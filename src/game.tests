@@ -587,6 +587,65 @@ test "a note on a two-word name can be found again" {
   expect game.enter("glossary moo doot").contains("Your note on moo doot (24): something cold?")
 }
 
+// She's asking for the squirrel, as "twee tat", which is her "tree cat".
+fn squirrel_request() -> Game {
+  var game = Game(27)
+  loop {
+    for line in ["", "give up"] {
+      if game.enter(line).ends_with("She wants: twee tat") { return game }
+    }
+  }
+}
+
+// The first line of the reply.
+fn Game.first_reply(edit self, line: Str) -> Text { @respond(line).lines[0] }
+
+// The text of each note that a lookup shows.
+fn Game.notes_on(take self, word: Str) -> List<Text> {
+  notes = @respond("glossary {word}").lines.filter(line => line.starts_with("  Your note on "))
+  notes.map(line => "{line.cut_text("): ").1 else panic("a note has an age")}")
+}
+
+test "a note on the name that she's asking with is found by either half, and the other way around" {
+  var game = squirrel_request()
+  replies = [
+    game.first_reply("note twee tat a tree something?"),
+    game.first_reply("note tat probably cat"),
+  ]
+  expect game.notes_on("twee") == ["a tree something?"]
+  for word in ["twee tat", "tat"] {
+    expect game.notes_on(word) == ["a tree something?", "probably cat"]
+  }
+
+  expect replies == [`Noted under "twee tat".`, `Noted under "tat".`]
+
+  _ = game.enter("give up")
+  for line in ["note 'twee tat' soft", "note “twee tat” furry"] {
+    expect game.first_reply(line) == `Noted under "twee tat".`
+  }
+
+  expect game.notes_on("'twee tat'") == ["a tree something?", "probably cat", "soft", "furry"]
+}
+
+test "a note's word may follow a the or be in any quotes, but an a is the word itself" {
+  var game = Game(31)
+  _ = game.enter("")
+  replies = [game.first_reply("note the gaga is sweet"), game.first_reply("note ‘gaga’ it's brown")]
+  expect game.notes_on("gaga") == ["is sweet", "it's brown"]
+  expect replies == [`Noted under "gaga".`, `Noted under "gaga".`]
+  expect game.first_reply("note a giraffe?") == `Noted under "a".`
+  expect game.reply_to("note the gaga") == game.reply_to("note gaga")
+}
+
+test "a note that an earlier release filed stays under its word, and is found by it" {
+  word = each("the", "'gaga'", "'twee", "“twee", "tat’", "'", "ga\u{1b}ga")
+  var game = Game(31)
+  game.glossary.add_note(Note { word, text: "old", age_in_months: 24 })
+  expect game.reply_to("glossary").contains("Your note on {word} (24): old")
+  expect game.notes_on(word) == ["old"]
+  expect game.notes_on(each("gaga", "twee", "tat")) == []
+}
+
 test "every word that she can ask with can be noted and looked up, then or later" {
   want = each(Thing.all)
   new_game = Game { ..Game(1), glossary: Glossary() }

@@ -1,4 +1,5 @@
 import codec
+import printf
 import sha256
 import ./habits { Habit }
 import ./lexicon { Lexicon }
@@ -637,6 +638,17 @@ test "a note's word may follow a the or be in any quotes, but an a is the word i
   expect game.reply_to("note the gaga") == game.reply_to("note gaga")
 }
 
+test "any quotes in a lookup do what double quotes do" {
+  var game = squirrel_request()
+  for line in ["note twee tat soft", "note gaga sweet"] { _ = game.enter(line) }
+  (open, close) = each(("'", "'"), ("‘", "’"), ("“", "”"))
+  for word in ["gaga", "the gaga", "twee", "twee tat", "squirrels", "nothing", ""] {
+    for lead in ["glossary", "g the"] {
+      expect game.reply_to("{lead} {open}{word}{close}?") == game.reply_to("{lead} \"{word}\"?")
+    }
+  }
+}
+
 test "a note that an earlier release filed stays under its word, and is found by it" {
   word = each("the", "'gaga'", "'twee", "“twee", "tat’", "'", "ga\u{1b}ga")
   var game = Game(31)
@@ -646,13 +658,67 @@ test "a note that an earlier release filed stays under its word, and is found by
   expect game.notes_on(each("gaga", "twee", "tat")) == []
 }
 
+// Pieces of a note's first words, including all that the game might trim, skip or not print.
+const scraps: List<Text> = [
+  " ",
+  "gaga",
+  "Twee",
+  "tat",
+  "the ",
+  "a ",
+  "bears",
+  "\"",
+  "'",
+  "‘",
+  "’",
+  "“",
+  "”",
+  ":",
+  "?",
+  ".",
+  "\t",
+  "\u{1b}",
+  "\u{202e}",
+  "\u{a0}",
+  "É",
+]
+
+// Makes a note, and looks up the word that the reply names, as a terminal shows it.
+fn Game.expect_note_is_found(take self, start: Str) {
+  reply = printf.replace_control_chars(@first_reply("note {start} and more"))
+  if reply.starts_with("Type note, ") { return }
+  expect reply.starts_with(`Noted under "`) and reply.ends_with(`".`)
+  word = reply.trim_prefix(`Noted under "`).trim_suffix(`".`)
+  for typed in ["{word}", "\"{word}\""] {
+    expect (start, @notes_on(typed).count(text => text.ends_with("more"))) == (start, 1)
+  }
+}
+
+test "looking up the word that a note's reply named shows that note" (picks: List<u8>, text: Text) {
+  game = squirrel_request()
+  game.expect_note_is_found(picks.map(pick => scraps[pick % scraps.size]).join(""))
+  game.expect_note_is_found(text)
+}
+
+test "so it does for every way to begin a note with three scraps" {
+  (game, first) = (squirrel_request(), each(scraps))
+  for second in scraps {
+    for third in scraps {
+      game.expect_note_is_found("{first}{second}{third}")
+      game.expect_note_is_found("\"{first}{second} {third}\"")
+    }
+  }
+}
+
 test "every word that she can ask with can be noted and looked up, then or later" {
   want = each(Thing.all)
   new_game = Game { ..Game(1), glossary: Glossary() }
   for word, speech in ways_to_ask_for(want) {
     var game = new_game.asking_for(want, speech)
     _ = game.enter("note {word} Is it food?")
-    expect game.enter("glossary {word}").contains("Your note on {word} (24): Is it food?\n")
+    for wanted in ["{word}"] + word.words().map(part => "{part}") {
+      expect game.enter("glossary {wanted}").contains("Your note on {word} (24): Is it food?\n")
+    }
 
     for line in ["say {want.name}", "note \"{word}\": It was.", "note {word} at last"] {
       _ = game.enter(line)

@@ -101,9 +101,23 @@ fn Entry.is_about(self, word: Str) -> Bool {
     or @form.words().any(part => is_same_word(word, part))
 }
 
+spec fn has_half(name: Str, half: Str) -> Bool {
+  name.cut(' ') is (first, some(second))
+    and not second.has(' ')
+    and (half == first or half == second)
+}
+
 // The whole glossary, or what it has on one word, which may be hers or the adult's.
 pub fn Glossary.page(self, word: Str?) -> List<Text> {
   claim if word is none { @is_shown_in(result) }
+
+  // Whatever the entries are, a word finds its own notes, its halves', and those that it's half of.
+  claim every note in @notes {
+    if word is some(wanted)
+        and (wanted == note.word or has_half(note.word, wanted) or has_half(wanted, note.word)) {
+      result.has(note.line())
+    }
+  }
 
   matching = @entries.filter(entry => word is not some(wanted) or entry.is_about(wanted))
   things = Set.of(matching.map(entry => entry.thing)).keys().sorted_by(thing => thing.name)

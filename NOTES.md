@@ -19,6 +19,7 @@
 13. What's ruled out is the same after I quit and come back.
 14. Crossing off changes no cost, no word of hers, nothing in my glossary, and no "Fits" count.
 15. A run never overwrites a save that it hasn't itself read or written.
+16. Looking up the word that a note's reply named always shows that note.
 
 ## Other rules
 - There are eight trips, six weeks apart, and the story ends on her third birthday. The glossary can still be read after that, and the theory worked on, with the last trip's words.
@@ -39,7 +40,10 @@
 - A question asks about one feature. One with a "not", a second feature or a thing in it is turned down at no cost. "Fly" and "grey" do for "flies" and "gray".
 - A tantrum ends the trip, and not the story.
 - A word that she's asking with enters the glossary when it's understood, or when the trip ends.
-- A note hangs on one word, or on a two-word name that's in quotes or that she's asking with. A lookup takes her word, either half of a two-word name, or any name for the thing. A note that's made after her birthday has her age on the last trip.
+- A note hangs on one word, or on a two-word name that's in quotes or that she's asking with, and the reply names that word. One "the" before it is skipped, unless that has quotes or a mark of its own. "A" isn't, since it can be her word. A note that's made after her birthday has her age on the last trip.
+- Single and curly quotes around the word count as double quotes do, in a note and in a lookup. An apostrophe inside a word is part of it. A character that can't be printed is filed and looked up as the "�" that's shown for it.
+- A lookup takes her word, either half of a two-word name, or any name for the thing. A note on a two-word name is found by either half, and a lookup of a two-word name shows the notes on either half, whether or not the name has entered the glossary.
+- An old note stays under the word that it has. So one that an earlier release filed under `'gaga'` is found by `glossary 'gaga'`, and not by `glossary gaga`.
 - A theory has at most four habits and two stretched words. `suppose` refuses an unknown name, what's there already, what I've been told that she has outgrown, a habit that clashes with one in the theory, and one too many, and gives the first of those reasons that applies. Only the eleven pairs that clash at any age are refused, and not pairs such as doubling and gliding, which only miss each other in time. `forget` refuses what isn't there. A refusal changes nothing.
 - A theory's habits apply in the order of `habits`. If two stretched words fit, the one supposed first wins, but a stretched word still names its own thing. A stretched word can be typed as any name for its thing, such as "cars".
 - `theory` tests each name and each copy that the glossary has from this trip, and a copy without stretching. A name counts as made up if it's two words.

@@ -201,8 +201,8 @@ fn explain(mistake: Mistake) -> Text {
   }
 }
 
-fn Game.read_glossary(self, word: Str?) -> List<Text> {
-  page = @glossary.page(word)
+fn Game.read_glossary(self, word: Str?, as_typed: Str? = none) -> List<Text> {
+  page = @glossary.page(word, as_typed)
   if page.is_empty() { return ["That isn't in your glossary yet."] }
   ["{@child.name}'s words, with her age in months:"] + page
 }
@@ -237,10 +237,11 @@ fn Game.run(edit self, command: Command) -> List<Text> {
     :look => narration.everything_seen(@trip, @glossary, @age())
     :look_at(thing) if @trip.has_seen(thing) => [narration.describe(thing)]
     :look_at(thing) => [narration.refusal(:not_seen(thing))]
-    :glossary(word) => @read_glossary(word)
+    :glossary => @read_glossary(none)
+    :look_up(word, as_typed) => @read_glossary(word, as_typed)
     :note(word, text) => {
       @glossary.add_note(Note { word, text, age_in_months: @age() })
-      ["Noted."]
+      ["Noted under \"{word}\"."]
     }
     :inquire(inquiry) => notebook.answer(edit @theory, inquiry, @clues())
     :help => help
@@ -298,12 +299,18 @@ pub fn Game.respond(edit self, line: Str) -> Response {
 
   claim @keeps_glossary_of(old self)
 
-  // A note is kept as it was read, and the whole glossary is shown when it's asked for.
+  // A note is kept as it was read, under the word that the reply names, and a lookup of that word
+  // shows it. The whole glossary is shown when it's asked for.
   claim if commands.parse(line, (old @trip).request()) returns :note(word, text) {
-    any note in @glossary.notes { note.word == word and note.text == text }
+    result.lines.first() == "Noted under \"{word}\"."
+      and any note in @glossary.notes { note.word == word and note.text == text }
   }
 
-  claim if commands.parse(line, (old @trip).request()) returns :glossary(none) {
+  claim if commands.parse(line, (old @trip).request()) returns :look_up(word, _) {
+    @glossary.shows_notes_on(word, result.lines)
+  }
+
+  claim if commands.parse(line, (old @trip).request()) returns :glossary {
     @glossary.is_shown_in(result.lines)
   }
 

@@ -101,29 +101,43 @@ fn Entry.is_about(self, word: Str) -> Bool {
     or @form.words().any(part => is_same_word(word, part))
 }
 
+fn is_half_of(word: Str, name: Str) -> Bool {
+  (first, some(second)) = name.cut(' ') else return false
+  not second.has(' ') and (is_same_word(word, first) or is_same_word(word, second))
+}
+
+// This doesn't go by the entries, since a name that she's still asking with has none.
+fn Note.is_about(self, word: Str) -> Bool {
+  is_same_word(word, @word) or is_half_of(word, @word) or is_half_of(@word, word)
+}
+
 spec fn has_half(name: Str, half: Str) -> Bool {
   name.cut(' ') is (first, some(second))
     and not second.has(' ')
     and (half == first or half == second)
 }
 
-// The whole glossary, or what it has on one word, which may be hers or the adult's.
-pub fn Glossary.page(self, word: Str?) -> List<Text> {
-  claim if word is none { @is_shown_in(result) }
-
-  // Whatever the entries are, a word finds its own notes, its halves', and those that it's half of.
-  claim every note in @notes {
-    if word is some(wanted)
-        and (wanted == note.word or has_half(note.word, wanted) or has_half(wanted, note.word)) {
-      result.has(note.line())
+// Whether there's a line for each note on a word, on a half of it, or on a name that it's half of.
+pub spec fn Glossary.shows_notes_on(self, word: Str, lines: [Text]) -> Bool {
+  every note in @notes {
+    if word == note.word or has_half(note.word, word) or has_half(word, note.word) {
+      lines.has(note.line())
     }
   }
+}
+
+// The whole glossary, or what it has on one word, which may be hers or the adult's.
+// Earlier releases left single and curly quotes on a note's word, so `as_typed` finds those notes.
+pub fn Glossary.page(self, word: Str?, as_typed: Str? = none) -> List<Text> {
+  claim if word is none { @is_shown_in(result) }
+  claim if word is some(wanted) { @shows_notes_on(wanted, result) }
 
   matching = @entries.filter(entry => word is not some(wanted) or entry.is_about(wanted))
   things = Set.of(matching.map(entry => entry.thing)).keys().sorted_by(thing => thing.name)
   notes = @notes.filter(note => {
     word is not some(wanted)
-      or is_same_word(wanted, note.word)
+      or note.is_about(wanted)
+      or as_typed == note.word
       or matching.any(entry => entry.is_about(note.word))
   })
 

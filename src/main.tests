@@ -99,7 +99,7 @@ test "a second run at the same time is turned away, and a killed one loses nothi
   with_machine(() => {
     first = start_command("")
     first.type_text("note gaga first\n")
-    expect becomes_true(1s, () => first.stdout().contains("Noted."))
+    expect becomes_true(1s, () => first.stdout().contains(`Noted under "gaga".`))
     expect run_command("", input: "note gaga second\n") == CommandResult {
       exit_code: 1,
       stderr: "gaga: this game is already being played somewhere else\n",
@@ -168,7 +168,7 @@ test "whatever has taken the save's place is left alone by every kind of change"
     process = leave_open("--save kid --seed 1")
     earlier = io.read_text("kid/game.json")
     process.type_text("note gaga first\n")
-    expect becomes_true(1s, () => process.stdout().contains("Noted"))
+    expect becomes_true(1s, () => process.stdout().contains(`Noted under "gaga".`))
 
     own = io.read_text("kid/game.json")
     other: Text = each(
@@ -207,7 +207,7 @@ test "a save that's simply gone is written again, unless its folder has gone too
     process = leave_open("--save kid --seed 1")
     io.remove("kid/game.json")
     process.type_text("note gaga first\nnote gaga second\n")
-    expect becomes_true(1s, () => process.stdout().count("Noted") == 2)
+    expect becomes_true(1s, () => process.stdout().count(`Noted under "gaga".`) == 2)
     expect (read_file("kid/game.json") else "").contains(`"text":"second"`)
 
     io.remove_tree("kid")
@@ -227,7 +227,7 @@ test "a word or a note that has been shown survives a power cut" with scenarios 
   with_machine(() => {
     process = start_command("--seed 31")
     process.type_text("\nsay chocolate\nnote gaga at last\n")
-    expect becomes_true(1s, () => process.stdout().contains("Noted."))
+    expect becomes_true(1s, () => process.stdout().contains(`Noted under "gaga".`))
     power_loss()
     page = run_command("", input: "glossary\n").stdout
     expect page.contains("  chocolate: gaga (24)\n") and page.contains("gaga (24): at last\n")
@@ -238,10 +238,10 @@ test "a note that can't be saved isn't confirmed, and the older ones are kept" w
   with_machine(() => {
     process = start_command("--seed 1")
     process.type_text("note gaga first\n")
-    expect becomes_true(1s, () => process.stdout().contains("Noted."))
+    expect becomes_true(1s, () => process.stdout().contains(`Noted under "gaga".`))
     set_disk_fault(:full)
     process.type_text("note gaga second\n")
-    expect process.wait_for_exit(1s) == 1 and process.stdout().count("Noted.") == 1
+    expect process.wait_for_exit(1s) == 1 and process.stdout().count(`Noted under "gaga".`) == 1
 
     set_disk_fault(:ok)
     page = run_command("", input: "glossary\n").stdout
@@ -334,7 +334,7 @@ test "a theory and its marks are the same after quitting or a power cut" with sc
     process.type_text("\ngive up\ngive up\ngive up\n" + each("", "\n"))
     process.type_text("suppose hat\nsuppose voicing\nsuppose ball\nforget hat\nsuppose car\n")
     process.type_text("note gaga done\nhabits\ntheory\nnote gaga again\n")
-    expect becomes_true(1s, () => process.stdout().count("Noted.") == 2)
+    expect becomes_true(1s, () => process.stdout().count(`Noted under "gaga".`) == 2)
     printed = process.stdout()
     if each(true, false) {
       power_loss()

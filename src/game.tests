@@ -607,6 +607,19 @@ fn Game.notes_on(take self, word: Str) -> List<Text> {
   notes.map(line => "{line.cut_text("): ").1 else panic("a note has an age")}")
 }
 
+test "once she has agreed to part of a made-up name, she nods to the rest, and nothing changes" {
+  var game = squirrel_request()
+  expect game.enter("say tree").starts_with("She lights up: that's what she's trying to say!")
+  before = copy game
+  for (word, what) in [("cat", "part of her"), ("tree", "part of her"), ("tree cat", "her whole")] {
+    expect game.first_reply("say {word}")
+      == "She nods: \"{word}\" is {what} name for it. Now she's waiting for the thing itself."
+    expect game == before
+  }
+
+  expect was_understood(game.enter("say squirrel"))
+}
+
 test "a note on the name that she's asking with is found by either half, and the other way around" {
   var game = squirrel_request()
   replies = [

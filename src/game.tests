@@ -364,6 +364,29 @@ test "the word that she has stretched or made up, or a part of it, is half of th
   }
 }
 
+test "she has only already agreed to her own word or a stretched one, and only if it was said" {
+  want = each(Thing.all)
+  new_game = Game(1)
+  habits: List<Habit> = each([], [:doubling, :voicing])
+  for speech in [Speech { habits, nicknamed: [want] }, Speech { habits, stretches: Stretch.all }] {
+    (meant, hers) = (speech.word_for(want), speech.name_for(want))
+    if meant == want.name { continue }
+    asking = new_game.asking_for(want, speech)
+    words = [hers, meant] + meant.words().map(part => "{part}")
+    for first in words {
+      for second in words {
+        var game = copy asking
+        for word in [first, second] { _ = game.enter("say {word}") }
+        for word in words {
+          is_repeated = [first, second].has(word) and (word == hers or not meant.has(' '))
+          has_agreed = game.reply_to("say {word}").starts_with("She has already agreed")
+          expect (first, second, word, has_agreed) == (first, second, word, is_repeated)
+        }
+      }
+    }
+  }
+}
+
 // Reads `Zebra? She tries the word herself. "Beeba!"`.
 fn copying_in(line: Str) -> (Thing, Text)? {
   (name, some(rest)) = line.cut_text("? She tries the word herself. \"") else return none

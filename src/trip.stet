@@ -331,6 +331,18 @@ pub fn Trip.play(edit self, move: Move) -> Reply {
       and (@phase is :understood or @wait.turns == 0)
   }
 
+  // She has only "already agreed" to her own word, once she has heard it, or to a stretched word,
+  // once she has been half understood. A made-up name has parts, so any of it may be new to her.
+  claim if fails :already_said {
+    move is :say(word)
+      and want is some(thing)
+      and if word == @speech.name_for(thing) {
+        @wait.was_heard
+      } else {
+        @wait.was_half_understood and word == @speech.word_for(thing) and not word.has(' ')
+      }
+  }
+
   // She answers every question about what she wants, and truthfully.
   claim if old @phase is :asking and want is some(thing) and move is :ask(feature) {
     succeeds and result == :answered(feature, thing.features.has(feature))

@@ -34,6 +34,7 @@
 - A form that's in the glossary stays there, even once it's barred. The way home may quote it, as in "At 30 months it was bussie", and so may `theory`, as what she said.
 - The tantrum comes at a fuss of 24. Wanting something is 2, until she's understood. Pointing or moving on adds 1, a question 2, a wrong guess 3, and giving up 8. Her third and fourth turns of waiting each add 1 more, the next two add 2, and later ones add 3.
 - Being understood calms up to 2 more, and a yes up to 3. Repeating her word, and saying the adult word that she has stretched or part of a name that she has made up, each calm up to 2, once for each request, and a word that is both does both. Repeating it also starts her waiting afresh. Tiredness is never calmed.
+- Once she has agreed to any of a made-up name, saying either part or the whole of it changes nothing, and she nods that it's part of her name or her whole name. Only repeating her own word or a stretched word gets "She has already agreed to that". A made-up name that she pronounces properly is her own word.
 - Each trip has $6 to spare. You can't say yes to what costs more than is left, isn't for sale or isn't for children.
 - You can point at or offer only what she has seen today, but can say the name of any thing in the game. Mistyped lines cost nothing, and nor does saying a word that's no thing's name, so trying the parts of a made-up name is often free.
 - The ordinary English plural of any name for a thing, such as "bunnies", "scarves" or "cacti", works wherever that name does.

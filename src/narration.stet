@@ -219,6 +219,10 @@ pub fn refusal(reason: Refusal) -> Text {
     :not_seen(thing) => "She hasn't seen any {thing.name} today. Type look for what she has seen."
     :unknown_word => "You can say her word back to her, or the name of a thing."
     :already_said => "She has already agreed to that. Now she's waiting for the rest."
+    :part_of_name(word) =>
+      "She nods: \"{word}\" is part of her name for it. Now she's waiting for the thing itself."
+    :whole_name(word) =>
+      "She nods: \"{word}\" is her whole name for it. Now she's waiting for the thing itself."
     :not_asking => "She isn't asking for anything just now."
     :still_asking => "She's still asking. Work out what she means, or give up."
     :needs_answer => "She's waiting for a yes or a no."

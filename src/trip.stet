@@ -45,6 +45,8 @@ pub type Refusal =
   | not_seen(Thing)
   | unknown_word
   | already_said
+  | part_of_name(Text)
+  | whole_name(Text)
   | not_asking
   | still_asking
   | needs_answer
@@ -231,7 +233,9 @@ fn Trip.react_to(edit self, word: Str, want: Thing) -> Reply {
   }
 
   if is_newly_heard { return :heard }
-  if is_meant or is_her_word { fail Refusal.already_said }
+  if is_her_word or (word == meant and not meant.has(' ')) { fail Refusal.already_said }
+  if word == meant { fail Refusal.whole_name(word) }
+  if is_meant { fail Refusal.part_of_name(word) }
   thing = Thing.from_name(word) else fail Refusal.unknown_word
   @wear(wrong_guess_upset)
   :copied(thing)

@@ -1,7 +1,7 @@
 # Notes
 
 ## Open questions
-- A thing is ruled out if she thumped "the wrong number of beats for it". She thumps the word that she's trying to say, so a taxi that she calls a car has one beat. Going by the thing's own name would break rule 10, and going by her real word would break rule 8, so the beats are those of the word that my theory has her trying to say. A theory with the wrong stretched words can therefore list what she wants as ruled out. Is that as you meant it?
+None.
 
 ## Rules that must always hold
 1. Within one trip, the same word always comes out the same way, even if I upgrade the game halfway through. That covers her name for each thing, how she copies each word, and the steps on the way home.
@@ -49,6 +49,8 @@
 - A theory's habits apply in the order of `habits`. If two stretched words fit, the one supposed first wins, but a stretched word still names its own thing. A stretched word can be typed as any name for its thing, such as "cars".
 - `theory` tests each name and each copy that the glossary has from this trip, and a copy without stretching. A name counts as made up if it's two words.
 - While she's asking, a thing is ruled out if, during this request, I offered it or said its name and it wasn't what she wanted, it doesn't agree with one of her answers, or she thumped out the wrong number of beats for it. Nothing else rules it out, not even pointing or a move that's refused. It makes no difference whether I change my theory before or after she tells me.
+- A thing's beats are those of the word that my theory has her trying to say. What's ruled out by them isn't marked, even where that crosses off what she wants.
+- A true theory may miss, without warning, in a trip that an earlier release began.
 - Any name for a thing rules it out, even if that's also her own word or the word that she has stretched.
 - `theory`, `suppose` and `forget` leave what's ruled out off the things that her word could be, and list those that they left out on one more line, if there are any. Both lists are in the order of `look`.
 - A new trip drops from my theory what she has just outgrown, and says so. Nothing else changes it for me.

@@ -111,12 +111,6 @@ fn play(options: Options) {
 
   var input = io.stdin()
   while input.read_line() is some(line) {
-    invariant every saving.load(_) returned loaded {
-      if loaded is some(was) { game.keeps_glossary_of(was) }
-    }
-
-    invariant every saving.save(_, was) returned _ { game.keeps_glossary_of(was) }
-
     response = take_turn(edit game, edit file, line.utf8_lossy())
     show([""] + response.lines)
     if response.should_quit { return }

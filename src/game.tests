@@ -7,17 +7,16 @@ import ./notebook { Inquiry }
 import ./quirks { Quirk }
 import ./route { Stop }
 import ./speech { Speech, Stretch }
+import ./tests/playing { enter, enter_all, preview, reply_to, shelves }
 import ./things { Feature, Place, Thing }
 
 fn Game.want(self) -> Thing { @trip.stop().want else panic("she wants nothing here") }
-
-fn Game.enter(edit self, line: Str) -> Text { @respond(line).lines.join("\n") }
 
 // Plays to the end of the trip, peeking at each answer, and returns what was printed.
 fn Game.finish_trip(edit self) -> Text {
   var printed = ""
   while not @trip.is_over() {
-    printed += @enter(match @trip.phase {
+    printed += enter(edit self, match @trip.phase {
       :asking => "say {@want().name}"
       :understood => "no"
       else => ""
@@ -32,68 +31,71 @@ test "the story runs through eight trips to her birthday, and stays there" (seed
   for trip in 1..=8 {
     expect game.heading().contains("Trip {trip} of 8")
     expect game.finish_trip().contains("You reach the checkout")
-    last = game.enter("")
+    last = enter(edit game, "")
   }
 
   expect last.contains("you understood her 24 times, and there were no tantrums")
-  expect game.enter("") == last
+  expect enter(edit game, "") == last
 }
 
 test "a tantrum ends the trip with the answer, and the next trip still comes" {
   var game = Game(1), last = ""
-  _ = game.enter("")
-  while not game.trip.is_over() { last = game.enter("say zebra") }
+  _ = enter(edit game, "")
+  while not game.trip.is_over() { last = enter(edit game, "say zebra") }
   expect last.contains("Her back arches")
   expect last.contains("\"Gaga\" was the {game.child.gaga.name}, and you never got it.")
-  expect game.enter("").contains("Trip 2 of 8")
+  expect enter(edit game, "").contains("Trip 2 of 8")
   expect game.outcomes == [Outcome { understood: [], had_tantrum: true }]
 }
 
 test "giving up on every request ends in a tantrum" {
   var game = Game(1)
-  for line in ["", "give up", "give up", "give up"] { _ = game.enter(line) }
+  enter_all(edit game, ["", "give up", "give up", "give up"])
   expect game.trip.phase == :tantrum
 }
 
 test "looking, help and mistakes are free" {
   var game = Game(1)
-  _ = game.enter("")
+  _ = enter(edit game, "")
   before = copy game
-  _ = game.enter(each("look", "look {game.want().name}", "help", "dance", "offer unicorn", "yes"))
+  _ = enter(
+    edit game,
+    each("look", "look {game.want().name}", "help", "dance", "offer unicorn", "yes"),
+  )
   expect game == before
 }
 
 test "the glossary gives nothing away, and has the gaga once it's understood or revealed" {
   var game = Game(1)
-  _ = game.enter("")
+  _ = enter(edit game, "")
   gaga = game.want().name
-  expect game.enter("glossary {gaga}").starts_with("That isn't in your glossary yet.")
-  expect not game.enter("look").contains("{gaga} (")
+  expect enter(edit game, "glossary {gaga}").starts_with("That isn't in your glossary yet.")
+  expect not enter(edit game, "look").contains("{gaga} (")
 
   if each(true, false) {
-    _ = game.enter("offer {gaga}")
+    _ = enter(edit game, "offer {gaga}")
   } else {
-    _ = game.enter("give up")
+    _ = enter(edit game, "give up")
     _ = game.finish_trip()
   }
 
-  expect game.enter("glossary gaga").contains("  {gaga}: gaga (24)")
-  expect game.enter("look").contains("{gaga} (\"gaga\")")
+  expect enter(edit game, "glossary gaga").contains("  {gaga}: gaga (24)")
+  expect enter(edit game, "look").contains("{gaga} (\"gaga\")")
 }
 
 test "words and notes are kept from one trip to the next" {
   var game = Game(1)
-  _ = game.enter("note gaga Is it food?")
+  _ = enter(edit game, "note gaga Is it food?")
   _ = game.finish_trip()
-  _ = game.enter("")
-  page = game.enter("glossary gaga")
+  _ = enter(edit game, "")
+  page = enter(edit game, "glossary gaga")
   expect page.contains("gaga (24") and page.contains("Your note on gaga (24): Is it food?")
 }
 
 test "a saved game reads back the same, and can be recapped, in every phase" {
   var game = Game(1)
   lines: List<Text> = ["", "say gaga", "say {game.child.gaga.name}", "no", "", "give up", "give up"]
-  for line in lines[..each(0..=7)] { _ = game.enter(line) }
+  enter_all(edit game, lines[..each(0..=7)])
   loaded = json.decode_saved<Game>(json.encode(game))
   expect loaded == game and loaded.recap().last() == narration.status(game.trip)
 }
@@ -144,7 +146,7 @@ test "in what's printed, a thing has one name all trip, and it's the one that sh
   var game = Game(seed), names = Map<Thing, Text>()
   for _ in 0..index {
     _ = game.finish_trip()
-    _ = game.enter("")
+    _ = enter(edit game, "")
   }
 
   stops = copy game.trip.stops
@@ -165,24 +167,17 @@ test "in what's printed, a thing has one name all trip, and it's the one that sh
   }
 }
 
-// The things on the shelves that the player has passed, read from what `look` prints.
-fn Game.shelves(edit self) -> List<Thing> {
-  @enter("look").lines().filter(line => line.ends_with(".")).flat_map(line => {
-    (_, labels) = line.trim_suffix(".").cut(':')
-    (labels else "").split(',').filter_map(label => Thing.from_name(try label.words().first()))
-  })
-}
-
 // Plays one request as a parent who knows `speech`, and otherwise goes only by what's printed.
 fn Game.listen(edit self, speech: Speech, word: Str) -> Text {
-  var suspects = @shelves().filter(thing => speech.name_for(thing) == word), tries = 0
+  var suspects = shelves(self).filter(thing => speech.name_for(thing) == word), tries = 0
   loop {
     counts = Feature.all.map(feature => (feature, suspects.count(thing => thing.has(feature))))
     (feature, count) = counts.min_by(((_, count)) => (2 * count - suspects.size).abs())
       else panic("there are features")
     is_worth_asking = suspects.size > 2 and 0 < count < suspects.size
-    printed = @enter(
-      if is_worth_asking { "Is it {feature.phrase}?" } else { "offer {suspects.remove(0).name}" }
+    printed = enter(
+      edit self,
+      if is_worth_asking { "Is it {feature.phrase}?" } else { "offer {suspects.remove(0).name}" },
     )
     if not printed.contains("She wants: ") { return printed }
     if is_worth_asking {
@@ -191,7 +186,7 @@ fn Game.listen(edit self, speech: Speech, word: Str) -> Text {
 
     tries += 1
     if tries == 3 {
-      reaction = @enter("say {word}")
+      reaction = enter(edit self, "say {word}")
       if not reaction.contains("She wants: ") { return reaction }
     }
   }
@@ -199,11 +194,11 @@ fn Game.listen(edit self, speech: Speech, word: Str) -> Text {
 
 fn Game.listen_all_trip(edit self) -> Text {
   speech = copy @child.stages[@index]
-  var printed = @enter("")
+  var printed = enter(edit self, "")
   while not printed.contains("On the way home") {
     printed = match printed.cut_text("She wants: ") {
       (_, some(word)) => @listen(speech, word)
-      else => @enter(if printed.ends_with("Yes or no?") { "no" } else { "" })
+      else => enter(edit self, if printed.ends_with("Yes or no?") { "no" } else { "" })
     }
   }
 
@@ -234,10 +229,10 @@ test "a player who knows how she talks gets through a real year, without luck" (
   for _ in 0..trip_count {
     expect game.with_any_luck().all(other => other.listening_wins())
     _ = game.listen_all_trip()
-    _ = game.enter("")
+    _ = enter(edit game, "")
   }
 
-  expect game.enter("").contains("you understood her 24 times, and there were no tantrums")
+  expect enter(edit game, "").contains("you understood her 24 times, and there were no tantrums")
 }
 
 // The first plan for this child's fourth trip has two words that each fit many things.
@@ -245,7 +240,7 @@ test "a trip that would have taken luck is planned again" {
   var game = Game(6381)
   for _ in 0..3 {
     _ = game.finish_trip()
-    _ = game.enter("")
+    _ = enter(edit game, "")
   }
 
   expect game.with_any_luck().all(other => other.listening_wins())
@@ -261,12 +256,9 @@ fn Game.asking_for(self, want: Thing, speech: Speech) -> Game {
     ]),
   }
 
-  _ = game.enter("")
+  _ = enter(edit game, "")
   game
 }
-
-// What's printed for a line, which is tried on a copy of the game.
-fn Game.reply_to(take self, line: Str) -> Text { @enter(line) }
 
 // How much of the printed bar is filled.
 fn bar_in(printed: Str) -> Int {
@@ -284,10 +276,10 @@ fn guesses_of(name: Str) -> List<Text> {
 test "of every thing's name, as typed, only the right one works, and it shortens the bar" {
   want = each(Thing.all)
   game = Game(1).asking_for(want, Speech { habits: [:doubling, :voicing] })
-  expect bar_in(game.reply_to("look")) == 3
+  expect bar_in(preview(game, "look")) == 3
   for thing in Thing.all {
     for line in guesses_of(thing.name) {
-      printed = game.reply_to(line)
+      printed = preview(game, line)
       expect (line, was_understood(printed)) == (line, thing == want)
       expect (line, bar_in(printed)) == (line, if thing == want { 1 } else { 6 })
       expect printed.starts_with("The {thing.name}!") == (thing == want)
@@ -298,12 +290,12 @@ test "of every thing's name, as typed, only the right one works, and it shortens
 test "every question, as typed, gets the answer that a close look at the thing would give" {
   want = each(Thing.all)
   game = Game(1).asking_for(want, Speech { stretches: Stretch.all })
-  (_, description) = game.reply_to("look {want.name}").cut('.').0.cut(':')
+  (_, description) = preview(game, "look {want.name}").cut('.').0.cut(':')
   facts = (description else "").split(',').map(fact => fact.trim())
   expect facts == want.features.map(feature => feature.phrase)
   for feature in Feature.all {
     for line in ["Is it {feature.phrase}?", "ask {feature.name}", "ask is it {feature.name}"] {
-      answer = game.reply_to(line).lines()[0]
+      answer = preview(game, line).lines()[0]
       expect answer.starts_with("Is it {feature.phrase}? ")
       expect answer.ends_with(if facts.has(feature.phrase) { " Yes." } else { " No." })
       expect answer.contains("nod") == facts.has(feature.phrase)
@@ -331,22 +323,22 @@ test "every word that she can ask with can be said back, and none gets in the wa
   new_game = Game(1)
   for word, speech in ways_to_ask_for(want) {
     var game = new_game.asking_for(want, speech)
-    expect game.reply_to("help").ends_with("She wants: {word}")
-    for line in guesses_of(want.name) { expect was_understood(game.reply_to(line)) }
+    expect preview(game, "help").ends_with("She wants: {word}")
+    for line in guesses_of(want.name) { expect was_understood(preview(game, line)) }
 
     // Her word may be one that the player could have used for the thing, as "grape" is for grapes.
-    is_right = was_understood(game.reply_to("offer {word}"))
-    repeated = game.reply_to(word)
-    expect game.enter("say {word}") == repeated
+    is_right = was_understood(preview(game, "offer {word}"))
+    repeated = preview(game, word)
+    expect enter(edit game, "say {word}") == repeated
     expect (word, was_understood(repeated)) == (word, is_right)
     if is_right { continue }
 
     // A stretched or made-up word is also half of the answer, if she says it properly.
     expect repeated.contains("She thumps out the word")
     expect repeated.starts_with("She lights up") == (word == speech.word_for(want))
-    expect game.reply_to(word).starts_with("She has already agreed")
+    expect preview(game, word).starts_with("She has already agreed")
 
-    expect bar_in(game.enter("say {want.name}")) < bar_in(repeated)
+    expect bar_in(enter(edit game, "say {want.name}")) < bar_in(repeated)
   }
 }
 
@@ -359,7 +351,7 @@ test "the word that she has stretched or made up, or a part of it, is half of th
     if meant == want.name { continue }
     game = new_game.asking_for(want, Speech { ..speech, habits: [:doubling, :voicing] })
     for word in [meant] + meant.words().map(part => "{part}") {
-      expect game.reply_to("say {word}").starts_with("She lights up")
+      expect preview(game, "say {word}").starts_with("She lights up")
     }
   }
 }
@@ -376,10 +368,10 @@ test "she has only already agreed to her own word or a stretched one, and only i
     for first in words {
       for second in words {
         var game = copy asking
-        for word in [first, second] { _ = game.enter("say {word}") }
+        for word in [first, second] { _ = enter(edit game, "say {word}") }
         for word in words {
           is_repeated = [first, second].has(word) and (word == hers or not meant.has(' '))
-          has_agreed = game.reply_to("say {word}").starts_with("She has already agreed")
+          has_agreed = preview(game, "say {word}").starts_with("She has already agreed")
           expect (first, second, word, has_agreed) == (first, second, word, is_repeated)
         }
       }
@@ -462,19 +454,19 @@ test "a word comes out one way all trip, whether she uses it alone, in a name or
   var game = Game(seed), forms = Map<Text, Text>()
   for _ in 0..index {
     _ = game.finish_trip()
-    _ = game.enter("")
+    _ = enter(edit game, "")
   }
 
   speech = copy game.child.stages[index]
   game = game.asking_for(game.child.gaga, speech)
   asked = game.trip.request() else panic("she's asking")
   for thing in Thing.all {
-    pointed = game.reply_to("point {thing.name}")
+    pointed = preview(game, "point {thing.name}")
     (_, name) = naming_in(pointed) else panic("she names what's pointed at")
     expect pointed.contains("That's the word she's been using.") == (name == asked)
 
     var said: List<(Text, Text)> = [(speech.word_for(thing), name)]
-    if copying_in(game.reply_to("say {thing.name}")) is some((_, copied)) {
+    if copying_in(preview(game, "say {thing.name}")) is some((_, copied)) {
       said.push((thing.name, copied))
     }
 
@@ -492,13 +484,13 @@ test "a yes is offered, and accepted, exactly when $6 buys the thing for her" {
   want = each(Thing.all)
   var game = Game(1).asking_for(want, Speech {})
   can_have = want.price is :dollars(price) and price <= 6
-  expect game.enter("say {want.name}").contains("Can she have it?") == can_have
-  expect game.enter(each("yes", "say yes")).starts_with("You say yes.") == can_have
+  expect enter(edit game, "say {want.name}").contains("Can she have it?") == can_have
+  expect enter(edit game, each("yes", "say yes")).starts_with("You say yes.") == can_have
 }
 
 test "what she hasn't seen yet can't be looked at" {
   game = Game(1)
-  expect game.reply_to("look {game.child.gaga.name}").starts_with("She hasn't seen any")
+  expect preview(game, "look {game.child.gaga.name}").starts_with("She hasn't seen any")
 }
 
 test "words in the glossary that have changed come back on the next trip" (seed: u32) {
@@ -509,14 +501,14 @@ test "words in the glossary that have changed come back on the next trip" (seed:
     game.glossary.latest(thing) is some(entry) and entry.form != next.name_for(thing)
   })
 
-  _ = game.enter("")
+  _ = enter(edit game, "")
   expect changed.count(thing => game.trip.has_seen(thing)) >= min(changed.size, 2)
 }
 
 test "a stray mark isn't taken for Enter" {
   game = Game(1)
   var after = copy game
-  _ = after.enter(each("??", ".", "!", "\""))
+  _ = enter(edit after, each("??", ".", "!", "\""))
   expect after == game
 }
 
@@ -524,21 +516,22 @@ test "she doesn't answer another question than the one that was typed" {
   game = Game(1).asking_for(:cabbage, Speech {})
   var after = copy game
   line = each("is it red or green?", "is it not food?", "is it a green ball?")
-  expect after.enter(line).starts_with("She wouldn't follow that.")
+  expect enter(edit after, line).starts_with("She wouldn't follow that.")
   expect after == game
 }
 
 test "the glossary doesn't deny having a thing that's looked up in the plural" {
   var game = Game(31)
-  _ = game.enter("")
-  expect game.enter("glossary {each("cookies", "the cookie")}").contains("  cookie: googoo (24)")
+  _ = enter(edit game, "")
+  expect enter(edit game, "glossary {each("cookies", "the cookie")}")
+    .contains("  cookie: googoo (24)")
 }
 
 test "the butterflies are looked at and looked up as the butterfly is" {
   game = Game(6)
   verb = each("glossary", "look")
-  expect game.reply_to("{verb} butterflies").contains(" butterfly: ")
-  expect game.reply_to("{verb} butterflies") == game.reply_to("{verb} butterfly")
+  expect preview(game, "{verb} butterflies").contains(" butterfly: ")
+  expect preview(game, "{verb} butterflies") == preview(game, "{verb} butterfly")
 }
 
 test "a thing is known by a plural that isn't just its own name and an s" {
@@ -554,28 +547,27 @@ test "a thing is known by a plural that isn't just its own name and an s" {
     ("doughnuts", "donut"),
     ("cacti", "cactus"),
   )
-  expect Game(6)
-    .reply_to("predict {plural}")
+  expect preview(Game(6), "predict {plural}")
     .starts_with("Your theory calls the {name} \"{name}\".")
 }
 
 test "she can be asked whether the buggie can fly or is grey, and is understood in the plural" {
   var game = Game(487)
   for thing in ["cabbage", "toothbrush", "pineapple", "soap"] {
-    while game.trip.request() is none { _ = game.enter("") }
-    for line in ["offer {thing}", "no"] { _ = game.enter(line) }
+    while game.trip.request() is none { _ = enter(edit game, "") }
+    enter_all(edit game, ["offer {thing}", "no"])
   }
 
-  expect game.enter("").ends_with("She wants: buggie")
+  expect enter(edit game, "").ends_with("She wants: buggie")
   for (line, usual, answer) in [
     ("does it fly?", "ask flies", " Yes."),
     ("is it grey?", "ask gray", " No."),
   ] {
-    expected = game.reply_to(usual)
-    expect game.enter(line) == expected and expected.lines()[0].ends_with(answer)
+    expected = preview(game, usual)
+    expect enter(edit game, line) == expected and expected.lines()[0].ends_with(answer)
   }
 
-  expect was_understood(game.enter("{each("say", "offer")} butterflies"))
+  expect was_understood(enter(edit game, "{each("say", "offer")} butterflies"))
 }
 
 test "any name that points at a thing also finds its words and notes in the glossary" {
@@ -584,31 +576,33 @@ test "any name that points at a thing also finds its words and notes in the glos
   tried: List<Text> = [thing.name, "{thing.name}s", "{thing.name}es", thing.name.trim_suffix("s")]
   plurals = things.names_of(thing).flat_map(name => things.plurals_of(name))
   names = plurals + (tried + ["bunny", "bear", "plane", "doughnut"]).filter(name => {
-    game.reply_to("point {name}").starts_with("You point at the {thing.name}.")
+    preview(game, "point {name}").starts_with("You point at the {thing.name}.")
   })
 
-  _ = game.enter("point {thing.name}")
-  for at, name in names { _ = game.enter("note {name} clue {at}") }
-  page = game.reply_to("glossary {thing.name}")
+  _ = enter(edit game, "point {thing.name}")
+  for at, name in names { _ = enter(edit game, "note {name} clue {at}") }
+  page = preview(game, "glossary {thing.name}")
   expect page.contains("  {thing.name}: ") and page.count("Your note") == names.size
   expect names.size >= 2
   for name in names {
     for line in ["glossary {name}", "glossary the {name}"] {
-      expect (line, game.reply_to(line)) == (line, page)
+      expect (line, preview(game, line)) == (line, page)
     }
   }
 }
 
 test "a note on a thing is found by any of its names, even before she has named it" {
   var game = Game(1)
-  _ = game.enter("note {each("rabbit", "rabbits", "bunny")} not yet")
-  expect game.enter("glossary {each("rabbit", "rabbits", "the bunny")}").contains("(24): not yet")
+  _ = enter(edit game, "note {each("rabbit", "rabbits", "bunny")} not yet")
+  expect enter(edit game, "glossary {each("rabbit", "rabbits", "the bunny")}")
+    .contains("(24): not yet")
 }
 
 test "a note on a two-word name can be found again" {
   var game = Game(1).asking_for(:milk, Speech { habits: [:stopping], nicknamed: [:milk] })
-  _ = game.enter("note moo doot something cold?")
-  expect game.enter("glossary moo doot").contains("Your note on moo doot (24): something cold?")
+  _ = enter(edit game, "note moo doot something cold?")
+  expect enter(edit game, "glossary moo doot")
+    .contains("Your note on moo doot (24): something cold?")
 }
 
 // She's asking for the squirrel, as "twee tat", which is her "tree cat".
@@ -616,7 +610,7 @@ fn squirrel_request() -> Game {
   var game = Game(27)
   loop {
     for line in ["", "give up"] {
-      if game.enter(line).ends_with("She wants: twee tat") { return game }
+      if enter(edit game, line).ends_with("She wants: twee tat") { return game }
     }
   }
 }
@@ -632,7 +626,7 @@ fn Game.notes_on(take self, word: Str) -> List<Text> {
 
 test "once she has agreed to part of a made-up name, she nods to the rest, and nothing changes" {
   var game = squirrel_request()
-  expect game.enter("say tree").starts_with("She lights up: that's what she's trying to say!")
+  expect enter(edit game, "say tree").starts_with("She lights up: that's what she's trying to say!")
   before = copy game
   for (word, what) in [("cat", "part of her"), ("tree", "part of her"), ("tree cat", "her whole")] {
     expect game.first_reply("say {word}")
@@ -640,7 +634,7 @@ test "once she has agreed to part of a made-up name, she nods to the rest, and n
     expect game == before
   }
 
-  expect was_understood(game.enter("say squirrel"))
+  expect was_understood(enter(edit game, "say squirrel"))
 }
 
 test "a note on the name that she's asking with is found by either half, and the other way around" {
@@ -656,7 +650,7 @@ test "a note on the name that she's asking with is found by either half, and the
 
   expect replies == [`Noted under "twee tat".`, `Noted under "tat".`]
 
-  _ = game.enter("give up")
+  _ = enter(edit game, "give up")
   for line in ["note 'twee tat' soft", "note “twee tat” furry"] {
     expect game.first_reply(line) == `Noted under "twee tat".`
   }
@@ -666,21 +660,21 @@ test "a note on the name that she's asking with is found by either half, and the
 
 test "a note's word may follow a the or be in any quotes, but an a is the word itself" {
   var game = Game(31)
-  _ = game.enter("")
+  _ = enter(edit game, "")
   replies = [game.first_reply("note the gaga is sweet"), game.first_reply("note ‘gaga’ it's brown")]
   expect game.notes_on("gaga") == ["is sweet", "it's brown"]
   expect replies == [`Noted under "gaga".`, `Noted under "gaga".`]
   expect game.first_reply("note a giraffe?") == `Noted under "a".`
-  expect game.reply_to("note the gaga") == game.reply_to("note gaga")
+  expect preview(game, "note the gaga") == preview(game, "note gaga")
 }
 
 test "any quotes in a lookup do what double quotes do" {
   var game = squirrel_request()
-  for line in ["note twee tat soft", "note gaga sweet"] { _ = game.enter(line) }
+  enter_all(edit game, ["note twee tat soft", "note gaga sweet"])
   (open, close) = each(("'", "'"), ("‘", "’"), ("“", "”"))
   for word in ["gaga", "the gaga", "twee", "twee tat", "squirrels", "nothing", ""] {
     for lead in ["glossary", "g the"] {
-      expect game.reply_to("{lead} {open}{word}{close}?") == game.reply_to("{lead} \"{word}\"?")
+      expect preview(game, "{lead} {open}{word}{close}?") == preview(game, "{lead} \"{word}\"?")
     }
   }
 }
@@ -689,7 +683,7 @@ test "a note that an earlier release filed stays under its word, and is found by
   word = each("the", "'gaga'", "'twee", "“twee", "tat’", "'", "ga\u{1b}ga")
   var game = Game(31)
   game.glossary.add_note(Note { word, text: "old", age_in_months: 24 })
-  expect game.reply_to("glossary").contains("Your note on {word} (24): old")
+  expect preview(game, "glossary").contains("Your note on {word} (24): old")
   expect game.notes_on(word) == ["old"]
   expect game.notes_on(each("gaga", "twee", "tat")) == []
 }
@@ -751,17 +745,16 @@ test "every word that she can ask with can be noted and looked up, then or later
   new_game = Game { ..Game(1), glossary: Glossary() }
   for word, speech in ways_to_ask_for(want) {
     var game = new_game.asking_for(want, speech)
-    _ = game.enter("note {word} Is it food?")
+    _ = enter(edit game, "note {word} Is it food?")
     for wanted in ["{word}"] + word.words().map(part => "{part}") {
-      expect game.enter("glossary {wanted}").contains("Your note on {word} (24): Is it food?\n")
+      expect enter(edit game, "glossary {wanted}")
+        .contains("Your note on {word} (24): Is it food?\n")
     }
 
-    for line in ["say {want.name}", "note \"{word}\": It was.", "note {word} at last"] {
-      _ = game.enter(line)
-    }
+    enter_all(edit game, ["say {want.name}", "note \"{word}\": It was.", "note {word} at last"])
 
     for wanted in ["{word}", "{want.name}"] + word.words().map(part => "{part}") {
-      page = game.enter("glossary {wanted}")
+      page = enter(edit game, "glossary {wanted}")
       expect page.contains("  {want.name}: {word} (24)") and page.count("Your note") == 3
       expect page.contains("Your note on {word} (24): It was.\n")
     }
@@ -850,7 +843,7 @@ fn game_on_trip(seed: u32, number: Int) -> Game {
   var game = Game(seed)
   for _ in 1..number {
     _ = game.finish_trip()
-    _ = game.enter("")
+    _ = enter(edit game, "")
   }
 
   game
@@ -858,18 +851,16 @@ fn game_on_trip(seed: u32, number: Int) -> Game {
 
 test "a made-up name is listed apart and isn't counted, and a theory never gives one" {
   var game = game_on_trip(31, 6)
-  for line in ["point moon", "suppose gliding", "suppose diminutive", "suppose fronting"] {
-    _ = game.enter(line)
-  }
+  enter_all(edit game, ["point moon", "suppose gliding", "suppose diminutive", "suppose fronting"])
 
-  expect game.enter("suppose truck").lines()[1..5] == [
+  expect enter(edit game, "suppose truck").lines()[1..5] == [
     "Fits 2 of 2 from this trip.",
     "Made-up names, which aren't counted:",
     `  moon: she said "nytie bawwie".`,
     "",
   ]
-  expect game.enter("predict {each("taxi", "helicopter")}").contains(`"truttie"`)
-  expect game.enter("predict moon").starts_with(`Your theory calls the moon "moonie".`)
+  expect enter(edit game, "predict {each("taxi", "helicopter")}").contains(`"truttie"`)
+  expect enter(edit game, "predict moon").starts_with(`Your theory calls the moon "moonie".`)
 }
 
 // The lines that suppose just what's true of her on this trip.
@@ -883,24 +874,24 @@ fn Game.true_suppositions(self) -> List<Text> {
 test "all year, the true theory is accepted, fits every word and lists what she wants" (seed: u32) {
   var game = Game(seed)
   for _ in 0..trip_count {
-    for quirk in copy game.theory.quirks { _ = game.enter("forget {quirk.label()}") }
-    for line in game.true_suppositions() { expect game.enter(line).starts_with("Your theory: ") }
+    for quirk in copy game.theory.quirks { _ = enter(edit game, "forget {quirk.label()}") }
+    for line in game.true_suppositions() {
+      expect enter(edit game, line).starts_with("Your theory: ")
+    }
 
     nicknamed = copy game.child.stages[game.index].nicknamed
     while not game.trip.is_over() {
       if game.trip.phase is not :asking {
-        _ = game.enter(if game.trip.phase is :understood { "no" } else { "" })
+        _ = enter(edit game, if game.trip.phase is :understood { "no" } else { "" })
         continue
       }
 
       (want, stop) = (game.want(), copy game.trip.stop())
-      for line in ["point {stop.things[0].name}", "say {stop.chatter[0].name}"] {
-        _ = game.enter(line)
-      }
+      enter_all(edit game, ["point {stop.things[0].name}", "say {stop.chatter[0].name}"])
 
       heard = game.glossary.entries.filter(entry => entry.age_in_months == game.age())
       counted = heard.count(entry => entry.is_copy or not nicknamed.has(entry.thing))
-      reply = game.enter("theory")
+      reply = enter(edit game, "theory")
       expect reply.contains("Fits {counted} of {counted} ") and not reply.contains("it gives")
       if nicknamed.has(want) {
         expect reply.contains("is a made-up name") and not reply.contains("could be")
@@ -909,10 +900,10 @@ test "all year, the true theory is accepted, fits every word and lists what she 
         expect listed.split_text(", ").has(want.name)
       }
 
-      _ = game.enter("offer {want.name}")
+      _ = enter(edit game, "offer {want.name}")
     }
 
-    _ = game.enter("")
+    _ = enter(edit game, "")
   }
 }
 
@@ -941,8 +932,8 @@ fn is_crossed_off_by_hand(thing: Thing, beats: Int, line: Str, printed: Str) -> 
 // What `theory` should say of her word, by `look`, `predict` and this request's lines and replies.
 fn Game.meanings_by_hand(edit self, word: Str, turns: [(Text, Text)]) -> Text {
   var left = List<Text>(), crossed_off = List<Text>()
-  for thing in @shelves() {
-    prediction = @enter("predict {thing.name}")
+  for thing in shelves(self) {
+    prediction = enter(edit self, "predict {thing.name}")
     if prediction.split('"').get(1) != word { continue }
     beats = beats_by_hand(thing, prediction)
     if turns.any(((line, printed)) => is_crossed_off_by_hand(thing, beats, line, printed)) {
@@ -963,7 +954,7 @@ fn Game.meanings_by_hand(edit self, word: Str, turns: [(Text, Text)]) -> Text {
 
 // Any move but the right guess, and most often one about a thing that she calls by the same word.
 fn Game.probing_line(edit self, word: Str, edit rng: random.Rng) -> Text {
-  others = @shelves().filter(thing => thing != @want())
+  others = shelves(self).filter(thing => thing != @want())
   alike = others.filter(thing => @trip.speech.name_for(thing) == word)
   thing = rng.choice(alike + others[..1]) else panic("she has seen something else")
   match rng.below(7) {
@@ -978,13 +969,13 @@ fn Game.probing_line(edit self, word: Str, edit rng: random.Rng) -> Text {
 }
 
 fn Game.replace_theory(edit self, suppositions: [Text]) {
-  for quirk in copy @theory.quirks { _ = @enter("forget {quirk.label()}") }
-  for line in suppositions { _ = @enter(line) }
+  for quirk in copy @theory.quirks { _ = enter(edit self, "forget {quirk.label()}") }
+  enter_all(edit self, suppositions)
 }
 
 // What `theory` says of her word, if that isn't a made-up name.
 fn Game.meanings(edit self) -> Text? {
-  "{(try @enter("theory").cut_text("By your theory, ").1).cut_text("\n\n[").0}"
+  "{try reply_to(edit self, "theory").cut_text("By your theory, ").1}"
 }
 
 test "what's crossed off is what a player would cross off, and the true theory keeps her want" (
@@ -995,7 +986,7 @@ test "what's crossed off is what a player would cross off, and the true theory k
   truth = game.true_suppositions()
   while not game.trip.is_over() {
     word = game.trip.request() else {
-      _ = game.enter(if game.trip.phase is :understood { "no" } else { "" })
+      _ = enter(edit game, if game.trip.phase is :understood { "no" } else { "" })
       turns.clear()
       continue
     }
@@ -1013,7 +1004,7 @@ test "what's crossed off is what a player would cross off, and the true theory k
     }
 
     line = if turns.size < 3 { game.probing_line(word, edit rng) } else { "say {game.want().name}" }
-    turns.push((line, game.enter(line)))
+    turns.push((line, enter(edit game, line)))
   }
 }
 
@@ -1066,16 +1057,14 @@ test "the theory's commands reply the same, whatever her habits, unheard words a
   inquiries: List<Inquiry>,
 ) {
   var game = game_on_trip(seed, index + 1)
-  _ = game.enter("")
-  if seed % 2 == 0 {
-    for line in ["offer {game.want().name}", "no", ""] { _ = game.enter(line) }
-  }
+  _ = enter(edit game, "")
+  if seed % 2 == 0 { enter_all(edit game, ["offer {game.want().name}", "no", ""]) }
 
   other = game.trip.stop().things.first_where(thing => thing != game.want()) else panic("it's full")
   var twin = game.with_other_secrets(other)
   expect twin.trip.speech != game.trip.speech and twin.want() != game.want()
   for line in inquiries.map(line_asking) + game.true_suppositions() + ["habits", "theory"] {
-    expect twin.enter(line) == game.enter(line)
+    expect enter(edit twin, line) == enter(edit game, line)
   }
 }
 
@@ -1086,7 +1075,7 @@ test "the theory's commands work at any time, and change nothing else all year" 
   var plain = Game(seed), curious = Game(seed), rng = random.new(seed)
   lines = inquiries.map(line_asking) + ["habits", "theory", "predict bus", "suppose gliding"]
   while not plain.has_ended() {
-    _ = curious.enter(lines[rng.below(lines.size)])
+    _ = enter(edit curious, lines[rng.below(lines.size)])
     action = [Action.point(3), :say(1), :solve, :no, :go, :go, :give_up][rng.below(7)]
     line = plain.line_for(action)
     printed = curious.respond(line).lines.filter(row => not row.ends_with(" left your theory."))
@@ -1094,18 +1083,17 @@ test "the theory's commands work at any time, and change nothing else all year" 
     expect Game { ..curious, theory: plain.theory } == plain
   }
 
-  expect plain.enter("habits").contains("(shown at ")
-  expect plain.enter("predict bus") == `Your theory calls the bus "bus".`
-  expect plain.enter("theory").contains("\nFits ")
+  expect enter(edit plain, "habits").contains("(shown at ")
+  expect enter(edit plain, "predict bus") == `Your theory calls the bus "bus".`
+  expect enter(edit plain, "theory").contains("\nFits ")
 
   truth = plain.true_suppositions()[0]
-  expect plain.enter(truth).starts_with("Your theory: ")
-  expect plain.enter(truth.replace("suppose", "forget")).starts_with("Your theory is empty.")
+  expect enter(edit plain, truth).starts_with("Your theory: ")
+  expect enter(edit plain, truth.replace("suppose", "forget")).starts_with("Your theory is empty.")
 }
 
 test "help has each of the theory's commands" {
-  expect Game(1)
-    .reply_to("help")
+  expect preview(Game(1), "help")
     .contains("\n  {each("habits", "suppose", "forget", "predict", "theory")} ")
 }
 
@@ -1134,15 +1122,17 @@ test "she doesn't call the motorcycle an owd ike" {
 test "after a trip that was saved with bussie she stops saying it, but the glossary keeps it" {
   var game = json.decode_saved<Game>(save_v1)
   expect game.finish_trip().contains(`"Bussie" was the bus`)
-  expect game.enter("").contains("Trip 6 of 8")
+  expect enter(edit game, "").contains("Trip 6 of 8")
   expect game.trip.speech.name_for(:bus) == "bus" and game.trip.speech.copy_of(:bus) == "bus"
-  expect game.enter("glossary bus").contains("bus: buh (25) -> bussie (28-30)")
+  expect enter(edit game, "glossary bus").contains("bus: buh (25) -> bussie (28-30)")
 }
 
 test "she doesn't call the bagel gaybo" {
   var game = Game(14)
   while not game.has_ended() {
-    for line in ["", "give up"] { expect not game.enter(line).lower_ascii().contains("gaybo") }
+    for line in ["", "give up"] {
+      expect not enter(edit game, line).lower_ascii().contains("gaybo")
+    }
   }
 }
 
@@ -1151,11 +1141,11 @@ const save_with_gaybo: [u8] = embed "golden/save_with_gaybo.json"
 
 test "a trip that was saved with gaybo keeps it to its end, and the glossary for good" {
   var game = json.decode_saved<Game>(save_with_gaybo)
-  expect game.enter("point bagel").starts_with(`You point at the bagel. "GAYBO!"`)
+  expect enter(edit game, "point bagel").starts_with(`You point at the bagel. "GAYBO!"`)
   _ = game.finish_trip()
-  expect game.enter("").contains("Trip 6 of 8")
+  expect enter(edit game, "").contains("Trip 6 of 8")
   expect game.trip.speech.name_for(:bagel) != "gaybo"
-  expect game.enter("glossary bagel").contains("bagel: gaybo (30)")
+  expect enter(edit game, "glossary bagel").contains("bagel: gaybo (30)")
 }
 
 test "no trip of a new game has a rude name, copy or step" (seed: u32) {
@@ -1168,6 +1158,6 @@ test "no trip of a new game has a rude name, copy or step" (seed: u32) {
 
     expect forms.filter(form => child.sounds_rude(form)) == []
     _ = game.finish_trip()
-    _ = game.enter("")
+    _ = enter(edit game, "")
   }
 }

@@ -3,21 +3,12 @@ import random
 import ./child
 import ./game { Game }
 import ./quirks { all_quirks }
+import ./tests/playing { enter, enter_all, reply_after, reply_to, shelves }
 import ./things { Thing }
-
-// The reply to a line, without the bar that follows it.
-fn Game.enter(edit self, line: Str) -> Text { @respond(line).lines.join("\n").cut_text("\n\n[").0 }
-
-// Enters each line, and returns the last reply.
-fn Game.enter_all(edit self, lines: [Text]) -> Text {
-  var reply = ""
-  for line in lines { reply = @enter(line) }
-  reply
-}
 
 // The name and the marks of each entry that has any, as in "car (in your theory)".
 fn Game.marks(edit self) -> List<Text> {
-  lines = @enter("habits").lines()
+  lines = reply_to(edit self, "habits").lines()
   var marked = List<Text>()
   for at, line in lines {
     if not line.trim().starts_with("(") { continue }
@@ -34,13 +25,13 @@ const first_trip: List<Text> = [
 
 fn asking_for_gaga(seed: u32 = 31) -> Game {
   var game = Game(seed)
-  _ = game.enter("")
+  _ = enter(edit game, "")
   game
 }
 
 test "habits lists all fourteen in order, and then the eleven words, with no marks at first" {
   var game = asking_for_gaga()
-  lines = game.enter("habits").lines()
+  lines = reply_to(edit game, "habits").lines()
   names = lines.filter(line => line.starts_with("  ")).map(line => line.trim().cut(' ').0)
   expect names.join(" ")
     == "shortening diminutive simplifying swapping harmony doubling endings beginnings stopping lisping fronting backing voicing gliding ball dog cat juice cookie car hat bird spoon popsicle truck"
@@ -52,16 +43,17 @@ test "habits lists all fourteen in order, and then the eleven words, with no mar
 test "the way home marks what it shows, and a new trip marks what she has outgrown" {
   var game = asking_for_gaga()
   for line in first_trip {
-    _ = game.enter(line)
+    _ = enter(edit game, line)
     expect game.marks() == []
   }
 
   // She also has backing, and stretches hat.
-  expect game.enter("").contains("On the way home")
+  expect reply_to(edit game, "").contains("On the way home")
   shown = ["harmony", "doubling", "voicing", "car"].map(name => "{name} (shown at 24 months)")
   expect game.marks() == shown
 
-  expect game.enter("").contains("She no longer says a long word's loudest syllable twice.")
+  expect reply_to(edit game, "")
+    .contains("She no longer says a long word's loudest syllable twice.")
   expect game.marks()
     == [shown[0], "doubling (shown at 24 months, outgrown at 25 months)", shown[2], shown[3]]
 }
@@ -89,19 +81,14 @@ fn marks_by_hand(replies: [Text]) -> List<Text> {
   })
 }
 
-// The things that `look` lists, in its order.
-fn Game.shelves(edit self) -> List<Thing> {
-  @enter("look").lines().flat_map(line => {
-    labels = line.trim_suffix(".").cut(':').1 else ""
-    labels.split(',').filter_map(label => Thing.from_name(try label.words().first()))
-  })
-}
-
 test "all year, with or without tantrums, the marks are just what has been printed" (seed: u32) {
   var game = Game(seed), replies = List<Text>(), rng = random.new(seed)
   while replies.last() is not some(last) or not last.contains("is three ===") {
-    guess = rng.choice(game.shelves()) else panic("she has seen something")
-    for line in ["offer {guess.name}", "no", "give up", ""] { replies.push(game.enter(line)) }
+    guess = rng.choice(shelves(game)) else panic("she has seen something")
+    for line in ["offer {guess.name}", "no", "give up", ""] {
+      replies.push(reply_to(edit game, line))
+    }
+
     expect game.marks() == marks_by_hand(replies)
   }
 
@@ -109,13 +96,13 @@ test "all year, with or without tantrums, the marks are just what has been print
 }
 
 fn Game.suppose_all(edit self, names: [Text]) -> Text {
-  @enter_all(names.map(name => "suppose {name}"))
+  reply_after(edit self, names.map(name => "suppose {name}"))
 }
 
 // The reply to a line that has to leave the game as it was.
 fn Game.refusal_of(self, line: Str) -> Text {
   var after = copy self
-  reply = after.enter(line)
+  reply = reply_to(edit after, line)
   expect after == self
   reply
 }
@@ -123,13 +110,14 @@ fn Game.refusal_of(self, line: Str) -> Text {
 test "any one habit or word can be supposed and forgotten, and both reply as theory does" {
   quirk = each(all_quirks)
   var game = asking_for_gaga()
-  empty = game.enter("theory")
+  empty = reply_to(edit game, "theory")
   expect empty.starts_with("Your theory is empty.")
 
-  reply = game.enter("suppose {quirk.label()}")
-  expect reply.starts_with("Your theory: {quirk.label()}") and reply == game.enter("theory")
+  reply = reply_to(edit game, "suppose {quirk.label()}")
+  expect reply.starts_with("Your theory: {quirk.label()}")
+    and reply == reply_to(edit game, "theory")
   expect game.marks() == ["{quirk.label()} (in your theory)"]
-  expect game.enter("forget {quirk.label()}") == empty and game == asking_for_gaga()
+  expect reply_to(edit game, "forget {quirk.label()}") == empty and game == asking_for_gaga()
 }
 
 test "what can't be supposed or forgotten is refused, with the reason and no change" {
@@ -146,15 +134,16 @@ test "what can't be supposed or forgotten is refused, with the reason and no cha
   expect game.refusal_of("suppose lisping").contains("at most 4 habits")
   expect game.refusal_of("suppose hat").contains("at most 2 stretched words")
 
-  _ = game.enter("forget gliding")
+  _ = enter(edit game, "forget gliding")
   expect game.refusal_of("forget gliding") == "Gliding isn't in your theory."
 }
 
 test "a new trip drops what she has outgrown, and says so, and it can't be supposed again" {
   var game = asking_for_gaga()
   _ = game.suppose_all(["voicing", "doubling", "harmony", "car"])
-  expect game.enter_all(first_trip + ["", ""]).contains("tricks.\nDoubling has left your theory.\n")
-  expect game.enter("theory").lines()[0]
+  expect reply_after(edit game, first_trip + ["", ""])
+    .contains("tricks.\nDoubling has left your theory.\n")
+  expect reply_to(edit game, "theory").lines()[0]
     == "Your theory: harmony, voicing, car for everything on wheels."
   expect game.marks().has("doubling (shown at 24 months, outgrown at 25 months)")
   expect game.refusal_of("suppose doubling").contains("she has outgrown it")
@@ -163,7 +152,7 @@ test "a new trip drops what she has outgrown, and says so, and it can't be suppo
 // Gives up on all that she asks for, and returns how the next trip, or her birthday, begins.
 fn Game.skip_trip(edit self) -> Text {
   loop {
-    reply = @enter_all(["give up", ""])
+    reply = reply_after(edit self, ["give up", ""])
     if reply.starts_with("===") { return reply }
   }
 }
@@ -173,13 +162,14 @@ test "a stretched word is dropped too, but not a guess that was never right" {
   _ = game.suppose_all(["harmony", "lisping", "hat", "car"])
   expect not game.skip_trip().contains("theory")
   expect game.skip_trip().contains("Harmony and car have left your theory.")
-  expect game.enter("theory").lines()[0] == "Your theory: lisping, hat for everything you can wear."
+  expect reply_to(edit game, "theory").lines()[0]
+    == "Your theory: lisping, hat for everything you can wear."
   expect game.refusal_of("suppose car").contains("she has outgrown it")
 }
 
 // What the theory calls a thing, and the form after each step.
 fn Game.prediction(edit self, name: Str) -> (Text, List<Text>) {
-  lines = @enter("predict {name}").lines()
+  lines = reply_to(edit self, "predict {name}").lines()
   steps = lines[1..].map(line => "{line.trim_prefix("  -> ").cut(' ').0}")
   (lines[0].split('"').get(1) else panic("it's in quotes"), steps)
 }
@@ -190,7 +180,7 @@ test "a prediction has steps as on the way home, with habits in their listed ord
   expect game.prediction("chocolate").0 == "chacha"
 
   _ = game.suppose_all(["harmony", "car"])
-  expect game.enter("predict chocolate") == """
+  expect reply_to(edit game, "predict chocolate") == """
     Your theory calls the chocolate "gaga".
       -> koklat       She lets a later k, g, p, b or m take over the start.
       -> kaka         She says a long word's loudest syllable twice.
@@ -199,7 +189,8 @@ test "a prediction has steps as on the way home, with habits in their listed ord
 
   // She has seen no bus.
   expect game.prediction("bus") == ("gar", ["car", "gar"])
-  expect game.enter("glossary {each("bus", "chocolate")}") == "That isn't in your glossary yet."
+  expect reply_to(edit game, "glossary {each("bus", "chocolate")}")
+    == "That isn't in your glossary yet."
   expect game.refusal_of("predict unicorn") == "There's no unicorn anywhere in this game."
 }
 
@@ -212,10 +203,10 @@ test "the word supposed first wins, but not over another's own thing, and bussie
   expect game.prediction("cookie") == ("cookie", [])
   expect game.refusal_of("suppose hat").contains("at most 2 stretched words")
 
-  _ = game.enter_all(["forget ball", "suppose ball"])
+  enter_all(edit game, ["forget ball", "suppose ball"])
   expect game.prediction("apple") == ("cookie", ["cookie"])
 
-  _ = game.enter("suppose diminutive")
+  _ = enter(edit game, "suppose diminutive")
   expect game.prediction("bus") == ("bus", [])
 }
 
@@ -227,7 +218,7 @@ test "a theory stops short of gaybo and ykie, and still gives the words that are
     (["endings", "voicing"], "cake", "gay", 2),
   )
   var game = Game(1)
-  for habit in habits { _ = game.enter("suppose {habit}") }
+  for habit in habits { _ = enter(edit game, "suppose {habit}") }
   (predicted, by_way_of) = game.prediction(thing)
   expect (predicted, by_way_of.size) == ("{form}", steps)
 }
@@ -276,43 +267,44 @@ test "a theory is tested on her names and copies, and says what her word could m
     "[#~~.....................] cheerful | $6 | She wants: gaga",
   ]
 
-  expect game.enter("suppose voicing").lines()[1..] == [
+  expect reply_to(edit game, "suppose voicing").lines()[1..] == [
     "Fits 2 of 4 from this trip.",
     `  bagel: she said "baybay", and it gives "bagel".`,
     `  cookie: she said "googoo", and it gives "googie".`,
     `By your theory, nothing seen today could be "gaga".`,
   ]
-  expect game.enter("suppose doubling").lines()[1..]
+  expect reply_to(edit game, "suppose doubling").lines()[1..]
     == ["Fits 4 of 4 from this trip.", `By your theory, nothing seen today could be "gaga".`]
 
   all_three = `By your theory, "gaga" could be: taxi, chocolate, cracker.`
-  expect game.enter("suppose harmony").lines()[1..] == ["Fits 4 of 4 from this trip.", all_three]
+  expect reply_to(edit game, "suppose harmony").lines()[1..]
+    == ["Fits 4 of 4 from this trip.", all_three]
 
-  expect game.enter_all(["say taxi", "point taxi", "theory"]).lines()[1..] == [
+  expect reply_after(edit game, ["say taxi", "point taxi", "theory"]).lines()[1..] == [
     "Fits 5 of 6 from this trip.",
     `  taxi: she said "gar", and it gives "gaga".`,
     `By your theory, "gaga" could be: chocolate, cracker.`,
     "Ruled out: taxi.",
   ]
 
-  best = game.enter("suppose car")
+  best = reply_to(edit game, "suppose car")
   expect best.lines()[1..]
     == ["Fits 6 of 6 from this trip.", `By your theory, "gaga" could be: chocolate, cracker.`]
 
-  expect game.enter("suppose gliding").lines()[1..4] == [
+  expect reply_to(edit game, "suppose gliding").lines()[1..4] == [
     "Fits 4 of 6 from this trip.",
     `  car: she said "gar", and it gives "gah".`,
     `  taxi: she said "gar", and it gives "gah".`,
   ]
-  expect game.enter("forget gliding") == best
-  expect game.enter("forget harmony")
+  expect reply_to(edit game, "forget gliding") == best
+  expect reply_to(edit game, "forget harmony")
     .contains(`  taxi: copying you, she said "gaga", and it gives "dada".`)
 }
 
 test "on a new trip, a theory is tested on that trip's words alone" {
   var game = asking_for_gaga()
   _ = game.suppose_all(["voicing", "doubling", "harmony", "car"])
-  expect game.enter_all(first_trip + ["", "", "theory"]).lines()[1..] == [
+  expect reply_after(edit game, first_trip + ["", "", "theory"]).lines()[1..] == [
     "Fits 0 of 2 from this trip.",
     `  helicopter: she said "hewagopga", and it gives "hellagopder".`,
     `  airplane: she said "bebwane", and it gives "bairblane".`,
@@ -324,7 +316,7 @@ const the_three: List<Text> = ["suppose harmony", "suppose doubling", "suppose v
 
 // Enters each line, and returns what the last reply says that her word could be.
 fn Game.meanings_after(edit self, lines: [Text]) -> List<Text> {
-  reply = @enter_all(lines).lines()
+  reply = reply_after(edit self, lines).lines()
   at = reply.find_where(line => line.starts_with("By your theory")) else panic("she's asking")
   reply[at..].map(line => "{line}")
 }
@@ -348,7 +340,7 @@ test "a wrong guess is crossed off, however it's typed, and can be made again at
 
 test "what's ruled out is listed in the order of look, and only if the theory would have listed it" {
   var game = asking_for_gaga()
-  _ = game.enter_all(["offer cracker", "offer honey", "say zebra", "say taxi"])
+  enter_all(edit game, ["offer cracker", "offer honey", "say zebra", "say taxi"])
   expect game.meanings_after(["theory"]) == [`By your theory, nothing seen today could be "gaga".`]
   expect game.meanings_after(the_three)
     == [`By your theory, "gaga" could be: chocolate.`, "Ruled out: taxi, cracker."]
@@ -358,26 +350,26 @@ test "what's ruled out is listed in the order of look, and only if the theory wo
 
 test "her answers cross things off, and so does saying the word that she has stretched" {
   var game = asking_for_gaga()
-  expect game.enter_all(the_three + ["say taxi", "theory"]).contains("\nFits 5 of 5 ")
+  expect reply_after(edit game, the_three + ["say taxi", "theory"]).contains("\nFits 5 of 5 ")
   expect game.meanings_after(["is it sweet?", "theory"])
     == [`By your theory, "gaga" could be: chocolate.`, "Ruled out: taxi, cracker."]
 
-  _ = game.enter_all(["offer chocolate", "no", "", "offer cabbage", "no", ""])
+  enter_all(edit game, ["offer chocolate", "no", "", "offer cabbage", "no", ""])
   expect game.meanings_after(["suppose car"])
     == [`By your theory, "gar" could be: car, taxi, vacuum.`]
 
-  expect game.enter("is it red?").ends_with(" No.")
+  expect reply_to(edit game, "is it red?").ends_with(" No.")
   expect game.meanings_after(["theory"])
     == [`By your theory, "gar" could be: car, taxi.`, "Ruled out: vacuum."]
 
-  expect game.enter("say {each("car", "cars")}").starts_with("She lights up")
+  expect reply_to(edit game, "say {each("car", "cars")}").starts_with("She lights up")
   expect game.meanings_after(["theory"])
     == [`By your theory, "gar" could be: taxi.`, "Ruled out: car, vacuum."]
 }
 
 test "each request starts afresh, whether or not the last was understood" {
   var game = asking_for_gaga()
-  _ = game.enter_all(the_three + ["suppose car", "offer chocolate", "no", "", "say taxi"])
+  enter_all(edit game, the_three + ["suppose car", "offer chocolate", "no", "", "say taxi"])
   ending: List<Text> = if each(true, false) { ["offer cabbage", "no", ""] } else { ["give up"] }
   expect game.meanings_after(ending + ["theory"])
     == [`By your theory, "gar" could be: car, taxi, vacuum.`]
@@ -385,7 +377,7 @@ test "each request starts afresh, whether or not the last was understood" {
 
 test "an answer counts for a later theory, and pointing or a refused move crosses off nothing" {
   var game = asking_for_gaga()
-  _ = game.enter("is it food?")
+  _ = enter(edit game, "is it food?")
   only_food = game.meanings_after(the_three)
   expect only_food == [`By your theory, "gaga" could be: chocolate, cracker.`, "Ruled out: taxi."]
   for line in ["is it not sweet?", "offer bus", "point cracker"] {
@@ -411,22 +403,22 @@ test "nothing being left isn't the same as the theory calling nothing by her wor
 test "the beats that she thumps out cross off a longer word" {
   var game = asking_for_gaga(34)
   expect game.meanings_after(the_three) == [`By your theory, "gaga" could be: avocado, carrot.`]
-  expect game.enter("say gaga").ends_with(": 2 beats.")
+  expect reply_to(edit game, "say gaga").ends_with(": 2 beats.")
   expect game.meanings_after(["theory"])
     == [`By your theory, "gaga" could be: carrot.`, "Ruled out: avocado."]
 }
 
 test "they cross off a shorter word too, and count for a later theory" {
   var game = asking_for_gaga(40)
-  expect game.enter("say gaga").ends_with(": 4 beats.")
+  expect reply_to(edit game, "say gaga").ends_with(": 4 beats.")
   expect game.meanings_after(["suppose doubling", "suppose endings", "suppose voicing"])
     == [`By your theory, "gaga" could be: avocado.`, "Ruled out: carrot."]
 }
 
 test "a thing has the beats of the word that the theory stretches for it" {
   var game = asking_for_gaga()
-  _ = game.enter_all(the_three + ["offer chocolate", "no", "", "offer cabbage", "no", ""])
-  expect game.enter("say gar").ends_with(": 1 beat.")
+  enter_all(edit game, the_three + ["offer chocolate", "no", "", "offer cabbage", "no", ""])
+  expect reply_to(edit game, "say gar").ends_with(": 1 beat.")
   expect game.meanings_after(["suppose car"])
     == [`By your theory, "gar" could be: car, taxi, vacuum.`]
 }
@@ -434,7 +426,7 @@ test "a thing has the beats of the word that the theory stretches for it" {
 // She calls the taxi a car, but the player hasn't been shown that.
 test "a thing's beats don't give away the word that she really uses for it" {
   var game = asking_for_gaga()
-  expect game.enter_all(the_three + ["say gaga"]).ends_with(": 2 beats.")
+  expect reply_after(edit game, the_three + ["say gaga"]).ends_with(": 2 beats.")
   expect game.meanings_after(["theory"])
     == [`By your theory, "gaga" could be: taxi, chocolate, cracker.`]
 }

@@ -126,7 +126,7 @@ test "a line with no letters is a move only if it's blank, and then it's Enter" 
   }
 }
 
-test "no line makes it panic" (line: Text, request: Text?) {
+test "no line makes the parser panic" (line: Text, request: Text?) {
   _ = parse(line, request) catch _ { Command.help }
 }
 

@@ -26,6 +26,17 @@ fn Game.finish_trip(edit self) -> Text {
   printed
 }
 
+// Offers the right thing at once and answers no, until this trip begins.
+fn game_on_trip(seed: u32, number: Int) -> Game {
+  var game = Game(seed)
+  for _ in 1..number {
+    _ = game.finish_trip()
+    _ = enter(edit game, "")
+  }
+
+  game
+}
+
 test "the story runs through eight trips to her birthday, and stays there" (seed: u32) {
   var game = Game(seed), last = ""
   for trip in 1..=8 {
@@ -143,12 +154,7 @@ test "in what's printed, a thing has one name all trip, and it's the one that sh
   index: TripIndex,
   actions: List<Action>,
 ) {
-  var game = Game(seed), names = Map<Thing, Text>()
-  for _ in 0..index {
-    _ = game.finish_trip()
-    _ = enter(edit game, "")
-  }
-
+  var game = game_on_trip(seed, index + 1), names = Map<Thing, Text>()
   stops = copy game.trip.stops
   for action in [Action.go] + actions + [Action.solve] {
     if game.trip.is_over() { break }
@@ -237,12 +243,7 @@ test "a player who knows how she talks gets through a real year, without luck" (
 
 // The first plan for this child's fourth trip has two words that each fit many things.
 test "a trip that would have taken luck is planned again" {
-  var game = Game(6381)
-  for _ in 0..3 {
-    _ = game.finish_trip()
-    _ = enter(edit game, "")
-  }
-
+  game = game_on_trip(6381, 4)
   expect game.with_any_luck().all(other => other.listening_wins())
 }
 
@@ -451,12 +452,7 @@ test "a word comes out one way all trip, whether she uses it alone, in a name or
   seed: u32,
   index: TripIndex,
 ) {
-  var game = Game(seed), forms = Map<Text, Text>()
-  for _ in 0..index {
-    _ = game.finish_trip()
-    _ = enter(edit game, "")
-  }
-
+  var game = game_on_trip(seed, index + 1), forms = Map<Text, Text>()
   speech = copy game.child.stages[index]
   game = game.asking_for(game.child.gaga, speech)
   asked = game.trip.request() else panic("she's asking")
@@ -730,7 +726,7 @@ test "looking up the word that a note's reply named shows that note" (picks: Lis
   game.expect_note_is_found(text)
 }
 
-test "so it does for every way to begin a note with three scraps" {
+test "a note that begins with any three scraps is found by the word that its reply named" {
   (game, first) = (squirrel_request(), each(scraps))
   for second in scraps {
     for third in scraps {
@@ -838,17 +834,6 @@ test "the steps that an earlier release saved are still known for what they show
   expect quirks.shown_by(Thing.all.flat_map(thing => trip.speech.explain(thing))) == [quirk]
 }
 
-// Offers the right thing at once and answers no, until this trip begins.
-fn game_on_trip(seed: u32, number: Int) -> Game {
-  var game = Game(seed)
-  for _ in 1..number {
-    _ = game.finish_trip()
-    _ = enter(edit game, "")
-  }
-
-  game
-}
-
 test "a made-up name is listed apart and isn't counted, and a theory never gives one" {
   var game = game_on_trip(31, 6)
   enter_all(edit game, ["point moon", "suppose gliding", "suppose diminutive", "suppose fronting"])
@@ -871,13 +856,17 @@ fn Game.true_suppositions(self) -> List<Text> {
   ).map(quirk => "suppose {quirk.label()}")
 }
 
+// Forgets the whole theory, and returns the reply to each of the suppositions.
+fn Game.replace_theory(edit self, suppositions: [Text]) -> List<Text> {
+  enter_all(edit self, @theory.quirks.map(quirk => "forget {quirk.label()}"))
+  suppositions.map(line => enter(edit self, line))
+}
+
 test "all year, the true theory is accepted, fits every word and lists what she wants" (seed: u32) {
   var game = Game(seed)
   for _ in 0..trip_count {
-    for quirk in copy game.theory.quirks { _ = enter(edit game, "forget {quirk.label()}") }
-    for line in game.true_suppositions() {
-      expect enter(edit game, line).starts_with("Your theory: ")
-    }
+    replies = game.replace_theory(game.true_suppositions())
+    expect replies.all(reply => reply.starts_with("Your theory: "))
 
     nicknamed = copy game.child.stages[game.index].nicknamed
     while not game.trip.is_over() {
@@ -968,11 +957,6 @@ fn Game.probing_line(edit self, word: Str, edit rng: random.Rng) -> Text {
   }
 }
 
-fn Game.replace_theory(edit self, suppositions: [Text]) {
-  for quirk in copy @theory.quirks { _ = enter(edit self, "forget {quirk.label()}") }
-  enter_all(edit self, suppositions)
-}
-
 // What `theory` says of her word, if that isn't a made-up name.
 fn Game.meanings(edit self) -> Text? {
   "{try reply_to(edit self, "theory").cut_text("By your theory, ").1}"
@@ -993,10 +977,10 @@ test "what's crossed off is what a player would cross off, and the true theory k
 
     // This one may have a wrong stretched word, and may miss a right one.
     guess = Stretch.all[rng.below(Stretch.all.size)]
-    game.replace_theory(["suppose {guess.name}"] + truth)
+    _ = game.replace_theory(["suppose {guess.name}"] + truth)
     expect word.has(' ') or game.meanings() == game.meanings_by_hand(word, turns)
 
-    game.replace_theory(truth)
+    _ = game.replace_theory(truth)
     if game.meanings() is some(meanings) {
       expect meanings == game.meanings_by_hand(word, turns)
       listed = (meanings.cut_text("could be: ").1 else "").cut('.').0

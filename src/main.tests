@@ -146,8 +146,7 @@ test "a run that was left open doesn't overwrite the child who has taken over it
   })
 }
 
-test "nor a later save of the same child, or a damaged one, that's copied over its own"
-    with scenarios {
+test "a run doesn't overwrite a later or a damaged save that's copied over its own" with scenarios {
   with_machine(() => {
     _ = run_command("--save other --seed 1", input: "note gaga one more\n")
     copied: Text = each(read_file("other/game.json") else panic("it was saved"), "\{")
@@ -189,7 +188,7 @@ test "whatever has taken the save's place is left alone by every kind of change"
   })
 }
 
-test "so is a save that arrives between a run's loading and its first save" with scenarios {
+test "a save that arrives between a run's loading and its first save is left alone" with scenarios {
   with_machine(() => {
     io.make_folders("kid")
     if each(true, false) { _ = run_command("--save kid --seed 1") }
@@ -328,6 +327,16 @@ fn reply_in_new_run(line: Str) -> Text {
   run_command("--save s", input: "{line}\n").stdout.trim_prefix(recap)
 }
 
+// A test that calls this is run once for each way of ending.
+fn quit_or_cut_power(process: HostProcess) {
+  if each(true, false) {
+    power_loss()
+  } else {
+    process.type_text("quit\n")
+    expect process.wait_for_exit(1s) == 0
+  }
+}
+
 test "a theory and its marks are the same after quitting or a power cut" with scenarios {
   with_machine(() => {
     process = start_command("--save s --seed 31")
@@ -336,12 +345,7 @@ test "a theory and its marks are the same after quitting or a power cut" with sc
     process.type_text("note gaga done\nhabits\ntheory\nnote gaga again\n")
     expect becomes_true(1s, () => process.stdout().count(`Noted under "gaga".`) == 2)
     printed = process.stdout()
-    if each(true, false) {
-      power_loss()
-    } else {
-      process.type_text("quit\n")
-      expect process.wait_for_exit(1s) == 0
-    }
+    quit_or_cut_power(process)
 
     (habits, theory) = (reply_in_new_run("habits"), reply_in_new_run("theory"))
     expect habits.contains("(in your theory, shown at 24 months)")
@@ -406,12 +410,7 @@ test "what's ruled out is the same after quitting or a power cut" with scenarios
     meanings = "could be: {left}.\nRuled out: {ruled_out}.\n"
     expect becomes_true(1s, () => process.stdout().contains(meanings))
     printed = process.stdout()
-    if each(true, false) {
-      power_loss()
-    } else {
-      process.type_text("quit\n")
-      expect process.wait_for_exit(1s) == 0
-    }
+    quit_or_cut_power(process)
 
     theory = reply_in_new_run("theory")
     expect theory.contains(meanings) and printed.ends_with(theory)

@@ -157,7 +157,7 @@ fn Game.skip_trip(edit self) -> Text {
   }
 }
 
-test "a stretched word is dropped too, but not a guess that was never right" {
+test "a new trip drops an outgrown stretched word, but not a guess that was never right" {
   var game = Game(31)
   _ = game.suppose_all(["harmony", "lisping", "hat", "car"])
   expect not game.skip_trip().contains("theory")
@@ -408,7 +408,7 @@ test "the beats that she thumps out cross off a longer word" {
     == [`By your theory, "gaga" could be: carrot.`, "Ruled out: avocado."]
 }
 
-test "they cross off a shorter word too, and count for a later theory" {
+test "the beats that she thumps out cross off a shorter word, and count for a later theory" {
   var game = asking_for_gaga(40)
   expect reply_to(edit game, "say gaga").ends_with(": 4 beats.")
   expect game.meanings_after(["suppose doubling", "suppose endings", "suppose voicing"])

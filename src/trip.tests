@@ -73,7 +73,7 @@ test "the word that she has stretched is half of the answer, once" {
   expect trip.play(:say("ball")) fails :already_said
 }
 
-test "so is a name that she has made up, or a part of it" {
+test "a name that she has made up, or a part of it, is half of the answer" {
   var trip = Trip(Lexicon(Speech { habits: [:no_endings], nicknamed: [:milk] }), [
     Stop { place: :outside, things: [], chatter: [], want: none },
     Stop { place: :fridges, things: [:milk, :juice], chatter: [], want: :milk },

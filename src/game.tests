@@ -4,44 +4,80 @@ import sha256
 import ./habits { Habit }
 import ./lexicon { Lexicon }
 import ./notebook { Inquiry }
-import ./quirks { Quirk }
-import ./route { Stop }
 import ./speech { Speech, Stretch }
-import ./tests/playing { enter, enter_all, preview, reply_to, shelves }
-import ./things { Feature, Place, Thing }
+import ./tests/peeking {
+  Action, asking_for, finish_trip, game_on_trip, line_for, replace_theory, true_suppositions,
+  want_of, ways_to_ask_for,
+}
+import ./tests/playing {
+  copying_in, enter, enter_all, first_reply, naming_in, preview, reply_to, shelves,
+  squirrel_request, was_understood,
+}
+import ./things { Feature, Place }
 
-fn Game.want(self) -> Thing { @trip.stop().want else panic("she wants nothing here") }
+// Only this file can reach inside a Game, so other tests do that through these functions.
 
-// Plays to the end of the trip, peeking at each answer, and returns what was printed.
-fn Game.finish_trip(edit self) -> Text {
-  var printed = ""
-  while not @trip.is_over() {
-    printed += enter(edit self, match @trip.phase {
-      :asking => "say {@want().name}"
-      :understood => "no"
-      else => ""
+pub fn trip_of(game: Game) -> read Trip { game.trip }
+
+pub fn child_of(game: Game) -> read Child { game.child }
+
+// How she talks at her present age.
+pub fn speech_of(game: Game) -> read Speech { game.child.stages[game.index] }
+
+pub fn glossary_of(game: Game) -> read Glossary { game.glossary }
+
+pub fn theory_of(game: Game) -> read Theory { game.theory }
+
+pub fn age_of(game: Game) -> Int { game.age() }
+
+pub fn has_ended(game: Game) -> Bool { game.has_ended() }
+
+pub fn with_trip(game: Game, take trip: Trip) -> Game { Game { ..game, trip } }
+
+pub fn with_glossary(game: Game, take glossary: Glossary) -> Game { Game { ..game, glossary } }
+
+pub fn with_theory(game: Game, take theory: Theory) -> Game { Game { ..game, theory } }
+
+// A game that has shown the player the same so far, but has other secrets. She has never really had
+// any habit that she hasn't outgrown, her words are all the one that she's asking with, she wants
+// `want` by it, and the stops ahead are gone.
+pub fn with_other_secrets(game: Game, want: Thing) -> Game {
+  var twin = Game { ..game, seed: game.seed +% 1 }
+  now = game.child.stages[game.index]
+  twin.child.stages = game.child.stages.map(stage => Speech {
+    habits: stage.habits.filter(habit => not now.habits.has(habit)),
+    stretches: stage.stretches.filter(stretch => not now.stretches.has(stretch)),
+  })
+
+  for index in game.index + 1..trip_count {
+    twin.child.stages[index] = Speech { habits: Habit.all }
+  }
+
+  var stops = copy game.trip.stops[..game.trip.at + 1]
+  stops[game.trip.at].want = want
+  word = game.trip.request() else panic("she's asking")
+  var words = json.encode(Lexicon(Speech {}))
+  for thing in Thing.all {
+    words = words.replace(`"name":"` + thing.name + `"`, `"name":"` + word + `"`)
+  }
+
+  twin.trip = Trip(json.decode<Lexicon>(words), stops)
+  while twin.trip.at < game.trip.at {
+    _ = twin.trip.play(match twin.trip.phase {
+      :asking => :offer(want_of(twin))
+      :understood => :say_no
+      else => :go_on
     })
   }
 
-  printed
-}
-
-// Offers the right thing at once and answers no, until this trip begins.
-fn game_on_trip(seed: u32, number: Int) -> Game {
-  var game = Game(seed)
-  for _ in 1..number {
-    _ = game.finish_trip()
-    _ = enter(edit game, "")
-  }
-
-  game
+  twin
 }
 
 test "the story runs through eight trips to her birthday, and stays there" (seed: u32) {
   var game = Game(seed), last = ""
   for trip in 1..=8 {
     expect game.heading().contains("Trip {trip} of 8")
-    expect game.finish_trip().contains("You reach the checkout")
+    expect finish_trip(edit game).contains("You reach the checkout")
     last = enter(edit game, "")
   }
 
@@ -71,7 +107,7 @@ test "looking, help and mistakes are free" {
   before = copy game
   _ = enter(
     edit game,
-    each("look", "look {game.want().name}", "help", "dance", "offer unicorn", "yes"),
+    each("look", "look {want_of(game).name}", "help", "dance", "offer unicorn", "yes"),
   )
   expect game == before
 }
@@ -79,7 +115,7 @@ test "looking, help and mistakes are free" {
 test "the glossary gives nothing away, and has the gaga once it's understood or revealed" {
   var game = Game(1)
   _ = enter(edit game, "")
-  gaga = game.want().name
+  gaga = want_of(game).name
   expect enter(edit game, "glossary {gaga}").starts_with("That isn't in your glossary yet.")
   expect not enter(edit game, "look").contains("{gaga} (")
 
@@ -87,7 +123,7 @@ test "the glossary gives nothing away, and has the gaga once it's understood or 
     _ = enter(edit game, "offer {gaga}")
   } else {
     _ = enter(edit game, "give up")
-    _ = game.finish_trip()
+    _ = finish_trip(edit game)
   }
 
   expect enter(edit game, "glossary gaga").contains("  {gaga}: gaga (24)")
@@ -97,7 +133,7 @@ test "the glossary gives nothing away, and has the gaga once it's understood or 
 test "words and notes are kept from one trip to the next" {
   var game = Game(1)
   _ = enter(edit game, "note gaga Is it food?")
-  _ = game.finish_trip()
+  _ = finish_trip(edit game)
   _ = enter(edit game, "")
   page = enter(edit game, "glossary gaga")
   expect page.contains("gaga (24") and page.contains("Your note on gaga (24): Is it food?")
@@ -111,44 +147,6 @@ test "a saved game reads back the same, and can be recapped, in every phase" {
   expect loaded == game and loaded.recap().last() == narration.status(game.trip)
 }
 
-// Something that a player might type. A number picks one of the things that she has seen.
-type Action =
-  | point(u8)
-  | offer(u8)
-  | say(u8)
-  | ask(Feature)
-  | repeat
-  | solve
-  | yes
-  | no
-  | go
-  | give_up
-
-fn Game.line_for(self, action: Action) -> Text {
-  seen = Thing.all.filter(thing => @trip.has_seen(thing))
-  match action {
-    :point(n) => "point {seen[n % seen.size].name}"
-    :offer(n) => "offer {seen[n % seen.size].name}"
-    :say(n) => "say {seen[n % seen.size].name}"
-    :ask(feature) => "ask {feature.name}"
-    :repeat => "say {@trip.request() else "what"}"
-    :solve => "offer {(@trip.stop().want else :dog).name}"
-    :yes => "yes"
-    :no => "say no"
-    :go => ""
-    :give_up => "give up"
-  }
-}
-
-// Reads a printed line in which she names a thing, as in `You point at the dog. "Gog!"`.
-fn naming_in(line: Str) -> (Thing, Text)? {
-  (before, some(rest)) = line.cut('"') else return none
-  (_, some(after_the)) = before.lower_ascii().cut_text("the ") else return none
-  thing = try Thing.from_name((try after_the.words().first()).trim_chars(ascii_set(".!")))
-  if before.contains("tries the word") { return none }
-  (thing, rest.cut('!').0.lower_ascii())
-}
-
 test "in what's printed, a thing has one name all trip, and it's the one that she asks with" (
   seed: u32,
   index: TripIndex,
@@ -158,8 +156,8 @@ test "in what's printed, a thing has one name all trip, and it's the one that sh
   stops = copy game.trip.stops
   for action in [Action.go] + actions + [Action.solve] {
     if game.trip.is_over() { break }
-    var namings = game.respond(game.line_for(action)).lines.filter_map(naming_in)
-    if game.trip.request() is some(word) { namings.push((game.want(), word)) }
+    var namings = game.respond(line_for(game, action)).lines.filter_map(naming_in)
+    if game.trip.request() is some(word) { namings.push((want_of(game), word)) }
     for (thing, name) in namings { expect names.get_or_insert(thing, name) == name }
     expect game.trip.stops == stops
   }
@@ -247,20 +245,6 @@ test "a trip that would have taken luck is planned again" {
   expect game.with_any_luck().all(other => other.listening_wins())
 }
 
-// She has seen everything, and has just asked for `want`.
-fn Game.asking_for(self, want: Thing, speech: Speech) -> Game {
-  var game = Game {
-    ..self,
-    trip: Trip(Lexicon(speech), [
-      Stop { place: :outside, things: Thing.all, chatter: [], want: none },
-      Stop { place: want.place, things: [], chatter: [], want },
-    ]),
-  }
-
-  _ = enter(edit game, "")
-  game
-}
-
 // How much of the printed bar is filled.
 fn bar_in(printed: Str) -> Int {
   bar = (printed.lines().last() else "").cut(']').0
@@ -268,15 +252,13 @@ fn bar_in(printed: Str) -> Int {
   bar.count("#") + bar.count("~")
 }
 
-fn was_understood(printed: Str) -> Bool { printed.ends_with("Yes or no?") }
-
 fn guesses_of(name: Str) -> List<Text> {
   ["say {name}", "offer {name}", "{name}?", "Is it the {name}?"]
 }
 
 test "of every thing's name, as typed, only the right one works, and it shortens the bar" {
   want = each(Thing.all)
-  game = Game(1).asking_for(want, Speech { habits: [:doubling, :voicing] })
+  game = asking_for(Game(1), want, Speech { habits: [:doubling, :voicing] })
   expect bar_in(preview(game, "look")) == 3
   for thing in Thing.all {
     for line in guesses_of(thing.name) {
@@ -290,7 +272,7 @@ test "of every thing's name, as typed, only the right one works, and it shortens
 
 test "every question, as typed, gets the answer that a close look at the thing would give" {
   want = each(Thing.all)
-  game = Game(1).asking_for(want, Speech { stretches: Stretch.all })
+  game = asking_for(Game(1), want, Speech { stretches: Stretch.all })
   (_, description) = preview(game, "look {want.name}").cut('.').0.cut(':')
   facts = (description else "").split(',').map(fact => fact.trim())
   expect facts == want.features.map(feature => feature.phrase)
@@ -304,26 +286,11 @@ test "every question, as typed, gets the answer that a close look at the thing w
   }
 }
 
-// One way of talking for each word that she could ask for `want` with.
-fn ways_to_ask_for(want: Thing) -> Map<Text, Speech> {
-  choices_of_word = [Speech {}, Speech { nicknamed: [want] }]
-    + Stretch.all.map(stretch => Speech { stretches: [stretch] })
-  var ways = Map<Text, Speech>()
-  for _, base in Map.of(choices_of_word, speech => (speech.word_for(want), speech)) {
-    for habits in child.possible_habits() {
-      speech = Speech { ..base, habits }
-      ways[speech.name_for(want)] = speech
-    }
-  }
-
-  ways
-}
-
 test "every word that she can ask with can be said back, and none gets in the way of the answer" {
   want = each(Thing.all)
   new_game = Game(1)
   for word, speech in ways_to_ask_for(want) {
-    var game = new_game.asking_for(want, speech)
+    var game = asking_for(new_game, want, speech)
     expect preview(game, "help").ends_with("She wants: {word}")
     for line in guesses_of(want.name) { expect was_understood(preview(game, line)) }
 
@@ -350,7 +317,7 @@ test "the word that she has stretched or made up, or a part of it, is half of th
       + Stretch.all.map(one => Speech { stretches: [one] }) {
     meant = speech.word_for(want)
     if meant == want.name { continue }
-    game = new_game.asking_for(want, Speech { ..speech, habits: [:doubling, :voicing] })
+    game = asking_for(new_game, want, Speech { ..speech, habits: [:doubling, :voicing] })
     for word in [meant] + meant.words().map(part => "{part}") {
       expect preview(game, "say {word}").starts_with("She lights up")
     }
@@ -364,7 +331,7 @@ test "she has only already agreed to her own word or a stretched one, and only i
   for speech in [Speech { habits, nicknamed: [want] }, Speech { habits, stretches: Stretch.all }] {
     (meant, hers) = (speech.word_for(want), speech.name_for(want))
     if meant == want.name { continue }
-    asking = new_game.asking_for(want, speech)
+    asking = asking_for(new_game, want, speech)
     words = [hers, meant] + meant.words().map(part => "{part}")
     for first in words {
       for second in words {
@@ -378,12 +345,6 @@ test "she has only already agreed to her own word or a stretched one, and only i
       }
     }
   }
-}
-
-// Reads `Zebra? She tries the word herself. "Beeba!"`.
-fn copying_in(line: Str) -> (Thing, Text)? {
-  (name, some(rest)) = line.cut_text("? She tries the word herself. \"") else return none
-  (try Thing.from_name(name.lower_ascii()), rest.cut('!').0.lower_ascii())
 }
 
 // Whether a line such as "  moon: baw (24-25) -> moo (27); copying you, moo (25)" has an entry.
@@ -423,7 +384,7 @@ test "all year, the glossary command shows every word that was heard and every n
           "note {first} Clue {notes.size - 1}?",
           "point {game.trip.stop().things[0].name}",
           "say {other}",
-          "say {game.want().name}",
+          "say {want_of(game).name}",
           "no",
         ]
       }
@@ -454,7 +415,7 @@ test "a word comes out one way all trip, whether she uses it alone, in a name or
 ) {
   var game = game_on_trip(seed, index + 1), forms = Map<Text, Text>()
   speech = copy game.child.stages[index]
-  game = game.asking_for(game.child.gaga, speech)
+  game = asking_for(game, game.child.gaga, speech)
   asked = game.trip.request() else panic("she's asking")
   for thing in Thing.all {
     pointed = preview(game, "point {thing.name}")
@@ -478,7 +439,7 @@ test "a word comes out one way all trip, whether she uses it alone, in a name or
 
 test "a yes is offered, and accepted, exactly when $6 buys the thing for her" {
   want = each(Thing.all)
-  var game = Game(1).asking_for(want, Speech {})
+  var game = asking_for(Game(1), want, Speech {})
   can_have = want.price is :dollars(price) and price <= 6
   expect enter(edit game, "say {want.name}").contains("Can she have it?") == can_have
   expect enter(edit game, each("yes", "say yes")).starts_with("You say yes.") == can_have
@@ -491,7 +452,7 @@ test "what she hasn't seen yet can't be looked at" {
 
 test "words in the glossary that have changed come back on the next trip" (seed: u32) {
   var game = Game(seed)
-  _ = game.finish_trip()
+  _ = finish_trip(edit game)
   next = copy game.child.stages[1]
   changed = Place.outside.things().filter(thing => {
     game.glossary.latest(thing) is some(entry) and entry.form != next.name_for(thing)
@@ -509,7 +470,7 @@ test "a stray mark isn't taken for Enter" {
 }
 
 test "she doesn't answer another question than the one that was typed" {
-  game = Game(1).asking_for(:cabbage, Speech {})
+  game = asking_for(Game(1), :cabbage, Speech {})
   var after = copy game
   line = each("is it red or green?", "is it not food?", "is it a green ball?")
   expect enter(edit after, line).starts_with("She wouldn't follow that.")
@@ -568,7 +529,7 @@ test "she can be asked whether the buggie can fly or is grey, and is understood 
 
 test "any name that points at a thing also finds its words and notes in the glossary" {
   thing = each(Thing.all)
-  var game = Game(1).asking_for(:cracker, Speech { habits: [:doubling, :voicing] })
+  var game = asking_for(Game(1), :cracker, Speech { habits: [:doubling, :voicing] })
   tried: List<Text> = [thing.name, "{thing.name}s", "{thing.name}es", thing.name.trim_suffix("s")]
   plurals = things.names_of(thing).flat_map(name => things.plurals_of(name))
   names = plurals + (tried + ["bunny", "bear", "plane", "doughnut"]).filter(name => {
@@ -595,24 +556,11 @@ test "a note on a thing is found by any of its names, even before she has named 
 }
 
 test "a note on a two-word name can be found again" {
-  var game = Game(1).asking_for(:milk, Speech { habits: [:stopping], nicknamed: [:milk] })
+  var game = asking_for(Game(1), :milk, Speech { habits: [:stopping], nicknamed: [:milk] })
   _ = enter(edit game, "note moo doot something cold?")
   expect enter(edit game, "glossary moo doot")
     .contains("Your note on moo doot (24): something cold?")
 }
-
-// She's asking for the squirrel, as "twee tat", which is her "tree cat".
-fn squirrel_request() -> Game {
-  var game = Game(27)
-  loop {
-    for line in ["", "give up"] {
-      if enter(edit game, line).ends_with("She wants: twee tat") { return game }
-    }
-  }
-}
-
-// The first line of the reply.
-fn Game.first_reply(edit self, line: Str) -> Text { @respond(line).lines[0] }
 
 // The text of each note that a lookup shows.
 fn Game.notes_on(take self, word: Str) -> List<Text> {
@@ -625,7 +573,7 @@ test "once she has agreed to part of a made-up name, she nods to the rest, and n
   expect enter(edit game, "say tree").starts_with("She lights up: that's what she's trying to say!")
   before = copy game
   for (word, what) in [("cat", "part of her"), ("tree", "part of her"), ("tree cat", "her whole")] {
-    expect game.first_reply("say {word}")
+    expect first_reply(edit game, "say {word}")
       == "She nods: \"{word}\" is {what} name for it. Now she's waiting for the thing itself."
     expect game == before
   }
@@ -636,8 +584,8 @@ test "once she has agreed to part of a made-up name, she nods to the rest, and n
 test "a note on the name that she's asking with is found by either half, and the other way around" {
   var game = squirrel_request()
   replies = [
-    game.first_reply("note twee tat a tree something?"),
-    game.first_reply("note tat probably cat"),
+    first_reply(edit game, "note twee tat a tree something?"),
+    first_reply(edit game, "note tat probably cat"),
   ]
   expect game.notes_on("twee") == ["a tree something?"]
   for word in ["twee tat", "tat"] {
@@ -648,7 +596,7 @@ test "a note on the name that she's asking with is found by either half, and the
 
   _ = enter(edit game, "give up")
   for line in ["note 'twee tat' soft", "note “twee tat” furry"] {
-    expect game.first_reply(line) == `Noted under "twee tat".`
+    expect first_reply(edit game, line) == `Noted under "twee tat".`
   }
 
   expect game.notes_on("'twee tat'") == ["a tree something?", "probably cat", "soft", "furry"]
@@ -657,10 +605,13 @@ test "a note on the name that she's asking with is found by either half, and the
 test "a note's word may follow a the or be in any quotes, but an a is the word itself" {
   var game = Game(31)
   _ = enter(edit game, "")
-  replies = [game.first_reply("note the gaga is sweet"), game.first_reply("note ‘gaga’ it's brown")]
+  replies = [
+    first_reply(edit game, "note the gaga is sweet"),
+    first_reply(edit game, "note ‘gaga’ it's brown"),
+  ]
   expect game.notes_on("gaga") == ["is sweet", "it's brown"]
   expect replies == [`Noted under "gaga".`, `Noted under "gaga".`]
-  expect game.first_reply("note a giraffe?") == `Noted under "a".`
+  expect first_reply(edit game, "note a giraffe?") == `Noted under "a".`
   expect preview(game, "note the gaga") == preview(game, "note gaga")
 }
 
@@ -711,7 +662,7 @@ const scraps: List<Text> = [
 
 // Makes a note, and looks up the word that the reply names, as a terminal shows it.
 fn Game.expect_note_is_found(take self, start: Str) {
-  reply = printf.replace_control_chars(@first_reply("note {start} and more"))
+  reply = printf.replace_control_chars(first_reply(edit self, "note {start} and more"))
   if reply.starts_with("Type note, ") { return }
   expect reply.starts_with(`Noted under "`) and reply.ends_with(`".`)
   word = reply.trim_prefix(`Noted under "`).trim_suffix(`".`)
@@ -740,7 +691,7 @@ test "every word that she can ask with can be noted and looked up, then or later
   want = each(Thing.all)
   new_game = Game { ..Game(1), glossary: Glossary() }
   for word, speech in ways_to_ask_for(want) {
-    var game = new_game.asking_for(want, speech)
+    var game = asking_for(new_game, want, speech)
     _ = enter(edit game, "note {word} Is it food?")
     for wanted in ["{word}"] + word.words().map(part => "{part}") {
       expect enter(edit game, "glossary {wanted}")
@@ -848,24 +799,10 @@ test "a made-up name is listed apart and isn't counted, and a theory never gives
   expect enter(edit game, "predict moon").starts_with(`Your theory calls the moon "moonie".`)
 }
 
-// The lines that suppose just what's true of her on this trip.
-fn Game.true_suppositions(self) -> List<Text> {
-  truth = @child.stages[@index]
-  (
-    truth.habits.map(habit => Quirk.habit(habit)) + truth.stretches.map(one => Quirk.stretch(one))
-  ).map(quirk => "suppose {quirk.label()}")
-}
-
-// Forgets the whole theory, and returns the reply to each of the suppositions.
-fn Game.replace_theory(edit self, suppositions: [Text]) -> List<Text> {
-  enter_all(edit self, @theory.quirks.map(quirk => "forget {quirk.label()}"))
-  suppositions.map(line => enter(edit self, line))
-}
-
 test "all year, the true theory is accepted, fits every word and lists what she wants" (seed: u32) {
   var game = Game(seed)
   for _ in 0..trip_count {
-    replies = game.replace_theory(game.true_suppositions())
+    replies = replace_theory(edit game, true_suppositions(game))
     expect replies.all(reply => reply.starts_with("Your theory: "))
 
     nicknamed = copy game.child.stages[game.index].nicknamed
@@ -875,7 +812,7 @@ test "all year, the true theory is accepted, fits every word and lists what she 
         continue
       }
 
-      (want, stop) = (game.want(), copy game.trip.stop())
+      (want, stop) = (want_of(game), copy game.trip.stop())
       enter_all(edit game, ["point {stop.things[0].name}", "say {stop.chatter[0].name}"])
 
       heard = game.glossary.entries.filter(entry => entry.age_in_months == game.age())
@@ -943,7 +880,7 @@ fn Game.meanings_by_hand(edit self, word: Str, turns: [(Text, Text)]) -> Text {
 
 // Any move but the right guess, and most often one about a thing that she calls by the same word.
 fn Game.probing_line(edit self, word: Str, edit rng: random.Rng) -> Text {
-  others = shelves(self).filter(thing => thing != @want())
+  others = shelves(self).filter(thing => thing != want_of(self))
   alike = others.filter(thing => @trip.speech.name_for(thing) == word)
   thing = rng.choice(alike + others[..1]) else panic("she has seen something else")
   match rng.below(7) {
@@ -967,7 +904,7 @@ test "what's crossed off is what a player would cross off, and the true theory k
   index: TripIndex,
 ) {
   var game = game_on_trip(seed, index + 1), rng = random.new(seed), turns = List<(Text, Text)>()
-  truth = game.true_suppositions()
+  truth = true_suppositions(game)
   while not game.trip.is_over() {
     word = game.trip.request() else {
       _ = enter(edit game, if game.trip.phase is :understood { "no" } else { "" })
@@ -977,17 +914,22 @@ test "what's crossed off is what a player would cross off, and the true theory k
 
     // This one may have a wrong stretched word, and may miss a right one.
     guess = Stretch.all[rng.below(Stretch.all.size)]
-    _ = game.replace_theory(["suppose {guess.name}"] + truth)
+    _ = replace_theory(edit game, ["suppose {guess.name}"] + truth)
     expect word.has(' ') or game.meanings() == game.meanings_by_hand(word, turns)
 
-    _ = game.replace_theory(truth)
+    _ = replace_theory(edit game, truth)
     if game.meanings() is some(meanings) {
       expect meanings == game.meanings_by_hand(word, turns)
       listed = (meanings.cut_text("could be: ").1 else "").cut('.').0
-      expect listed.split_text(", ").has(game.want().name)
+      expect listed.split_text(", ").has(want_of(game).name)
     }
 
-    line = if turns.size < 3 { game.probing_line(word, edit rng) } else { "say {game.want().name}" }
+    line = if turns.size < 3 {
+      game.probing_line(word, edit rng)
+    } else {
+      "say {want_of(game).name}"
+    }
+
     turns.push((line, enter(edit game, line)))
   }
 }
@@ -1002,39 +944,6 @@ fn line_asking(inquiry: Inquiry) -> Text {
   }
 }
 
-// A game that has shown the player the same so far, but has other secrets. She has never really had
-// any habit that she hasn't outgrown, her words are all the one that she's asking with, she wants
-// `want` by it, and the stops ahead are gone.
-fn Game.with_other_secrets(self, want: Thing) -> Game {
-  var twin = Game { ..self, seed: @seed +% 1 }
-  now = @child.stages[@index]
-  twin.child.stages = @child.stages.map(stage => Speech {
-    habits: stage.habits.filter(habit => not now.habits.has(habit)),
-    stretches: stage.stretches.filter(stretch => not now.stretches.has(stretch)),
-  })
-
-  for index in @index + 1..trip_count { twin.child.stages[index] = Speech { habits: Habit.all } }
-
-  var stops = copy @trip.stops[..@trip.at + 1]
-  stops[@trip.at].want = want
-  word = @trip.request() else panic("she's asking")
-  var words = json.encode(Lexicon(Speech {}))
-  for thing in Thing.all {
-    words = words.replace(`"name":"` + thing.name + `"`, `"name":"` + word + `"`)
-  }
-
-  twin.trip = Trip(json.decode<Lexicon>(words), stops)
-  while twin.trip.at < @trip.at {
-    _ = twin.trip.play(match twin.trip.phase {
-      :asking => :offer(twin.want())
-      :understood => :say_no
-      else => :go_on
-    })
-  }
-
-  twin
-}
-
 test "the theory's commands reply the same, whatever her habits, unheard words and want are" (
   seed: u32,
   index: TripIndex,
@@ -1042,12 +951,15 @@ test "the theory's commands reply the same, whatever her habits, unheard words a
 ) {
   var game = game_on_trip(seed, index + 1)
   _ = enter(edit game, "")
-  if seed % 2 == 0 { enter_all(edit game, ["offer {game.want().name}", "no", ""]) }
+  if seed % 2 == 0 {
+    enter_all(edit game, ["offer {want_of(game).name}", "no", ""])
+  }
 
-  other = game.trip.stop().things.first_where(thing => thing != game.want()) else panic("it's full")
-  var twin = game.with_other_secrets(other)
-  expect twin.trip.speech != game.trip.speech and twin.want() != game.want()
-  for line in inquiries.map(line_asking) + game.true_suppositions() + ["habits", "theory"] {
+  other =
+    game.trip.stop().things.first_where(thing => thing != want_of(game)) else panic("it's full")
+  var twin = with_other_secrets(game, other)
+  expect twin.trip.speech != game.trip.speech and want_of(twin) != want_of(game)
+  for line in inquiries.map(line_asking) + true_suppositions(game) + ["habits", "theory"] {
     expect enter(edit twin, line) == enter(edit game, line)
   }
 }
@@ -1061,7 +973,7 @@ test "the theory's commands work at any time, and change nothing else all year" 
   while not plain.has_ended() {
     _ = enter(edit curious, lines[rng.below(lines.size)])
     action = [Action.point(3), :say(1), :solve, :no, :go, :go, :give_up][rng.below(7)]
-    line = plain.line_for(action)
+    line = line_for(plain, action)
     printed = curious.respond(line).lines.filter(row => not row.ends_with(" left your theory."))
     expect printed == plain.respond(line).lines
     expect Game { ..curious, theory: plain.theory } == plain
@@ -1071,7 +983,7 @@ test "the theory's commands work at any time, and change nothing else all year" 
   expect enter(edit plain, "predict bus") == `Your theory calls the bus "bus".`
   expect enter(edit plain, "theory").contains("\nFits ")
 
-  truth = plain.true_suppositions()[0]
+  truth = true_suppositions(plain)[0]
   expect enter(edit plain, truth).starts_with("Your theory: ")
   expect enter(edit plain, truth.replace("suppose", "forget")).starts_with("Your theory is empty.")
 }
@@ -1105,7 +1017,7 @@ test "she doesn't call the motorcycle an owd ike" {
 
 test "after a trip that was saved with bussie she stops saying it, but the glossary keeps it" {
   var game = json.decode_saved<Game>(save_v1)
-  expect game.finish_trip().contains(`"Bussie" was the bus`)
+  expect finish_trip(edit game).contains(`"Bussie" was the bus`)
   expect enter(edit game, "").contains("Trip 6 of 8")
   expect game.trip.speech.name_for(:bus) == "bus" and game.trip.speech.copy_of(:bus) == "bus"
   expect enter(edit game, "glossary bus").contains("bus: buh (25) -> bussie (28-30)")
@@ -1126,7 +1038,7 @@ const save_with_gaybo: [u8] = embed "golden/save_with_gaybo.json"
 test "a trip that was saved with gaybo keeps it to its end, and the glossary for good" {
   var game = json.decode_saved<Game>(save_with_gaybo)
   expect enter(edit game, "point bagel").starts_with(`You point at the bagel. "GAYBO!"`)
-  _ = game.finish_trip()
+  _ = finish_trip(edit game)
   expect enter(edit game, "").contains("Trip 6 of 8")
   expect game.trip.speech.name_for(:bagel) != "gaybo"
   expect enter(edit game, "glossary bagel").contains("bagel: gaybo (30)")
@@ -1141,7 +1053,7 @@ test "no trip of a new game has a rude name, copy or step" (seed: u32) {
     })
 
     expect forms.filter(form => child.sounds_rude(form)) == []
-    _ = game.finish_trip()
+    _ = finish_trip(edit game)
     _ = enter(edit game, "")
   }
 }

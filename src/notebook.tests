@@ -3,8 +3,7 @@ import random
 import ./child
 import ./game { Game }
 import ./quirks { all_quirks }
-import ./tests/playing { enter, enter_all, reply_after, reply_to, shelves }
-import ./things { Thing }
+import ./tests/playing { asking_for_gaga, enter, enter_all, reply_after, reply_to, shelves }
 
 // The name and the marks of each entry that has any, as in "car (in your theory)".
 fn Game.marks(edit self) -> List<Text> {
@@ -22,12 +21,6 @@ fn Game.marks(edit self) -> List<Text> {
 const first_trip: List<Text> = [
   "offer chocolate", "no", "", "offer cabbage", "no", "", "offer taxi", "no",
 ]
-
-fn asking_for_gaga(seed: u32 = 31) -> Game {
-  var game = Game(seed)
-  _ = enter(edit game, "")
-  game
-}
 
 test "habits lists all fourteen in order, and then the eleven words, with no marks at first" {
   var game = asking_for_gaga()

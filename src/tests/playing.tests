@@ -29,3 +29,39 @@ pub fn shelves(take game: Game) -> List<Thing> {
     labels.split(',').filter_map(label => Thing.from_name(try label.words().first()))
   })
 }
+
+pub fn was_understood(printed: Str) -> Bool { printed.ends_with("Yes or no?") }
+
+// Reads a printed line in which she names a thing, as in `You point at the dog. "Gog!"`.
+pub fn naming_in(line: Str) -> (Thing, Text)? {
+  (before, some(rest)) = line.cut('"') else return none
+  (_, some(after_the)) = before.lower_ascii().cut_text("the ") else return none
+  thing = try Thing.from_name((try after_the.words().first()).trim_chars(ascii_set(".!")))
+  if before.contains("tries the word") { return none }
+  (thing, rest.cut('!').0.lower_ascii())
+}
+
+// Reads `Zebra? She tries the word herself. "Beeba!"`.
+pub fn copying_in(line: Str) -> (Thing, Text)? {
+  (name, some(rest)) = line.cut_text("? She tries the word herself. \"") else return none
+  (try Thing.from_name(name.lower_ascii()), rest.cut('!').0.lower_ascii())
+}
+
+// The first line of the reply.
+pub fn first_reply(edit game: Game, line: Str) -> Text { game.respond(line).lines[0] }
+
+// She's asking for the squirrel, as "twee tat", which is her "tree cat".
+pub fn squirrel_request() -> Game {
+  var game = Game(27)
+  loop {
+    for line in ["", "give up"] {
+      if enter(edit game, line).ends_with("She wants: twee tat") { return game }
+    }
+  }
+}
+
+pub fn asking_for_gaga(seed: u32 = 31) -> Game {
+  var game = Game(seed)
+  _ = enter(edit game, "")
+  game
+}

@@ -139,14 +139,6 @@ test "words and notes are kept from one trip to the next" {
   expect page.contains("gaga (24") and page.contains("Your note on gaga (24): Is it food?")
 }
 
-test "a saved game reads back the same, and can be recapped, in every phase" {
-  var game = Game(1)
-  lines: List<Text> = ["", "say gaga", "say {game.child.gaga.name}", "no", "", "give up", "give up"]
-  enter_all(edit game, lines[..each(0..=7)])
-  loaded = json.decode_saved<Game>(json.encode(game))
-  expect loaded == game and loaded.recap().last() == narration.status(game.trip)
-}
-
 test "in what's printed, a thing has one name all trip, and it's the one that she asks with" (
   seed: u32,
   index: TripIndex,

@@ -1,6 +1,4 @@
-import codec
 import printf
-import sha256
 import ./habits { Habit }
 import ./lexicon { Lexicon }
 import ./notebook { Inquiry }
@@ -700,83 +698,6 @@ test "every word that she can ask with can be noted and looked up, then or later
   }
 }
 
-const save_v1: [u8] = embed "golden/save_v1.json"
-
-// The trip in a save from before trips kept their words, if she had talked as `speech` does.
-fn trip_saved_with(speech: Speech) -> Trip {
-  was = json.parse(save_v1).at("trip").at("speech").json()
-  now = json.object()
-    .put("habits", speech.habits.map(habit => "{habit.name}"))
-    .put("stretches", speech.stretches.map(stretch => "{stretch.name}"))
-    .put("nicknamed", speech.nicknamed.map(thing => "{thing.name}"))
-    .finish()
-  json.decode_saved<Game>(save_v1.replace(was, now)).trip
-}
-
-// Everything about her words that a trip can show.
-fn words_of(trip: Trip) -> Text {
-  Thing.all
-    .map(thing => {
-      meant = trip.speech.word_for(thing)
-      beats = trip.speech.beats_for(thing)
-      (name, copied) = (trip.speech.name_for(thing), trip.speech.copy_of(thing))
-      steps = trip.speech.explain(thing).map(step => "{step.form}: {step.reason}").join("; ")
-      "{thing.name}, {meant}, {beats}, {name}, {copied}, {steps}\n"
-    })
-    .join("")
-}
-
-// No child had more than four habits.
-fn sets_of_habits_from(first: Habit) -> List<List<Habit>> {
-  var sets: List<List<Habit>> = [[first]]
-  for habit in Habit.all[Int(first) + 1..] {
-    sets += sets.filter(set => set.size < 4).map(set => set + [habit])
-  }
-
-  sets
-}
-
-// These digests were taken with the last release whose saves had no words. Don't take them again:
-// if this fails, a change would alter the words of a trip that's under way in such a save.
-test "a save from before trips kept their words has that release's, however she talks" {
-  set_time_limit(120s)
-  (first, expected) = each(
-    (Habit.shortening, "ffe45deb0e94b9a7"),
-    (Habit.diminutive, "c936a82fb7ad448b"),
-    (Habit.simplifying, "4e532bcd6b72d16c"),
-    (Habit.swapping, "d230ec1ce9a33cfe"),
-    (Habit.harmony, "c0ec18e43d914eda"),
-    (Habit.doubling, "84d9d46af7a096a0"),
-    (Habit.no_endings, "24f4f33d907901b7"),
-    (Habit.no_beginning, "b90eb4a6c92474d9"),
-    (Habit.stopping, "88f8eda0c534896d"),
-    (Habit.lisping, "1b3133a10abe9105"),
-    (Habit.fronting, "6b47f22411bc2047"),
-    (Habit.backing, "6f5cd5376b7d42b8"),
-    (Habit.voicing, "b73742732c6f41e5"),
-    (Habit.gliding, "eeb4c0effffe93f3"),
-  )
-  var hash = sha256.Sha256.new()
-  for at, habits in sets_of_habits_from(first) {
-    stretches = [Stretch.all[at % Stretch.all.size]]
-    for speech in [Speech { habits }, Speech { habits, stretches, nicknamed: Thing.all }] {
-      hash.add(words_of(trip_saved_with(speech)))
-    }
-  }
-
-  expect codec.hex(hash.digest()[..8]) == expected
-}
-
-test "the steps that an earlier release saved are still known for what they show" {
-  quirk = each(quirks.all_quirks)
-  trip = trip_saved_with(match quirk {
-    :habit(habit) => Speech { habits: [habit], nicknamed: [:moon] }
-    :stretch(stretch) => Speech { stretches: [stretch], nicknamed: [:moon] }
-  })
-
-  expect quirks.shown_by(Thing.all.flat_map(thing => trip.speech.explain(thing))) == [quirk]
-}
-
 test "a made-up name is listed apart and isn't counted, and a theory never gives one" {
   var game = game_on_trip(31, 6)
   enter_all(edit game, ["point moon", "suppose gliding", "suppose diminutive", "suppose fronting"])
@@ -1007,14 +928,6 @@ test "she doesn't call the motorcycle an owd ike" {
   expect game.forms_towards(:motorcycle) == ["loud bike", "owd bike"]
 }
 
-test "after a trip that was saved with bussie she stops saying it, but the glossary keeps it" {
-  var game = json.decode_saved<Game>(save_v1)
-  expect finish_trip(edit game).contains(`"Bussie" was the bus`)
-  expect enter(edit game, "").contains("Trip 6 of 8")
-  expect game.trip.speech.name_for(:bus) == "bus" and game.trip.speech.copy_of(:bus) == "bus"
-  expect enter(edit game, "glossary bus").contains("bus: buh (25) -> bussie (28-30)")
-}
-
 test "she doesn't call the bagel gaybo" {
   var game = Game(14)
   while not game.has_ended() {
@@ -1022,18 +935,6 @@ test "she doesn't call the bagel gaybo" {
       expect not enter(edit game, line).lower_ascii().contains("gaybo")
     }
   }
-}
-
-// The last release that allowed the word wrote this, for seed 14 just after she had said it.
-const save_with_gaybo: [u8] = embed "golden/save_with_gaybo.json"
-
-test "a trip that was saved with gaybo keeps it to its end, and the glossary for good" {
-  var game = json.decode_saved<Game>(save_with_gaybo)
-  expect enter(edit game, "point bagel").starts_with(`You point at the bagel. "GAYBO!"`)
-  _ = finish_trip(edit game)
-  expect enter(edit game, "").contains("Trip 6 of 8")
-  expect game.trip.speech.name_for(:bagel) != "gaybo"
-  expect enter(edit game, "glossary bagel").contains("bagel: gaybo (30)")
 }
 
 test "no trip of a new game has a rude name, copy or step" (seed: u32) {

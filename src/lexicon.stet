@@ -13,7 +13,8 @@ pub type Lexicon { terms: Frozen<List<Term>> }
 
 // Version 1 had only her habits, so its words are worked out as it's read. They have to come out as
 // they did in its last release, and stet refuses a change to any code that this calls. To make one,
-// first give this its own copy of that code. The digests in game.tests say whether that worked.
+// first give this its own copy of that code. The digests in tests/old_saves.tests say whether that
+// worked.
 pub Lexicon is Json {
   version = 2
   fn upgrade(take old: Speech) -> Lexicon { work_out(old, offensive_in_v1) }

@@ -905,48 +905,3 @@ test "help has each of the theory's commands" {
   expect preview(Game(1), "help")
     .contains("\n  {each("habits", "suppose", "forget", "predict", "theory")} ")
 }
-
-fn Game.forms_towards(self, thing: Thing) -> List<Text> {
-  @trip.speech.explain(thing).map(step => step.form)
-}
-
-test "she doesn't call the hammer mammie" {
-  expect game_on_trip(672, 2).trip.speech.name_for(:hammer) == "hammie"
-}
-
-test "she doesn't say bussie, even in a made-up name or on the way home" {
-  expect game_on_trip(23, 5).trip.speech.name_for(:bus) == "bus"
-
-  game = game_on_trip(11, 6)
-  expect game.trip.speech.name_for(:airplane) == "thkyie buth"
-  expect game.forms_towards(:airplane) == ["sky bus", "skyie bus", "thkyie buth"]
-}
-
-test "she doesn't call the motorcycle an owd ike" {
-  game = game_on_trip(192, 5)
-  expect game.trip.speech.name_for(:motorcycle) == "owd bike"
-  expect game.forms_towards(:motorcycle) == ["loud bike", "owd bike"]
-}
-
-test "she doesn't call the bagel gaybo" {
-  var game = Game(14)
-  while not game.has_ended() {
-    for line in ["", "give up"] {
-      expect not enter(edit game, line).lower_ascii().contains("gaybo")
-    }
-  }
-}
-
-test "no trip of a new game has a rude name, copy or step" (seed: u32) {
-  var game = Game(seed)
-  while not game.has_ended() {
-    forms = Thing.all.flat_map(thing => {
-      [game.trip.speech.name_for(thing), game.trip.speech.copy_of(thing)]
-        + game.forms_towards(thing)
-    })
-
-    expect forms.filter(form => child.sounds_rude(form)) == []
-    _ = finish_trip(edit game)
-    _ = enter(edit game, "")
-  }
-}

@@ -1,9 +1,10 @@
 // These tests type their lines into whole games, and go by what's printed.
 import random
-import ./child
 import ./game { Game }
 import ./quirks { all_quirks }
-import ./tests/playing { asking_for_gaga, enter, enter_all, reply_after, reply_to, shelves }
+import ./tests/playing {
+  asking_for_gaga, enter, enter_all, prediction_for, reply_after, reply_to, shelves,
+}
 
 // The name and the marks of each entry that has any, as in "car (in your theory)".
 fn Game.marks(edit self) -> List<Text> {
@@ -160,17 +161,10 @@ test "a new trip drops an outgrown stretched word, but not a guess that was neve
   expect game.refusal_of("suppose car").contains("she has outgrown it")
 }
 
-// What the theory calls a thing, and the form after each step.
-fn Game.prediction(edit self, name: Str) -> (Text, List<Text>) {
-  lines = reply_to(edit self, "predict {name}").lines()
-  steps = lines[1..].map(line => "{line.trim_prefix("  -> ").cut(' ').0}")
-  (lines[0].split('"').get(1) else panic("it's in quotes"), steps)
-}
-
 test "a prediction has steps as on the way home, with habits in their listed order" {
   var game = asking_for_gaga()
   _ = game.suppose_all(["voicing", "doubling"])
-  expect game.prediction("chocolate").0 == "chacha"
+  expect prediction_for(edit game, "chocolate").0 == "chacha"
 
   _ = game.suppose_all(["harmony", "car"])
   expect reply_to(edit game, "predict chocolate") == """
@@ -181,7 +175,7 @@ test "a prediction has steps as on the way home, with habits in their listed ord
     """
 
   // She has seen no bus.
-  expect game.prediction("bus") == ("gar", ["car", "gar"])
+  expect prediction_for(edit game, "bus") == ("gar", ["car", "gar"])
   expect reply_to(edit game, "glossary {each("bus", "chocolate")}")
     == "That isn't in your glossary yet."
   expect game.refusal_of("predict unicorn") == "There's no unicorn anywhere in this game."
@@ -192,58 +186,15 @@ test "the word supposed first wins, but not over another's own thing, and bussie
 ) {
   var game = Game(seed)
   _ = game.suppose_all(["ball", "cookie"])
-  expect game.prediction("apple") == ("ball", ["ball"])
-  expect game.prediction("cookie") == ("cookie", [])
+  expect prediction_for(edit game, "apple") == ("ball", ["ball"])
+  expect prediction_for(edit game, "cookie") == ("cookie", [])
   expect game.refusal_of("suppose hat").contains("at most 2 stretched words")
 
   enter_all(edit game, ["forget ball", "suppose ball"])
-  expect game.prediction("apple") == ("cookie", ["cookie"])
+  expect prediction_for(edit game, "apple") == ("cookie", ["cookie"])
 
   _ = enter(edit game, "suppose diminutive")
-  expect game.prediction("bus") == ("bus", [])
-}
-
-test "a theory stops short of gaybo and ykie, and still gives the words that are near them" {
-  (habits, thing, form, steps) = each(
-    (["swapping", "gliding"], "bagel", "gayble", 1),
-    (["diminutive", "beginnings"], "bike", "bykie", 1),
-    (["diminutive", "beginnings"], "cake", "aykie", 2),
-    (["endings", "voicing"], "cake", "gay", 2),
-  )
-  var game = Game(1)
-  for habit in habits { _ = enter(edit game, "suppose {habit}") }
-  (predicted, by_way_of) = game.prediction(thing)
-  expect (predicted, by_way_of.size) == ("{form}", steps)
-}
-
-// child.tests has someone read every form that those habits give.
-test "the habits that can be supposed together are just those whose forms have been read" {
-  var theories: List<Theory> = [Theory()]
-  for habit in reverse Habit.all {
-    theories += theories.filter_map(theory => {
-      var larger = copy theory
-      larger.suppose(:habit(habit), []) catch _ { return none }
-      larger
-    })
-  }
-
-  expect Set.of(theories.map(theory => theory.habits())) == Set.of(child.possible_habits())
-}
-
-test "no prediction is a made-up name or is rude, even as a step" (
-  quirks: List<Quirk>,
-  thing: Thing,
-) {
-  var theory = Theory()
-  for quirk in quirks {
-    theory.suppose(quirk, []) catch _ {}
-  }
-
-  lines = predict(theory, thing)
-  forms = [lines[0].cut('"').1 else ""] + lines[1..].map(line => line.cut_text(" She ").0)
-  for form in forms.map(form => form.trim_prefix("  -> ").trim_suffix("\".").trim()) {
-    expect not form.has(' ') and not child.sounds_rude(form)
-  }
+  expect prediction_for(edit game, "bus") == ("bus", [])
 }
 
 test "a theory is tested on her names and copies, and says what her word could mean" {

@@ -83,7 +83,8 @@ pub fn syllable_count(phrase: Str) -> Int {
 // one. A habit that would do so leaves that word alone. A space stands for the word's start or end.
 // "Ick" and "ike" are here for what they make after a d, in her names for a popsicle and a
 // motorcycle.
-// child.tests fails on any form that nobody has read, so that this list keeps up with the game.
+// tests/barred_words.tests fails on any form that nobody has read, so that this list keeps up with
+// the game.
 pub const offensive: List<Text> = [
   " abbo ", " ass", "blackie", "boob", " bugga ", "bugger", " bussie ", "dick", "fock", "gaybo",
   "gollie", "gook", " gyp", " ho ", " ick ", " ike ", "kock", "kuck", " kum", " mammie ", " mick ",

@@ -65,3 +65,10 @@ pub fn asking_for_gaga(seed: u32 = 31) -> Game {
   _ = enter(edit game, "")
   game
 }
+
+// What the theory calls a thing, and the form after each step.
+pub fn prediction_for(edit game: Game, name: Str) -> (Text, List<Text>) {
+  lines = reply_to(edit game, "predict {name}").lines()
+  steps = lines[1..].map(line => "{line.trim_prefix("  -> ").cut(' ').0}")
+  (lines[0].split('"').get(1) else panic("it's in quotes"), steps)
+}

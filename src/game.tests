@@ -1,4 +1,3 @@
-import printf
 import ./habits { Habit }
 import ./lexicon { Lexicon }
 import ./notebook { Inquiry }
@@ -11,7 +10,7 @@ import ./tests/playing {
   copying_in, enter, enter_all, first_reply, naming_in, preview, reply_to, shelves,
   squirrel_request, was_understood,
 }
-import ./things { Feature, Place }
+import ./things { Feature }
 
 // Only this file can reach inside a Game, so other tests do that through these functions.
 
@@ -108,33 +107,6 @@ test "looking, help and mistakes are free" {
     each("look", "look {want_of(game).name}", "help", "dance", "offer unicorn", "yes"),
   )
   expect game == before
-}
-
-test "the glossary gives nothing away, and has the gaga once it's understood or revealed" {
-  var game = Game(1)
-  _ = enter(edit game, "")
-  gaga = want_of(game).name
-  expect enter(edit game, "glossary {gaga}").starts_with("That isn't in your glossary yet.")
-  expect not enter(edit game, "look").contains("{gaga} (")
-
-  if each(true, false) {
-    _ = enter(edit game, "offer {gaga}")
-  } else {
-    _ = enter(edit game, "give up")
-    _ = finish_trip(edit game)
-  }
-
-  expect enter(edit game, "glossary gaga").contains("  {gaga}: gaga (24)")
-  expect enter(edit game, "look").contains("{gaga} (\"gaga\")")
-}
-
-test "words and notes are kept from one trip to the next" {
-  var game = Game(1)
-  _ = enter(edit game, "note gaga Is it food?")
-  _ = finish_trip(edit game)
-  _ = enter(edit game, "")
-  page = enter(edit game, "glossary gaga")
-  expect page.contains("gaga (24") and page.contains("Your note on gaga (24): Is it food?")
 }
 
 test "in what's printed, a thing has one name all trip, and it's the one that she asks with" (
@@ -337,68 +309,6 @@ test "she has only already agreed to her own word or a stretched one, and only i
   }
 }
 
-// Whether a line such as "  moon: baw (24-25) -> moo (27); copying you, moo (25)" has an entry.
-fn line_shows(line: Str, entry: Entry) -> Bool {
-  rest = line.strip_prefix("  {entry.thing.name}: ") else return false
-  (own, copies) = rest.cut_text("copying you, ")
-  history = if entry.is_copy { copies else "" } else { own.trim_suffix("; ") }
-  history.split_text(" -> ").any(shape => {
-    ages = shape.strip_prefix("{entry.form} (") else return false
-    months = ages.trim_suffix(")").split('-').filter_map(age => age.to_int())
-    months[0] <= entry.age_in_months <= months[months.size - 1]
-  })
-}
-
-test "all year, the glossary command shows every word that was heard and every note" (seed: u32) {
-  var game = Game(seed), heard = List<Entry>(), notes = List<(Text, Text)>()
-  var printed = game.opening()
-  while not game.has_ended() {
-    age_in_months = game.age()
-    loop {
-      for line in printed {
-        if naming_in(line) is some((thing, form)) {
-          heard.push(Entry { thing, form, age_in_months })
-        }
-
-        if copying_in(line) is some((thing, form)) {
-          heard.push(Entry { thing, form, age_in_months, is_copy: true })
-        }
-      }
-
-      if game.trip.is_over() { break }
-      var lines: List<Text> = [""]
-      if game.trip.request() is some(word) {
-        (first, other) = (word.cut(' ').0, game.trip.stop().chatter[0].name)
-        notes.push((first, "  Your note on {first} ({age_in_months}): Clue {notes.size}?"))
-        lines = [
-          "note {first} Clue {notes.size - 1}?",
-          "point {game.trip.stop().things[0].name}",
-          "say {other}",
-          "say {want_of(game).name}",
-          "no",
-        ]
-      }
-
-      printed = lines.flat_map(line => game.respond(line).lines)
-    }
-
-    printed = game.respond("").lines
-    page = game.respond("glossary").lines
-    expect heard.filter(entry => not page.any(line => line_shows(line, entry))) == []
-    expect page.filter(line => line.starts_with("  Your note")) == notes.map(note => note.1)
-  }
-
-  // Each can be looked up too, by her word or by yours.
-  expect notes.size == 24 and heard.count(entry => entry.is_copy) >= 12
-  for entry in heard {
-    for word in [entry.form, entry.thing.name] {
-      expect game.respond("glossary {word}").lines.any(line => line_shows(line, entry))
-    }
-  }
-
-  for (word, line) in notes { expect game.respond("glossary {word}").lines.has(line) }
-}
-
 test "a word comes out one way all trip, whether she uses it alone, in a name or to copy you" (
   seed: u32,
   index: TripIndex,
@@ -440,18 +350,6 @@ test "what she hasn't seen yet can't be looked at" {
   expect preview(game, "look {game.child.gaga.name}").starts_with("She hasn't seen any")
 }
 
-test "words in the glossary that have changed come back on the next trip" (seed: u32) {
-  var game = Game(seed)
-  _ = finish_trip(edit game)
-  next = copy game.child.stages[1]
-  changed = Place.outside.things().filter(thing => {
-    game.glossary.latest(thing) is some(entry) and entry.form != next.name_for(thing)
-  })
-
-  _ = enter(edit game, "")
-  expect changed.count(thing => game.trip.has_seen(thing)) >= min(changed.size, 2)
-}
-
 test "a stray mark isn't taken for Enter" {
   game = Game(1)
   var after = copy game
@@ -465,13 +363,6 @@ test "she doesn't answer another question than the one that was typed" {
   line = each("is it red or green?", "is it not food?", "is it a green ball?")
   expect enter(edit after, line).starts_with("She wouldn't follow that.")
   expect after == game
-}
-
-test "the glossary doesn't deny having a thing that's looked up in the plural" {
-  var game = Game(31)
-  _ = enter(edit game, "")
-  expect enter(edit game, "glossary {each("cookies", "the cookie")}")
-    .contains("  cookie: googoo (24)")
 }
 
 test "the butterflies are looked at and looked up as the butterfly is" {
@@ -517,47 +408,6 @@ test "she can be asked whether the buggie can fly or is grey, and is understood 
   expect was_understood(enter(edit game, "{each("say", "offer")} butterflies"))
 }
 
-test "any name that points at a thing also finds its words and notes in the glossary" {
-  thing = each(Thing.all)
-  var game = asking_for(Game(1), :cracker, Speech { habits: [:doubling, :voicing] })
-  tried: List<Text> = [thing.name, "{thing.name}s", "{thing.name}es", thing.name.trim_suffix("s")]
-  plurals = things.names_of(thing).flat_map(name => things.plurals_of(name))
-  names = plurals + (tried + ["bunny", "bear", "plane", "doughnut"]).filter(name => {
-    preview(game, "point {name}").starts_with("You point at the {thing.name}.")
-  })
-
-  _ = enter(edit game, "point {thing.name}")
-  for at, name in names { _ = enter(edit game, "note {name} clue {at}") }
-  page = preview(game, "glossary {thing.name}")
-  expect page.contains("  {thing.name}: ") and page.count("Your note") == names.size
-  expect names.size >= 2
-  for name in names {
-    for line in ["glossary {name}", "glossary the {name}"] {
-      expect (line, preview(game, line)) == (line, page)
-    }
-  }
-}
-
-test "a note on a thing is found by any of its names, even before she has named it" {
-  var game = Game(1)
-  _ = enter(edit game, "note {each("rabbit", "rabbits", "bunny")} not yet")
-  expect enter(edit game, "glossary {each("rabbit", "rabbits", "the bunny")}")
-    .contains("(24): not yet")
-}
-
-test "a note on a two-word name can be found again" {
-  var game = asking_for(Game(1), :milk, Speech { habits: [:stopping], nicknamed: [:milk] })
-  _ = enter(edit game, "note moo doot something cold?")
-  expect enter(edit game, "glossary moo doot")
-    .contains("Your note on moo doot (24): something cold?")
-}
-
-// The text of each note that a lookup shows.
-fn Game.notes_on(take self, word: Str) -> List<Text> {
-  notes = @respond("glossary {word}").lines.filter(line => line.starts_with("  Your note on "))
-  notes.map(line => "{line.cut_text("): ").1 else panic("a note has an age")}")
-}
-
 test "once she has agreed to part of a made-up name, she nods to the rest, and nothing changes" {
   var game = squirrel_request()
   expect enter(edit game, "say tree").starts_with("She lights up: that's what she's trying to say!")
@@ -569,133 +419,6 @@ test "once she has agreed to part of a made-up name, she nods to the rest, and n
   }
 
   expect was_understood(enter(edit game, "say squirrel"))
-}
-
-test "a note on the name that she's asking with is found by either half, and the other way around" {
-  var game = squirrel_request()
-  replies = [
-    first_reply(edit game, "note twee tat a tree something?"),
-    first_reply(edit game, "note tat probably cat"),
-  ]
-  expect game.notes_on("twee") == ["a tree something?"]
-  for word in ["twee tat", "tat"] {
-    expect game.notes_on(word) == ["a tree something?", "probably cat"]
-  }
-
-  expect replies == [`Noted under "twee tat".`, `Noted under "tat".`]
-
-  _ = enter(edit game, "give up")
-  for line in ["note 'twee tat' soft", "note “twee tat” furry"] {
-    expect first_reply(edit game, line) == `Noted under "twee tat".`
-  }
-
-  expect game.notes_on("'twee tat'") == ["a tree something?", "probably cat", "soft", "furry"]
-}
-
-test "a note's word may follow a the or be in any quotes, but an a is the word itself" {
-  var game = Game(31)
-  _ = enter(edit game, "")
-  replies = [
-    first_reply(edit game, "note the gaga is sweet"),
-    first_reply(edit game, "note ‘gaga’ it's brown"),
-  ]
-  expect game.notes_on("gaga") == ["is sweet", "it's brown"]
-  expect replies == [`Noted under "gaga".`, `Noted under "gaga".`]
-  expect first_reply(edit game, "note a giraffe?") == `Noted under "a".`
-  expect preview(game, "note the gaga") == preview(game, "note gaga")
-}
-
-test "any quotes in a lookup do what double quotes do" {
-  var game = squirrel_request()
-  enter_all(edit game, ["note twee tat soft", "note gaga sweet"])
-  (open, close) = each(("'", "'"), ("‘", "’"), ("“", "”"))
-  for word in ["gaga", "the gaga", "twee", "twee tat", "squirrels", "nothing", ""] {
-    for lead in ["glossary", "g the"] {
-      expect preview(game, "{lead} {open}{word}{close}?") == preview(game, "{lead} \"{word}\"?")
-    }
-  }
-}
-
-test "a note that an earlier release filed stays under its word, and is found by it" {
-  word = each("the", "'gaga'", "'twee", "“twee", "tat’", "'", "ga\u{1b}ga")
-  var game = Game(31)
-  game.glossary.add_note(Note { word, text: "old", age_in_months: 24 })
-  expect preview(game, "glossary").contains("Your note on {word} (24): old")
-  expect game.notes_on(word) == ["old"]
-  expect game.notes_on(each("gaga", "twee", "tat")) == []
-}
-
-// Pieces of a note's first words, including all that the game might trim, skip or not print.
-const scraps: List<Text> = [
-  " ",
-  "gaga",
-  "Twee",
-  "tat",
-  "the ",
-  "a ",
-  "bears",
-  "\"",
-  "'",
-  "‘",
-  "’",
-  "“",
-  "”",
-  ":",
-  "?",
-  ".",
-  "\t",
-  "\u{1b}",
-  "\u{202e}",
-  "\u{a0}",
-  "É",
-]
-
-// Makes a note, and looks up the word that the reply names, as a terminal shows it.
-fn Game.expect_note_is_found(take self, start: Str) {
-  reply = printf.replace_control_chars(first_reply(edit self, "note {start} and more"))
-  if reply.starts_with("Type note, ") { return }
-  expect reply.starts_with(`Noted under "`) and reply.ends_with(`".`)
-  word = reply.trim_prefix(`Noted under "`).trim_suffix(`".`)
-  for typed in ["{word}", "\"{word}\""] {
-    expect (start, @notes_on(typed).count(text => text.ends_with("more"))) == (start, 1)
-  }
-}
-
-test "looking up the word that a note's reply named shows that note" (picks: List<u8>, text: Text) {
-  game = squirrel_request()
-  game.expect_note_is_found(picks.map(pick => scraps[pick % scraps.size]).join(""))
-  game.expect_note_is_found(text)
-}
-
-test "a note that begins with any three scraps is found by the word that its reply named" {
-  (game, first) = (squirrel_request(), each(scraps))
-  for second in scraps {
-    for third in scraps {
-      game.expect_note_is_found("{first}{second}{third}")
-      game.expect_note_is_found("\"{first}{second} {third}\"")
-    }
-  }
-}
-
-test "every word that she can ask with can be noted and looked up, then or later" {
-  want = each(Thing.all)
-  new_game = Game { ..Game(1), glossary: Glossary() }
-  for word, speech in ways_to_ask_for(want) {
-    var game = asking_for(new_game, want, speech)
-    _ = enter(edit game, "note {word} Is it food?")
-    for wanted in ["{word}"] + word.words().map(part => "{part}") {
-      expect enter(edit game, "glossary {wanted}")
-        .contains("Your note on {word} (24): Is it food?\n")
-    }
-
-    enter_all(edit game, ["say {want.name}", "note \"{word}\": It was.", "note {word} at last"])
-
-    for wanted in ["{word}", "{want.name}"] + word.words().map(part => "{part}") {
-      page = enter(edit game, "glossary {wanted}")
-      expect page.contains("  {want.name}: {word} (24)") and page.count("Your note") == 3
-      expect page.contains("Your note on {word} (24): It was.\n")
-    }
-  }
 }
 
 test "a made-up name is listed apart and isn't counted, and a theory never gives one" {

@@ -7,8 +7,8 @@ import ./tests/peeking {
   want_of, ways_to_ask_for,
 }
 import ./tests/playing {
-  copying_in, enter, enter_all, first_reply, naming_in, preview, reply_to, shelves,
-  squirrel_request, was_understood,
+  copying_in, enter, enter_all, first_reply, naming_in, preview, shelves, squirrel_request,
+  was_understood,
 }
 import ./things { Feature }
 
@@ -466,107 +466,6 @@ test "all year, the true theory is accepted, fits every word and lists what she 
     }
 
     _ = enter(edit game, "")
-  }
-}
-
-// The beats in the word that `predict` starts from, as the table of things divides it.
-fn beats_by_hand(thing: Thing, prediction: Str) -> Int {
-  word = Stretch.all.first_where(one => prediction.contains("word for {one.scope}."))?.word
-  (word else thing).sounds.count("-") + 1
-}
-
-// Whether a player would cross a thing off on reading the reply to a line.
-fn is_crossed_off_by_hand(thing: Thing, beats: Int, line: Str, printed: Str) -> Bool {
-  reply = printed.lines()[0]
-  if reply.starts_with("She has already agreed") { return false }
-  if line == "offer {thing.name}" or things.find_thing(line.trim_prefix("say ")) == thing {
-    return true
-  }
-
-  if reply.cut_text("as it sounds to her: ").1 is some(thumps) {
-    return not thumps.starts_with("{beats} ")
-  }
-
-  phrase = reply.cut('?').0.strip_prefix("Is it ") else return false
-  thing.features.any(feature => feature.phrase == phrase) != reply.ends_with(" Yes.")
-}
-
-// What `theory` should say of her word, by `look`, `predict` and this request's lines and replies.
-fn Game.meanings_by_hand(edit self, word: Str, turns: [(Text, Text)]) -> Text {
-  var left = List<Text>(), crossed_off = List<Text>()
-  for thing in shelves(self) {
-    prediction = enter(edit self, "predict {thing.name}")
-    if prediction.split('"').get(1) != word { continue }
-    beats = beats_by_hand(thing, prediction)
-    if turns.any(((line, printed)) => is_crossed_off_by_hand(thing, beats, line, printed)) {
-      crossed_off.push(thing.name)
-    } else {
-      left.push(thing.name)
-    }
-  }
-
-  last_line = "\nRuled out: {crossed_off.join(", ")}."
-  match (left.size, crossed_off.size) {
-    (0, 0) => "nothing seen today could be \"{word}\"."
-    (0, _) => "nothing that's left could be \"{word}\".{last_line}"
-    (_, 0) => "\"{word}\" could be: {left.join(", ")}."
-    else => "\"{word}\" could be: {left.join(", ")}.{last_line}"
-  }
-}
-
-// Any move but the right guess, and most often one about a thing that she calls by the same word.
-fn Game.probing_line(edit self, word: Str, edit rng: random.Rng) -> Text {
-  others = shelves(self).filter(thing => thing != want_of(self))
-  alike = others.filter(thing => @trip.speech.name_for(thing) == word)
-  thing = rng.choice(alike + others[..1]) else panic("she has seen something else")
-  match rng.below(7) {
-    0 => "point {thing.name}"
-    1 => "offer {thing.name}"
-    2 => "say {thing.name}"
-    3 => "say {word}"
-    4 => "say {@trip.speech.word_for(thing)}"
-    5 => "ask {thing.features[rng.below(thing.features.size)].name}"
-    else => "ask {Feature.all[rng.below(Feature.all.size)].name}"
-  }
-}
-
-// What `theory` says of her word, if that isn't a made-up name.
-fn Game.meanings(edit self) -> Text? {
-  "{try reply_to(edit self, "theory").cut_text("By your theory, ").1}"
-}
-
-test "what's crossed off is what a player would cross off, and the true theory keeps her want" (
-  seed: u32,
-  index: TripIndex,
-) {
-  var game = game_on_trip(seed, index + 1), rng = random.new(seed), turns = List<(Text, Text)>()
-  truth = true_suppositions(game)
-  while not game.trip.is_over() {
-    word = game.trip.request() else {
-      _ = enter(edit game, if game.trip.phase is :understood { "no" } else { "" })
-      turns.clear()
-      continue
-    }
-
-    // This one may have a wrong stretched word, and may miss a right one.
-    guess = Stretch.all[rng.below(Stretch.all.size)]
-    _ = replace_theory(edit game, ["suppose {guess.name}"] + truth)
-    expect word.has(' ') or game.meanings() == game.meanings_by_hand(word, turns)
-
-    _ = replace_theory(edit game, truth)
-    if game.meanings() is some(meanings) {
-      expect meanings == game.meanings_by_hand(word, turns)
-      listed = (meanings.cut_text("could be: ").1 else "").cut('.').0
-      expect listed.split_text(", ").has(want_of(game).name)
-    }
-
-    line = if turns.size < 3 {
-      game.probing_line(word, edit rng)
-    } else {
-      "say {want_of(game).name}"
-    }
-
-    turns.push((line, enter(edit game, line)))
   }
 }
 

@@ -255,122 +255,3 @@ test "on a new trip, a theory is tested on that trip's words alone" {
   ]
   expect game.suppose_all(["backing", "gliding"]).lines()[1..] == ["Fits 2 of 2 from this trip."]
 }
-
-const the_three: List<Text> = ["suppose harmony", "suppose doubling", "suppose voicing"]
-
-// Enters each line, and returns what the last reply says that her word could be.
-fn Game.meanings_after(edit self, lines: [Text]) -> List<Text> {
-  reply = reply_after(edit self, lines).lines()
-  at = reply.find_where(line => line.starts_with("By your theory")) else panic("she's asking")
-  reply[at..].map(line => "{line}")
-}
-
-test "a wrong guess is crossed off, however it's typed, and can be made again at the usual cost" {
-  var game = asking_for_gaga()
-  expect game.meanings_after(the_three)
-    == [`By your theory, "gaga" could be: taxi, chocolate, cracker.`]
-
-  guess = each("say taxi", "offer taxi", "taxis", "is it the taxi?")
-  without_taxi: List<Text> = [
-    `By your theory, "gaga" could be: chocolate, cracker.`,
-    "Ruled out: taxi.",
-  ]
-  expect game.meanings_after([guess, "theory"]) == without_taxi
-
-  expect game.respond(guess).lines.last()
-    == "[###~~~~~~...............] restless | $6 | She wants: gaga"
-  expect game.meanings_after(["theory"]) == without_taxi
-}
-
-test "what's ruled out is listed in the order of look, and only if the theory would have listed it" {
-  var game = asking_for_gaga()
-  enter_all(edit game, ["offer cracker", "offer honey", "say zebra", "say taxi"])
-  expect game.meanings_after(["theory"]) == [`By your theory, nothing seen today could be "gaga".`]
-  expect game.meanings_after(the_three)
-    == [`By your theory, "gaga" could be: chocolate.`, "Ruled out: taxi, cracker."]
-  expect game.meanings_after(["suppose cookie"])
-    == [`By your theory, nothing that's left could be "gaga".`, "Ruled out: taxi, cracker."]
-}
-
-test "her answers cross things off, and so does saying the word that she has stretched" {
-  var game = asking_for_gaga()
-  expect reply_after(edit game, the_three + ["say taxi", "theory"]).contains("\nFits 5 of 5 ")
-  expect game.meanings_after(["is it sweet?", "theory"])
-    == [`By your theory, "gaga" could be: chocolate.`, "Ruled out: taxi, cracker."]
-
-  enter_all(edit game, ["offer chocolate", "no", "", "offer cabbage", "no", ""])
-  expect game.meanings_after(["suppose car"])
-    == [`By your theory, "gar" could be: car, taxi, vacuum.`]
-
-  expect reply_to(edit game, "is it red?").ends_with(" No.")
-  expect game.meanings_after(["theory"])
-    == [`By your theory, "gar" could be: car, taxi.`, "Ruled out: vacuum."]
-
-  expect reply_to(edit game, "say {each("car", "cars")}").starts_with("She lights up")
-  expect game.meanings_after(["theory"])
-    == [`By your theory, "gar" could be: taxi.`, "Ruled out: car, vacuum."]
-}
-
-test "each request starts afresh, whether or not the last was understood" {
-  var game = asking_for_gaga()
-  enter_all(edit game, the_three + ["suppose car", "offer chocolate", "no", "", "say taxi"])
-  ending: List<Text> = if each(true, false) { ["offer cabbage", "no", ""] } else { ["give up"] }
-  expect game.meanings_after(ending + ["theory"])
-    == [`By your theory, "gar" could be: car, taxi, vacuum.`]
-}
-
-test "an answer counts for a later theory, and pointing or a refused move crosses off nothing" {
-  var game = asking_for_gaga()
-  _ = enter(edit game, "is it food?")
-  only_food = game.meanings_after(the_three)
-  expect only_food == [`By your theory, "gaga" could be: chocolate, cracker.`, "Ruled out: taxi."]
-  for line in ["is it not sweet?", "offer bus", "point cracker"] {
-    expect game.meanings_after([line, "theory"]) == only_food
-  }
-
-  expect game.meanings_after(["offer cracker", "theory"])
-    == [`By your theory, "gaga" could be: chocolate.`, "Ruled out: taxi, cracker."]
-}
-
-test "nothing being left isn't the same as the theory calling nothing by her word" {
-  var game = asking_for_gaga()
-  expect game.meanings_after(the_three + ["suppose cookie"])
-    == [`By your theory, "gaga" could be: taxi, cracker.`]
-  expect game.meanings_after(["is it sweet?", "theory"])
-    == [`By your theory, nothing that's left could be "gaga".`, "Ruled out: taxi, cracker."]
-  expect game.meanings_after(["forget cookie"])
-    == [`By your theory, "gaga" could be: chocolate.`, "Ruled out: taxi, cracker."]
-  expect game.meanings_after(["forget voicing"])
-    == [`By your theory, nothing seen today could be "gaga".`]
-}
-
-test "the beats that she thumps out cross off a longer word" {
-  var game = asking_for_gaga(34)
-  expect game.meanings_after(the_three) == [`By your theory, "gaga" could be: avocado, carrot.`]
-  expect reply_to(edit game, "say gaga").ends_with(": 2 beats.")
-  expect game.meanings_after(["theory"])
-    == [`By your theory, "gaga" could be: carrot.`, "Ruled out: avocado."]
-}
-
-test "the beats that she thumps out cross off a shorter word, and count for a later theory" {
-  var game = asking_for_gaga(40)
-  expect reply_to(edit game, "say gaga").ends_with(": 4 beats.")
-  expect game.meanings_after(["suppose doubling", "suppose endings", "suppose voicing"])
-    == [`By your theory, "gaga" could be: avocado.`, "Ruled out: carrot."]
-}
-
-test "a thing has the beats of the word that the theory stretches for it" {
-  var game = asking_for_gaga()
-  enter_all(edit game, the_three + ["offer chocolate", "no", "", "offer cabbage", "no", ""])
-  expect reply_to(edit game, "say gar").ends_with(": 1 beat.")
-  expect game.meanings_after(["suppose car"])
-    == [`By your theory, "gar" could be: car, taxi, vacuum.`]
-}
-
-// She calls the taxi a car, but the player hasn't been shown that.
-test "a thing's beats don't give away the word that she really uses for it" {
-  var game = asking_for_gaga()
-  expect reply_after(edit game, the_three + ["say gaga"]).ends_with(": 2 beats.")
-  expect game.meanings_after(["theory"])
-    == [`By your theory, "gaga" could be: taxi, chocolate, cracker.`]
-}

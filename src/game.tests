@@ -1,10 +1,8 @@
 import ./habits { Habit }
 import ./lexicon { Lexicon }
-import ./notebook { Inquiry }
 import ./speech { Speech, Stretch }
 import ./tests/peeking {
-  Action, asking_for, finish_trip, game_on_trip, line_for, replace_theory, true_suppositions,
-  want_of, ways_to_ask_for,
+  Action, asking_for, finish_trip, game_on_trip, line_for, want_of, ways_to_ask_for,
 }
 import ./tests/playing {
   copying_in, enter, enter_all, first_reply, naming_in, preview, shelves, squirrel_request,
@@ -419,111 +417,4 @@ test "once she has agreed to part of a made-up name, she nods to the rest, and n
   }
 
   expect was_understood(enter(edit game, "say squirrel"))
-}
-
-test "a made-up name is listed apart and isn't counted, and a theory never gives one" {
-  var game = game_on_trip(31, 6)
-  enter_all(edit game, ["point moon", "suppose gliding", "suppose diminutive", "suppose fronting"])
-
-  expect enter(edit game, "suppose truck").lines()[1..5] == [
-    "Fits 2 of 2 from this trip.",
-    "Made-up names, which aren't counted:",
-    `  moon: she said "nytie bawwie".`,
-    "",
-  ]
-  expect enter(edit game, "predict {each("taxi", "helicopter")}").contains(`"truttie"`)
-  expect enter(edit game, "predict moon").starts_with(`Your theory calls the moon "moonie".`)
-}
-
-test "all year, the true theory is accepted, fits every word and lists what she wants" (seed: u32) {
-  var game = Game(seed)
-  for _ in 0..trip_count {
-    replies = replace_theory(edit game, true_suppositions(game))
-    expect replies.all(reply => reply.starts_with("Your theory: "))
-
-    nicknamed = copy game.child.stages[game.index].nicknamed
-    while not game.trip.is_over() {
-      if game.trip.phase is not :asking {
-        _ = enter(edit game, if game.trip.phase is :understood { "no" } else { "" })
-        continue
-      }
-
-      (want, stop) = (want_of(game), copy game.trip.stop())
-      enter_all(edit game, ["point {stop.things[0].name}", "say {stop.chatter[0].name}"])
-
-      heard = game.glossary.entries.filter(entry => entry.age_in_months == game.age())
-      counted = heard.count(entry => entry.is_copy or not nicknamed.has(entry.thing))
-      reply = enter(edit game, "theory")
-      expect reply.contains("Fits {counted} of {counted} ") and not reply.contains("it gives")
-      if nicknamed.has(want) {
-        expect reply.contains("is a made-up name") and not reply.contains("could be")
-      } else {
-        listed = (reply.cut_text("could be: ").1 else "").cut('.').0
-        expect listed.split_text(", ").has(want.name)
-      }
-
-      _ = enter(edit game, "offer {want.name}")
-    }
-
-    _ = enter(edit game, "")
-  }
-}
-
-fn line_asking(inquiry: Inquiry) -> Text {
-  match inquiry {
-    :habits => "habits"
-    :theory => "theory"
-    :suppose(quirk) => "suppose {quirk.label()}"
-    :forget(quirk) => "forget {quirk.label()}"
-    :predict(thing) => "predict {thing.name}"
-  }
-}
-
-test "the theory's commands reply the same, whatever her habits, unheard words and want are" (
-  seed: u32,
-  index: TripIndex,
-  inquiries: List<Inquiry>,
-) {
-  var game = game_on_trip(seed, index + 1)
-  _ = enter(edit game, "")
-  if seed % 2 == 0 {
-    enter_all(edit game, ["offer {want_of(game).name}", "no", ""])
-  }
-
-  other =
-    game.trip.stop().things.first_where(thing => thing != want_of(game)) else panic("it's full")
-  var twin = with_other_secrets(game, other)
-  expect twin.trip.speech != game.trip.speech and want_of(twin) != want_of(game)
-  for line in inquiries.map(line_asking) + true_suppositions(game) + ["habits", "theory"] {
-    expect enter(edit twin, line) == enter(edit game, line)
-  }
-}
-
-test "the theory's commands work at any time, and change nothing else all year" (
-  seed: u32,
-  inquiries: List<Inquiry>,
-) {
-  var plain = Game(seed), curious = Game(seed), rng = random.new(seed)
-  lines = inquiries.map(line_asking) + ["habits", "theory", "predict bus", "suppose gliding"]
-  while not plain.has_ended() {
-    _ = enter(edit curious, lines[rng.below(lines.size)])
-    action = [Action.point(3), :say(1), :solve, :no, :go, :go, :give_up][rng.below(7)]
-    line = line_for(plain, action)
-    printed = curious.respond(line).lines.filter(row => not row.ends_with(" left your theory."))
-    expect printed == plain.respond(line).lines
-    expect Game { ..curious, theory: plain.theory } == plain
-  }
-
-  expect enter(edit plain, "habits").contains("(shown at ")
-  expect enter(edit plain, "predict bus") == `Your theory calls the bus "bus".`
-  expect enter(edit plain, "theory").contains("\nFits ")
-
-  truth = true_suppositions(plain)[0]
-  expect enter(edit plain, truth).starts_with("Your theory: ")
-  expect enter(edit plain, truth.replace("suppose", "forget")).starts_with("Your theory is empty.")
-}
-
-test "help has each of the theory's commands" {
-  expect preview(Game(1), "help")
-    .contains("\n  {each("habits", "suppose", "forget", "predict", "theory")} ")
 }

@@ -1,9 +1,16 @@
-// These tests type their lines into whole games, and go by what's printed.
+// The theory's five commands, typed into whole games. Crossing off is in tests/crossing_off.tests.
 import random
-import ./game { Game }
+import ./child { TripIndex, trip_count }
+import ./game {
+  Game, age_of, glossary_of, has_ended, speech_of, theory_of, trip_of, with_other_secrets,
+  with_theory,
+}
 import ./quirks { all_quirks }
+import ./tests/peeking {
+  Action, game_on_trip, line_for, replace_theory, true_suppositions, want_of,
+}
 import ./tests/playing {
-  asking_for_gaga, enter, enter_all, prediction_for, reply_after, reply_to, shelves,
+  asking_for_gaga, enter, enter_all, prediction_for, preview, reply_after, reply_to, shelves,
 }
 
 // The name and the marks of each entry that has any, as in "car (in your theory)".
@@ -254,4 +261,111 @@ test "on a new trip, a theory is tested on that trip's words alone" {
     `  airplane: she said "bebwane", and it gives "bairblane".`,
   ]
   expect game.suppose_all(["backing", "gliding"]).lines()[1..] == ["Fits 2 of 2 from this trip."]
+}
+
+test "a made-up name is listed apart and isn't counted, and a theory never gives one" {
+  var game = game_on_trip(31, 6)
+  enter_all(edit game, ["point moon", "suppose gliding", "suppose diminutive", "suppose fronting"])
+
+  expect enter(edit game, "suppose truck").lines()[1..5] == [
+    "Fits 2 of 2 from this trip.",
+    "Made-up names, which aren't counted:",
+    `  moon: she said "nytie bawwie".`,
+    "",
+  ]
+  expect enter(edit game, "predict {each("taxi", "helicopter")}").contains(`"truttie"`)
+  expect enter(edit game, "predict moon").starts_with(`Your theory calls the moon "moonie".`)
+}
+
+test "all year, the true theory is accepted, fits every word and lists what she wants" (seed: u32) {
+  var game = Game(seed)
+  for _ in 0..trip_count {
+    replies = replace_theory(edit game, true_suppositions(game))
+    expect replies.all(reply => reply.starts_with("Your theory: "))
+
+    nicknamed = copy speech_of(game).nicknamed
+    while not trip_of(game).is_over() {
+      if trip_of(game).phase is not :asking {
+        _ = enter(edit game, if trip_of(game).phase is :understood { "no" } else { "" })
+        continue
+      }
+
+      (want, stop) = (want_of(game), copy trip_of(game).stop())
+      enter_all(edit game, ["point {stop.things[0].name}", "say {stop.chatter[0].name}"])
+
+      heard = glossary_of(game).entries.filter(entry => entry.age_in_months == age_of(game))
+      counted = heard.count(entry => entry.is_copy or not nicknamed.has(entry.thing))
+      reply = enter(edit game, "theory")
+      expect reply.contains("Fits {counted} of {counted} ") and not reply.contains("it gives")
+      if nicknamed.has(want) {
+        expect reply.contains("is a made-up name") and not reply.contains("could be")
+      } else {
+        listed = (reply.cut_text("could be: ").1 else "").cut('.').0
+        expect listed.split_text(", ").has(want.name)
+      }
+
+      _ = enter(edit game, "offer {want.name}")
+    }
+
+    _ = enter(edit game, "")
+  }
+}
+
+fn line_asking(inquiry: Inquiry) -> Text {
+  match inquiry {
+    :habits => "habits"
+    :theory => "theory"
+    :suppose(quirk) => "suppose {quirk.label()}"
+    :forget(quirk) => "forget {quirk.label()}"
+    :predict(thing) => "predict {thing.name}"
+  }
+}
+
+test "the theory's commands reply the same, whatever her habits, unheard words and want are" (
+  seed: u32,
+  index: TripIndex,
+  inquiries: List<Inquiry>,
+) {
+  var game = game_on_trip(seed, index + 1)
+  _ = enter(edit game, "")
+  if seed % 2 == 0 {
+    enter_all(edit game, ["offer {want_of(game).name}", "no", ""])
+  }
+
+  other =
+    trip_of(game).stop().things.first_where(thing => thing != want_of(game)) else panic("it's full")
+  var twin = with_other_secrets(game, other)
+  expect trip_of(twin).speech != trip_of(game).speech and want_of(twin) != want_of(game)
+  for line in inquiries.map(line_asking) + true_suppositions(game) + ["habits", "theory"] {
+    expect enter(edit twin, line) == enter(edit game, line)
+  }
+}
+
+test "the theory's commands work at any time, and change nothing else all year" (
+  seed: u32,
+  inquiries: List<Inquiry>,
+) {
+  var plain = Game(seed), curious = Game(seed), rng = random.new(seed)
+  lines = inquiries.map(line_asking) + ["habits", "theory", "predict bus", "suppose gliding"]
+  while not has_ended(plain) {
+    _ = enter(edit curious, lines[rng.below(lines.size)])
+    action = [Action.point(3), :say(1), :solve, :no, :go, :go, :give_up][rng.below(7)]
+    line = line_for(plain, action)
+    printed = curious.respond(line).lines.filter(row => not row.ends_with(" left your theory."))
+    expect printed == plain.respond(line).lines
+    expect with_theory(curious, theory_of(plain)) == plain
+  }
+
+  expect enter(edit plain, "habits").contains("(shown at ")
+  expect enter(edit plain, "predict bus") == `Your theory calls the bus "bus".`
+  expect enter(edit plain, "theory").contains("\nFits ")
+
+  truth = true_suppositions(plain)[0]
+  expect enter(edit plain, truth).starts_with("Your theory: ")
+  expect enter(edit plain, truth.replace("suppose", "forget")).starts_with("Your theory is empty.")
+}
+
+test "help has each of the theory's commands" {
+  expect preview(Game(1), "help")
+    .contains("\n  {each("habits", "suppose", "forget", "predict", "theory")} ")
 }

@@ -1,4 +1,8 @@
+import ./child { trip_count }
+import ./game { Game, speech_of, trip_of, with_trip }
 import ./speech { Speech }
+import ./tests/peeking { game_on_trip }
+import ./tests/playing { enter, shelves }
 import ./things { Place }
 
 // She calls everything sweet a cookie, and everything round a ball.
@@ -44,4 +48,80 @@ test "the first plan is nearly always kept" {
   }
 
   expect turned_down == 0
+}
+
+// Plays one request as a parent who knows `speech`, and otherwise goes only by what's printed.
+fn Game.listen(edit self, speech: Speech, word: Str) -> Text {
+  var suspects = shelves(self).filter(thing => speech.name_for(thing) == word), tries = 0
+  loop {
+    counts = Feature.all.map(feature => (feature, suspects.count(thing => thing.has(feature))))
+    (feature, count) = counts.min_by(((_, count)) => (2 * count - suspects.size).abs())
+      else panic("there are features")
+    is_worth_asking = suspects.size > 2 and 0 < count < suspects.size
+    printed = enter(
+      edit self,
+      if is_worth_asking { "Is it {feature.phrase}?" } else { "offer {suspects.remove(0).name}" },
+    )
+    if not printed.contains("She wants: ") { return printed }
+    if is_worth_asking {
+      suspects.retain(thing => thing.has(feature) == printed.contains("Yes."))
+    }
+
+    tries += 1
+    if tries == 3 {
+      reaction = enter(edit self, "say {word}")
+      if not reaction.contains("She wants: ") { return reaction }
+    }
+  }
+}
+
+fn Game.listen_all_trip(edit self) -> Text {
+  speech = copy speech_of(self)
+  var printed = enter(edit self, "")
+  while not printed.contains("On the way home") {
+    printed = match printed.cut_text("She wants: ") {
+      (_, some(word)) => @listen(speech, word)
+      else => enter(edit self, if printed.ends_with("Yes or no?") { "no" } else { "" })
+    }
+  }
+
+  printed
+}
+
+// The trip that's about to start, with each other choice of wants that would sound the same.
+fn Game.with_any_luck(self) -> List<Game> {
+  var games: List<Game> = [self]
+  for at, stop in trip_of(self).stops {
+    want = stop.want else continue
+    seen = trip_of(self).stops[..at + 1].flat_map(passed => passed.things)
+    alike = seen.filter(
+      thing => trip_of(self).speech.name_for(thing) == trip_of(self).speech.name_for(want)
+    )
+    games = games.flat_map(game => alike.map(thing => {
+      var stops = copy trip_of(game).stops
+      stops[at].want = thing
+      with_trip(game, Trip(trip_of(game).speech, stops))
+    }))
+  }
+
+  games
+}
+
+fn Game.listening_wins(take self) -> Bool { @listen_all_trip().contains("You reach the checkout") }
+
+test "a player who knows how she talks gets through a real year, without luck" (seed: u32) {
+  var game = Game(seed)
+  for _ in 0..trip_count {
+    expect game.with_any_luck().all(other => other.listening_wins())
+    _ = game.listen_all_trip()
+    _ = enter(edit game, "")
+  }
+
+  expect enter(edit game, "").contains("you understood her 24 times, and there were no tantrums")
+}
+
+// The first plan for this child's fourth trip has two words that each fit many things.
+test "a trip that would have taken luck is planned again" {
+  game = game_on_trip(6381, 4)
+  expect game.with_any_luck().all(other => other.listening_wins())
 }

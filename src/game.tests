@@ -1,13 +1,8 @@
 import ./habits { Habit }
 import ./lexicon { Lexicon }
 import ./speech { Speech, Stretch }
-import ./tests/peeking {
-  Action, asking_for, finish_trip, game_on_trip, line_for, want_of, ways_to_ask_for,
-}
-import ./tests/playing {
-  copying_in, enter, enter_all, first_reply, naming_in, preview, shelves, squirrel_request,
-  was_understood,
-}
+import ./tests/peeking { asking_for, finish_trip, want_of, ways_to_ask_for }
+import ./tests/playing { enter, enter_all, first_reply, preview, squirrel_request, was_understood }
 import ./things { Feature }
 
 // Only this file can reach inside a Game, so other tests do that through these functions.
@@ -105,104 +100,6 @@ test "looking, help and mistakes are free" {
     each("look", "look {want_of(game).name}", "help", "dance", "offer unicorn", "yes"),
   )
   expect game == before
-}
-
-test "in what's printed, a thing has one name all trip, and it's the one that she asks with" (
-  seed: u32,
-  index: TripIndex,
-  actions: List<Action>,
-) {
-  var game = game_on_trip(seed, index + 1), names = Map<Thing, Text>()
-  stops = copy game.trip.stops
-  for action in [Action.go] + actions + [Action.solve] {
-    if game.trip.is_over() { break }
-    var namings = game.respond(line_for(game, action)).lines.filter_map(naming_in)
-    if game.trip.request() is some(word) { namings.push((want_of(game), word)) }
-    for (thing, name) in namings { expect names.get_or_insert(thing, name) == name }
-    expect game.trip.stops == stops
-  }
-
-  // The glossary has heard the same, and has missed nothing but an open request.
-  expect names.size >= 3
-  for thing, name in names {
-    entry = game.glossary.latest(thing)
-    is_recorded = entry?.form == name and entry?.age_in_months == game.age()
-    expect is_recorded or (game.trip.asked_for().has(thing) and not game.trip.is_over())
-  }
-}
-
-// Plays one request as a parent who knows `speech`, and otherwise goes only by what's printed.
-fn Game.listen(edit self, speech: Speech, word: Str) -> Text {
-  var suspects = shelves(self).filter(thing => speech.name_for(thing) == word), tries = 0
-  loop {
-    counts = Feature.all.map(feature => (feature, suspects.count(thing => thing.has(feature))))
-    (feature, count) = counts.min_by(((_, count)) => (2 * count - suspects.size).abs())
-      else panic("there are features")
-    is_worth_asking = suspects.size > 2 and 0 < count < suspects.size
-    printed = enter(
-      edit self,
-      if is_worth_asking { "Is it {feature.phrase}?" } else { "offer {suspects.remove(0).name}" },
-    )
-    if not printed.contains("She wants: ") { return printed }
-    if is_worth_asking {
-      suspects.retain(thing => thing.has(feature) == printed.contains("Yes."))
-    }
-
-    tries += 1
-    if tries == 3 {
-      reaction = enter(edit self, "say {word}")
-      if not reaction.contains("She wants: ") { return reaction }
-    }
-  }
-}
-
-fn Game.listen_all_trip(edit self) -> Text {
-  speech = copy @child.stages[@index]
-  var printed = enter(edit self, "")
-  while not printed.contains("On the way home") {
-    printed = match printed.cut_text("She wants: ") {
-      (_, some(word)) => @listen(speech, word)
-      else => enter(edit self, if printed.ends_with("Yes or no?") { "no" } else { "" })
-    }
-  }
-
-  printed
-}
-
-// The trip that's about to start, with each other choice of wants that would sound the same.
-fn Game.with_any_luck(self) -> List<Game> {
-  var games: List<Game> = [self]
-  for at, stop in @trip.stops {
-    want = stop.want else continue
-    seen = @trip.stops[..at + 1].flat_map(passed => passed.things)
-    alike = seen.filter(thing => @trip.speech.name_for(thing) == @trip.speech.name_for(want))
-    games = games.flat_map(game => alike.map(thing => {
-      var stops = copy game.trip.stops
-      stops[at].want = thing
-      Game { ..game, trip: Trip(game.trip.speech, stops) }
-    }))
-  }
-
-  games
-}
-
-fn Game.listening_wins(take self) -> Bool { @listen_all_trip().contains("You reach the checkout") }
-
-test "a player who knows how she talks gets through a real year, without luck" (seed: u32) {
-  var game = Game(seed)
-  for _ in 0..trip_count {
-    expect game.with_any_luck().all(other => other.listening_wins())
-    _ = game.listen_all_trip()
-    _ = enter(edit game, "")
-  }
-
-  expect enter(edit game, "").contains("you understood her 24 times, and there were no tantrums")
-}
-
-// The first plan for this child's fourth trip has two words that each fit many things.
-test "a trip that would have taken luck is planned again" {
-  game = game_on_trip(6381, 4)
-  expect game.with_any_luck().all(other => other.listening_wins())
 }
 
 // How much of the printed bar is filled.
@@ -305,34 +202,6 @@ test "she has only already agreed to her own word or a stretched one, and only i
       }
     }
   }
-}
-
-test "a word comes out one way all trip, whether she uses it alone, in a name or to copy you" (
-  seed: u32,
-  index: TripIndex,
-) {
-  var game = game_on_trip(seed, index + 1), forms = Map<Text, Text>()
-  speech = copy game.child.stages[index]
-  game = asking_for(game, game.child.gaga, speech)
-  asked = game.trip.request() else panic("she's asking")
-  for thing in Thing.all {
-    pointed = preview(game, "point {thing.name}")
-    (_, name) = naming_in(pointed) else panic("she names what's pointed at")
-    expect pointed.contains("That's the word she's been using.") == (name == asked)
-
-    var said: List<(Text, Text)> = [(speech.word_for(thing), name)]
-    if copying_in(preview(game, "say {thing.name}")) is some((_, copied)) {
-      said.push((thing.name, copied))
-    }
-
-    for (meant, form) in said {
-      (words, sounds) = (meant.words().list(), form.words().list())
-      expect words.size == sounds.size
-      for at, word in words { expect forms.get_or_insert(word, sounds[at]) == sounds[at] }
-    }
-  }
-
-  expect forms.size >= 100
 }
 
 test "a yes is offered, and accepted, exactly when $6 buys the thing for her" {

@@ -1,11 +1,16 @@
 // These tests run the real main on a simulated machine. Those of the save are in saving.tests.
 import json
 import server/scenarios { becomes_true, run_command, start_command }
+import ./game { child_of, has_ended, trip_of }
+import ./tests/peeking { line_for }
+import ./tests/playing { enter, enter_all }
 import ./tests/running { without_wrapping }
 
-pub fn with_machine(scene: fn()) {
-  scenarios.run(main, autostart: false, settings: ["HOME=/home/parent"], scene)
+pub fn with_settings(settings: [Str], scene: fn()) {
+  scenarios.run(main, autostart: false, settings: settings, scene)
 }
+
+pub fn with_machine(scene: fn()) { with_settings(["HOME=/home/parent"], scene) }
 
 test "she asks for the gaga, in lines that fit a terminal" with scenarios {
   with_machine(() => {
@@ -27,10 +32,52 @@ test "each line is answered before the next is typed" with scenarios {
   })
 }
 
+test "the short and other forms of the commands print just what the usual ones do" with scenarios {
+  with_machine(() => {
+    short = "l\nlook around\nnext\ns gaga\ny\no chocolate\ny\ngo on\nexit\n"
+    usual = "look\nlook\n\nsay gaga\nyes\noffer chocolate\nyes\n\nquit\n"
+    expected = run_command("--save usual --seed 31", input: usual)
+    expect expected.stdout.contains("You say yes.") and expected.stdout.ends_with("Bye-bye!\n")
+    expect run_command("--save short --seed 31", input: short) == expected
+  })
+}
+
 test "control characters and invalid bytes aren't printed back" with scenarios {
   with_machine(() => {
     result = run_command("", input: concat(["offer x", [27, 255], "\n"]))
     expect result.stdout.contains("There's no x\u{fffd}\u{fffd} here.")
+  })
+}
+
+test "a year with one tantrum tells when she starts making up names, and ends with her birthday"
+    with scenarios {
+  with_machine(() => {
+    var game = Game(31), typed: List<Text> = ["", "give up", "give up", "give up"]
+    enter_all(edit game, typed)
+    expect trip_of(game).phase == :tantrum
+    while not has_ended(game) {
+      line = line_for(game, match trip_of(game).phase {
+        :asking => :solve
+        :understood => :no
+        else => :go
+      })
+
+      _ = enter(edit game, line)
+      typed.push(line)
+    }
+
+    year = without_wrapping(run_command("--seed 31", input: typed.join("\n") + "\n").stdout)
+    news = "She has begun to put two words together, to make names of her own."
+    trips = year.split_text("=== Trip ").list()[1..]
+    expect trips.size == 8
+    expect trips.filter(trip => trip.contains(news)).map(trip => trip.cut(' ').0) == ["5"]
+
+    birthday = "=== {child_of(game).name} is three ===" + (year.cut_text("three ===").1 else "")
+    expect birthday.contains(
+      "This year you understood her 21 times, and there was just one tantrum."
+    )
+    expect without_wrapping(run_command("").stdout)
+      == "{birthday} You can still read the glossary, or quit."
   })
 }
 

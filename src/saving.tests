@@ -5,7 +5,7 @@ import server/scenarios {
   run_command, set_disk_fault, start_command, write_file,
 }
 import ./game { child_of, trip_of }
-import ./main { with_machine }
+import ./main { with_machine, with_settings }
 import ./narration
 import ./tests/playing { enter_all }
 import ./tests/running { leave_open, quit_or_cut_power, reply_in_new_run }
@@ -34,6 +34,41 @@ test "a later run carries on in the middle of a request, with the glossary" with
     expect later.starts_with("Welcome back.")
     expect later.contains("[##~~~...................] restless | $6 | She wants: gaga")
     expect later.contains("Your note on gaga (24): urgent")
+  })
+}
+
+test "a later run recalls that she's been understood, and is waiting for her answer"
+    with scenarios {
+  with_machine(() => {
+    _ = run_command(
+      "--seed 31",
+      input: "\nsay chocolate\n\npoint cookie\ngive up\nis it sweet?\nquit\n",
+    )
+    recap = run_command("").stdout
+    expect recap.contains("\nYou've worked out that she wants the chocolate.\n")
+    expect recap.ends_with("\n[#.......................] cheerful | $6 | Yes or no?\n")
+  })
+}
+
+test "the game is saved only under the first of XDG_DATA_HOME, LOCALAPPDATA and HOME"
+    with scenarios {
+  settings = ["XDG_DATA_HOME=/xdg", "LOCALAPPDATA=/local", "HOME=/parent"]
+  folders = ["/xdg/gaga", "/local/gaga", "/parent/.local/share/gaga"]
+  first = each(0..3)
+  with_settings(settings[first..], () => {
+    expect run_command("--seed 31", input: "\n").exit_code == 0
+    for at, folder in folders {
+      expect (folder, read_file("{folder}/game.json") is not none) == (folder, at == first)
+    }
+  })
+}
+
+test "with no XDG_DATA_HOME, LOCALAPPDATA or HOME, a run asks for --save" with scenarios {
+  with_settings([], () => {
+    expect run_command("") == CommandResult {
+      exit_code: 1,
+      stderr: "gaga: HOME isn't set, so choose a folder with --save\n",
+    }
   })
 }
 

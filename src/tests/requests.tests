@@ -4,7 +4,9 @@ import ../habits { Habit }
 import ../speech { Speech, Stretch }
 import ../things { Feature, Thing }
 import ./peeking { asking_for, ways_to_ask_for }
-import ./playing { enter, enter_all, first_reply, preview, squirrel_request, was_understood }
+import ./playing {
+  asking_for_gaga, enter, enter_all, first_reply, preview, squirrel_request, was_understood,
+}
 
 // How much of the printed bar is filled.
 fn bar_in(printed: Str) -> Int {
@@ -178,4 +180,69 @@ test "she can be asked whether the buggie can fly or is grey, and is understood 
   }
 
   expect was_understood(enter(edit game, "{each("say", "offer")} butterflies"))
+}
+
+// The line has to get just this reply, and leave the game and its bar as they were.
+fn Game.expect_refusal(self, line: Str, reply: Str) {
+  bar = preview(self, "look").cut_last('\n').1 else panic("the bar follows the shelves")
+  var after = copy self
+  expect enter(edit after, line) == "{reply}\n\n{bar}"
+  expect after == self
+}
+
+test "in the parking lot, a question, giving up and a yes are refused" {
+  Game(31).expect_refusal(
+    each("is it round?", "give up", "yes"),
+    "She isn't asking for anything just now.",
+  )
+}
+
+test "while she's asking, Enter and a word that means nothing are refused" {
+  game = asking_for_gaga()
+  game.expect_refusal("", "She's still asking. Work out what she means, or give up.")
+  game.expect_refusal("say blah", "You can say her word back to her, or the name of a thing.")
+}
+
+test "once she's understood, every move but a yes or a no is refused" {
+  var game = asking_for_gaga()
+  _ = enter(edit game, "say chocolate")
+  game.expect_refusal(
+    each("", "point cookie", "give up", "is it sweet?"),
+    "She's waiting for a yes or a no.",
+  )
+}
+
+test "a yes is refused for what costs more than is left, in the words that warned of it" {
+  var game = asking_for_gaga(2)
+  _ = enter(edit game, "say dragon")
+  expect enter(edit game, "yes").contains(" | $0 | ")
+  _ = enter(edit game, "")
+  warning = "It costs $4. The answer will have to be no."
+  expect enter(edit game, "say zebra").lines().has(warning)
+  game.expect_refusal("yes", warning)
+}
+
+test "a yes is refused for what isn't for children, in the words that warned of it" {
+  var game = asking_for_gaga(9)
+  warning = "It's no thing for a two-year-old. The answer will have to be no."
+  expect enter(edit game, "say cactus").lines().has(warning)
+  game.expect_refusal("yes", warning)
+}
+
+test "wrong guesses take her through each mood to a shout and a tantrum, which ends the moves" {
+  var game = asking_for_gaga()
+  for (fuss, mood, word) in [
+    (6, "restless", "Beebee"),
+    (9, "restless", "Beebee"),
+    (13, "whiny", "Beebee"),
+    (17, "tearful", "Beebee"),
+    (22, "about to blow", "BEEBEE"),
+  ] {
+    printed = enter(edit game, "say zebra")
+    expect bar_in(printed) == fuss
+    expect printed.contains("] {mood} | ") and printed.contains("\"{word}!\"")
+  }
+
+  expect enter(edit game, "say zebra").contains("Her back arches.")
+  game.expect_refusal(each("point cookie", "yes"), "This trip is over.")
 }

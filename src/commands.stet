@@ -1,4 +1,6 @@
 // Reads what the player types.
+part headwords
+
 import printf
 import unicode
 import ./notebook { Inquiry }
@@ -26,8 +28,9 @@ pub type Mistake =
   | needs_more(Text)
   | incomplete_note
 
+// These are trimmed from each word of a command. A note's word loses more, in headwords.stet.
 const punctuation = ascii_set("?!.,\"")
-const marks_around_word: List<Char> = "?!.,\"'“”‘’".char_list()
+
 const articles: List<Text> = ["a", "an", "the"]
 const filler: List<Text> = ["a", "an", "the", "some", "at", "to", "her", "that", "this", "on"]
 
@@ -85,67 +88,6 @@ fn question(words: [Text], request: Str?) -> Command {
   saying(words, request)
 }
 
-// Notes and lookups both read their words this way. The words come out as a terminal shows them, so
-// that one which a reply has named can be typed back.
-fn bare_words(parts: [Str]) -> List<Text> {
-  parts
-    .map(part => unicode.trim_where(part, mark => marks_around_word.has(mark)))
-    .filter(word => not word.is_empty())
-    .map(word => printf.replace_control_chars(word.lower_ascii()))
-}
-
-// What a note is filed under.
-fn headword(parts: [Str]) -> Text {
-  bare_words(parts.map(part => part.trim_suffix(":"))).join(" ")
-}
-
-fn with_straight_quotes(part: Str) -> Text {
-  part.replace("“", "\"").replace("”", "\"").replace("‘", "'").replace("’", "'")
-}
-
-// Inside a word, as in "it's", that mark is an apostrophe.
-fn ends_single_quote(part: Str) -> Bool { part.trim_chars(ascii_set("?!.,:")).ends_with("'") }
-
-fn is_quoted_pair(first: Str, second: Str) -> Bool {
-  if first.strip_prefix("'") is some(rest) {
-    return not ends_single_quote(rest) and ends_single_quote(second)
-  }
-
-  first.starts_with("\"") and first.count("\"") == 1 and second.has('"')
-}
-
-// A note begins with a two-word name if that's in quotes, or she's asking with it.
-fn headword_size(parts: [Str], request: Str?) -> Size {
-  [first, second, ..] = parts else return 1
-  is_quoted = is_quoted_pair(with_straight_quotes(first), with_straight_quotes(second))
-  is_hers = request is some(hers) and hers.has(' ') and hers == headword(parts[..2])
-  if is_quoted or is_hers { 2 } else { 1 }
-}
-
-// Reads "note WORD TEXT", and keeps the text as it was typed. It skips a "the" before the word, but
-// not an "a", which can be her word for a giraffe.
-fn note(line: Str, request: Str?) -> Command {
-  typed = line.words().list()
-  has_the = typed.get(1) is some(next) and next.equals_no_case_ascii("the")
-  parts = typed[if has_the { 2 } else { 1 }..]
-  size = headword_size(parts, request)
-  if parts.size <= size { fail Mistake.incomplete_note }
-  :note(headword(parts[..size]), parts[size..].join(" "))
-}
-
-fn without_article(words: [Text]) -> Text {
-  if words is [first, _, ..] and articles.has(first) {
-    words[1..].join(" ")
-  } else {
-    words.join(" ")
-  }
-}
-
-fn lookup(words: [Text]) -> Command {
-  bare = bare_words(words.map(word => word[..]))
-  if bare.is_empty() { :glossary } else { :look_up(without_article(bare), without_article(words)) }
-}
-
 // `request` is her word for what she's asking for, if she's asking.
 pub fn parse(line: Str, request: Str?) -> Command {
   words: List<Text> = line.lower_ascii()
@@ -165,8 +107,8 @@ pub fn parse(line: Str, request: Str?) -> Command {
     ["say", "yes"] if request is none => :play(:say_yes)
     ["say", "no"] if request is none => :play(:say_no)
     ["give", "up"] => :play(:give_up)
-    ["glossary" | "g", ..] => lookup(words[1..])
-    ["note", ..] => note(line, request)
+    ["glossary" | "g", ..] => read_lookup(words[1..])
+    ["note", ..] => read_note(line, request)
     ["habits"] => :inquire(:habits)
     ["theory"] => :inquire(:theory)
     ["suppose", ..] => :inquire(:suppose(quirk_in("suppose", words[1..])))

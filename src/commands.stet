@@ -3,6 +3,7 @@ part headwords
 
 import printf
 import unicode
+import ./glossary { Lookup }
 import ./notebook { Inquiry }
 import ./quirks { Quirk, find_quirk }
 import ./things { Feature, Thing, feature_named, find_thing }
@@ -13,7 +14,7 @@ pub type Command =
   | look
   | look_at(Thing)
   | glossary
-  | look_up(word: Text, as_typed: Text)
+  | look_up(Lookup)
   | note(word: Text, text: Text)
   | inquire(Inquiry)
   | help

@@ -201,8 +201,7 @@ fn explain(mistake: Mistake) -> Text {
   }
 }
 
-fn Game.read_glossary(self, word: Str?, as_typed: Str? = none) -> List<Text> {
-  page = @glossary.page(word, as_typed)
+fn Game.with_title(self, take page: List<Text>) -> List<Text> {
   if page.is_empty() { return ["That isn't in your glossary yet."] }
   ["{@child.name}'s words, with her age in months:"] + page
 }
@@ -237,8 +236,8 @@ fn Game.run(edit self, command: Command) -> List<Text> {
     :look => narration.everything_seen(@trip, @glossary, @age())
     :look_at(thing) if @trip.has_seen(thing) => [narration.describe(thing)]
     :look_at(thing) => [narration.refusal(:not_seen(thing))]
-    :glossary => @read_glossary(none)
-    :look_up(word, as_typed) => @read_glossary(word, as_typed)
+    :glossary => @with_title(@glossary.whole())
+    :look_up(lookup) => @with_title(@glossary.look_up(lookup))
     :note(word, text) => {
       @glossary.add_note(Note { word, text, age_in_months: @age() })
       ["Noted under \"{word}\"."]
@@ -306,8 +305,8 @@ pub fn Game.respond(edit self, line: Str) -> Response {
       and any note in @glossary.notes { note.word == word and note.text == text }
   }
 
-  claim if commands.parse(line, (old @trip).request()) returns :look_up(word, _) {
-    @glossary.shows_notes_on(word, result.lines)
+  claim if commands.parse(line, (old @trip).request()) returns :look_up(lookup) {
+    @glossary.shows_notes_on(lookup.word, result.lines)
   }
 
   claim if commands.parse(line, (old @trip).request()) returns :glossary {

@@ -8,6 +8,11 @@ pub data Entry { thing: Thing, form: Text, age_in_months: Int, is_copy: Bool = f
 
 pub data Note { word: Text, text: Text, age_in_months: Int }
 
+// A word to look up, which may be hers or the adult's. Earlier releases left single and curly
+// quotes and unprintable characters in a note's word. Such a note is found by `old_spelling`, which
+// is the word as it was typed, with those still in it.
+pub data Lookup { word: Text, old_spelling: Text }
+
 pub type Glossary { pub readonly entries: List<Entry> = [], pub readonly notes: List<Note> = [] }
   claim every method {
     (every entry in old @entries { @entries.has(entry) })
@@ -83,10 +88,22 @@ fn Note.line(self) -> Text {
   "  Your note on {@word} ({@age_in_months}): {@text}"
 }
 
+// A line for each thing that one of `entries` is about, with all of its forms, and then the notes.
+fn Glossary.page_of(self, entries: [Entry], notes: [Note]) -> List<Text> {
+  things = Set.of(entries.map(entry => entry.thing)).keys().sorted_by(thing => thing.name)
+  things.map(thing => @line_for(thing)) + notes.map(note => note.line())
+}
+
 // Whether there's a line for each thing that has an entry, and one for each note.
 pub spec fn Glossary.is_shown_in(self, lines: [Text]) -> Bool {
   (every entry in @entries { lines.has(@line_for(entry.thing)) })
     and (every note in @notes { lines.has(note.line()) })
+}
+
+pub fn Glossary.whole(self) -> List<Text> {
+  claim @is_shown_in(result)
+
+  @page_of(@entries, @notes)
 }
 
 // Two names for one thing, such as "bunny" and "rabbits", count as the same word.
@@ -111,6 +128,12 @@ fn Note.is_about(self, word: Str) -> Bool {
   is_same_word(word, @word) or is_half_of(word, @word) or is_half_of(@word, word)
 }
 
+fn Note.is_found_by(self, lookup: Lookup) -> Bool {
+  @is_about(lookup.word) or @word == lookup.old_spelling
+}
+
+fn Note.is_about_any(self, entries: [Entry]) -> Bool { entries.any(entry => entry.is_about(@word)) }
+
 spec fn has_half(name: Str, half: Str) -> Bool {
   name.cut(' ') is (first, some(second))
     and not second.has(' ')
@@ -126,20 +149,10 @@ pub spec fn Glossary.shows_notes_on(self, word: Str, lines: [Text]) -> Bool {
   }
 }
 
-// The whole glossary, or what it has on one word, which may be hers or the adult's.
-// Earlier releases left single and curly quotes on a note's word, so `as_typed` finds those notes.
-pub fn Glossary.page(self, word: Str?, as_typed: Str? = none) -> List<Text> {
-  claim if word is none { @is_shown_in(result) }
-  claim if word is some(wanted) { @shows_notes_on(wanted, result) }
+// The things that go by a word, and the notes on that word or on those things.
+pub fn Glossary.look_up(self, lookup: Lookup) -> List<Text> {
+  claim @shows_notes_on(lookup.word, result)
 
-  matching = @entries.filter(entry => word is not some(wanted) or entry.is_about(wanted))
-  things = Set.of(matching.map(entry => entry.thing)).keys().sorted_by(thing => thing.name)
-  notes = @notes.filter(note => {
-    word is not some(wanted)
-      or note.is_about(wanted)
-      or as_typed == note.word
-      or matching.any(entry => entry.is_about(note.word))
-  })
-
-  things.map(thing => @line_for(thing)) + notes.map(note => note.line())
+  entries = @entries.filter(entry => entry.is_about(lookup.word))
+  @page_of(entries, @notes.filter(note => note.is_found_by(lookup) or note.is_about_any(entries)))
 }

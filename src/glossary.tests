@@ -17,7 +17,7 @@ fn sample() -> Glossary {
 }
 
 test "the glossary shows how each word has changed shape" {
-  expect sample().page(none) == [
+  expect sample().whole() == [
     "  candy: gaga (24)",
     "  cracker: gaga (24-25) -> kacker (27)",
     "  moon: baw (25); copying you, moo (25)",
@@ -25,11 +25,13 @@ test "the glossary shows how each word has changed shape" {
   ]
 }
 
+fn Glossary.page_on(self, word: Str) -> List<Text> { @look_up(Lookup { word, old_spelling: word }) }
+
 test "a word can be looked up in her language or in yours, with its notes" {
-  whole = sample().page(none)
-  expect sample().page("gaga") == whole[..2]
-  expect sample().page(each("moon", "baw")) == whole[2..]
-  expect sample().page("zebra") == []
+  whole = sample().whole()
+  expect sample().page_on("gaga") == whole[..2]
+  expect sample().page_on(each("moon", "baw")) == whole[2..]
+  expect sample().page_on("zebra") == []
 }
 
 test "a word is outdated once she would say it another way" {
@@ -42,5 +44,5 @@ test "a shape that lasts for several trips shows the first and the last" {
     glossary.record(Entry { thing: :dog, form: "gog", age_in_months })
   }
 
-  expect glossary.page(none) == ["  dog: gog (24-28)"]
+  expect glossary.whole() == ["  dog: gog (24-28)"]
 }

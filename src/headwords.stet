@@ -68,5 +68,6 @@ fn without_article(words: [Text]) -> Text {
 // Reads the words after "glossary", which have already lost their `punctuation`.
 fn read_lookup(words: [Text]) -> Command {
   bare = bare_words(words.map(word => word[..]))
-  if bare.is_empty() { :glossary } else { :look_up(without_article(bare), without_article(words)) }
+  if bare.is_empty() { return :glossary }
+  :look_up(Lookup { word: without_article(bare), old_spelling: without_article(words) })
 }

@@ -52,23 +52,29 @@ fn object_of(words: [Text]) -> Text {
   if kept.is_empty() { words.join(" ") } else { kept.join(" ") }
 }
 
-fn thing_in(verb: Str, words: [Text]) -> Thing {
+// Finds what a command's object names. If it names nothing, `unknown` gives the mistake.
+fn find_object<T: Owned>(
+  verb: Str,
+  words: [Text],
+  find: fn(Str) -> T?,
+  unknown: fn(Str) -> Mistake,
+) -> T {
   if words.is_empty() { fail Mistake.needs_more(verb) }
   name = object_of(words)
-  find_thing(name) else fail Mistake.no_such_thing(name)
+  find(name) else fail unknown(name)
+}
+
+fn thing_in(verb: Str, words: [Text]) -> Thing {
+  find_object(verb, words, find_thing, name => :no_such_thing(name))
 }
 
 // She needn't have seen this one, so a mistake doesn't send the player to `look`.
 fn any_thing_in(verb: Str, words: [Text]) -> Thing {
-  if words.is_empty() { fail Mistake.needs_more(verb) }
-  name = object_of(words)
-  find_thing(name) else fail Mistake.not_in_game(name)
+  find_object(verb, words, find_thing, name => :not_in_game(name))
 }
 
 fn quirk_in(verb: Str, words: [Text]) -> Quirk {
-  if words.is_empty() { fail Mistake.needs_more(verb) }
-  name = object_of(words)
-  find_quirk(name) else fail Mistake.no_such_quirk(name)
+  find_object(verb, words, find_quirk, name => :no_such_quirk(name))
 }
 
 // Her own word is taken as it stands, even if it looks like a plural.

@@ -2,9 +2,10 @@
 import json { Json }
 import random
 import ./child { Child, TripIndex, age_in_months, trip_count }
-import ./commands { Command, Mistake }
+import ./commands { Command }
 import ./fairness
 import ./glossary { Entry, Glossary, Note }
+import ./help
 import ./narration
 import ./notebook { Clues }
 import ./quirks { Mark, Quirk }
@@ -30,29 +31,6 @@ pub type Game {
 pub Game is Json { is_saved = true }
 
 pub data Response { lines: List<Text>, should_quit: Bool = false }
-
-const help: List<Text> = [
-  "  point THING      Ask her what she calls it. It's the gentlest way to learn.",
-  "  is it round?     Ask a question. Also: food, drink, sweet, cold, long, soft,",
-  "                   noisy, animal, wheels, flies, wear, or a color.",
-  "  say HER WORD     Repeat it back. That soothes her, once for each request.",
-  "  say THING        Guess. If you're wrong, you hear how she'd pronounce it.",
-  "  offer THING      Guess. If you're wrong, you hear what she calls it.",
-  "  yes, no          Answer, once you've understood. Either way she's calmer,",
-  "                   but a yes buys a little more.",
-  "  give up          Move on without knowing. She won't like it.",
-  "  look [THING]     See all that she has seen today, or one thing closely.",
-  "  glossary [WORD]  Read her words so far, or look one up.",
-  "  note WORD TEXT   Add a note of your own to the glossary.",
-  "  habits           List how a child may talk, and what you've been shown.",
-  "  suppose NAME     Add a habit or a stretched word to your theory of her.",
-  "  forget NAME      Take one out of your theory.",
-  "  predict THING    See what your theory calls a thing, step by step.",
-  "  theory           Test your theory, and see what her word could mean.",
-  "  help, quit",
-  "",
-  "In the bar, # is tiredness, which only grows, and ~ is upset, which you can calm. When it's full, she has a tantrum. Looking and reading are free.",
-]
 
 // Each trip has its own stream of random numbers, so that no generator has to be saved.
 fn start_trip(seed: u32, child: Child, index: TripIndex, glossary: Glossary) -> Trip {
@@ -113,7 +91,7 @@ pub fn Game.opening(self) -> List<Text> {
     "{@child.name} has just turned two. She has a lot to say, and her own rules for saying it: she drops sounds, repeats them, and makes one word do for many things. But she sticks to her rules, and only ever asks for something that she has seen today, here or further back. Work out what, before she melts down.",
     "",
   ]
-  lines + help + ["", @heading(), ""] + narration.arrival(@trip) + @status()
+  lines + help.page + ["", @heading(), ""] + narration.arrival(@trip) + @status()
 }
 
 fn Game.birthday(self) -> List<Text> {
@@ -188,19 +166,6 @@ fn Game.play(edit self, move: Move) -> List<Text> {
   if @trip.is_over() { lines + [""] + narration.review(@trip, @glossary) } else { lines }
 }
 
-fn explain(mistake: Mistake) -> Text {
-  match mistake {
-    :unknown_command => "That isn't a command, a thing or her word. Type help for the commands."
-    :no_such_thing(name) => "There's no {name} here. Type look for what she has seen."
-    :not_in_game(name) => "There's no {name} anywhere in this game."
-    :no_such_quirk(name) =>
-      "There's no habit or stretched word called {name}. Type habits for their names."
-    :no_such_question => "She wouldn't follow that. Type help for what you can ask."
-    :needs_more(verb) => "Type {verb} and then a word."
-    :incomplete_note => "Type note, then a word, and then what you want to remember about it."
-  }
-}
-
 fn Game.with_title(self, take page: List<Text>) -> List<Text> {
   if page.is_empty() { return ["That isn't in your glossary yet."] }
   ["{@child.name}'s words, with her age in months:"] + page
@@ -243,7 +208,7 @@ fn Game.run(edit self, command: Command) -> List<Text> {
       ["Noted under \"{word}\"."]
     }
     :inquire(inquiry) => notebook.answer(edit @theory, inquiry, @clues())
-    :help => help
+    :help => help.page
     :quit => []
   }
 }
@@ -366,7 +331,7 @@ pub fn Game.respond(edit self, line: Str) -> Response {
   }
 
   command = commands.parse(line, @trip.request()) catch mistake {
-    return Response { lines: [explain(mistake)] + @status() }
+    return Response { lines: [help.for_mistake(mistake)] + @status() }
   }
 
   if command is :quit { return Response { lines: ["Bye-bye!"], should_quit: true } }

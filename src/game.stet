@@ -76,57 +76,31 @@ fn Game.record_words(edit self, reply: Reply) {
 
 fn Game.has_ended(self) -> Bool { @outcomes.size >= trip_count }
 
-fn Game.heading(self) -> Text {
-  "=== Trip {@index + 1} of {trip_count}: {@child.name} is {@age()} months old ==="
-}
+fn Game.heading(self) -> Text { narration.heading(@child, @index) }
 
 fn Game.status(self) -> List<Text> {
   if @has_ended() { [] } else { ["", narration.status(@trip)] }
 }
 
 pub fn Game.opening(self) -> List<Text> {
-  var lines: List<Text> = [
-    "SHE WANTS THE GAGA",
-    "",
-    "{@child.name} has just turned two. She has a lot to say, and her own rules for saying it: she drops sounds, repeats them, and makes one word do for many things. But she sticks to her rules, and only ever asks for something that she has seen today, here or further back. Work out what, before she melts down.",
-    "",
-  ]
-  lines + help.page + ["", @heading(), ""] + narration.arrival(@trip) + @status()
+  introduction = narration.premise(@child) + [""] + help.page
+  introduction + ["", @heading(), ""] + narration.arrival(@trip) + @status()
 }
 
 fn Game.birthday(self) -> List<Text> {
-  understood = @outcomes.sum(outcome => outcome.understood.size)
-  tantrums = @outcomes.count(outcome => outcome.had_tantrum)
-  were_tantrums: Text = match tantrums {
-    0 => "were no tantrums"
-    1 => "was just one tantrum"
-    else => "were {tantrums} tantrums"
-  }
-
-  [
-    "=== {@child.name} is three ===",
-    "",
-    "At bedtime you ask if she remembers the gaga. She gives you a pitying look. \"You mean the {@child.gaga.name},\" she says. \"Gaga is what babies say.\"",
-    "",
-    "This year you understood her {understood.with_noun("time", "times")}, and there {were_tantrums}. You are the last speaker of her first language.",
-  ]
+  narration.birthday(
+    @child,
+    understood: @outcomes.sum(outcome => outcome.understood.size),
+    tantrums: @outcomes.count(outcome => outcome.had_tantrum),
+  )
 }
 
 // What a player sees on coming back to a saved game.
 pub fn Game.recap(self) -> List<Text> {
-  if @has_ended() {
-    return @birthday() + ["", "You can still read the glossary, or quit."]
-  }
+  if @has_ended() { return @birthday() + ["", narration.after_the_story] }
 
-  var lines: List<Text> = ["Welcome back. Type help for the commands.", "", @heading(), ""]
-  lines += narration.everything_seen(@trip, @glossary, @age())
-  if @trip.is_over() {
-    lines += [""] + narration.review(@trip, @glossary)
-  } else if @trip.phase is :understood and @trip.stop().want is some(want) {
-    lines += ["", "You've worked out that she wants the {want.name}."]
-  }
-
-  lines + @status()
+  greeting: List<Text> = [narration.welcome_back, "", @heading(), ""]
+  greeting + narration.trip_so_far(@trip, @glossary, @age()) + @status()
 }
 
 // What each way home so far has shown, with this trip's once it's over.
@@ -166,11 +140,6 @@ fn Game.play(edit self, move: Move) -> List<Text> {
   if @trip.is_over() { lines + [""] + narration.review(@trip, @glossary) } else { lines }
 }
 
-fn Game.with_title(self, take page: List<Text>) -> List<Text> {
-  if page.is_empty() { return ["That isn't in your glossary yet."] }
-  ["{@child.name}'s words, with her age in months:"] + page
-}
-
 // What this trip began by saying that she had outgrown.
 fn Game.outgrown_by(self, index: Int) -> List<Quirk> {
   quirks.outgrown(@child.stages[index - 1], @child.stages[index])
@@ -201,11 +170,11 @@ fn Game.run(edit self, command: Command) -> List<Text> {
     :look => narration.everything_seen(@trip, @glossary, @age())
     :look_at(thing) if @trip.has_seen(thing) => [narration.describe(thing)]
     :look_at(thing) => [narration.refusal(:not_seen(thing))]
-    :glossary => @with_title(@glossary.whole())
-    :look_up(lookup) => @with_title(@glossary.look_up(lookup))
+    :glossary => narration.glossary_page(@child, @glossary.whole())
+    :look_up(lookup) => narration.glossary_page(@child, @glossary.look_up(lookup))
     :note(word, text) => {
       @glossary.add_note(Note { word, text, age_in_months: @age() })
-      ["Noted under \"{word}\"."]
+      [narration.noted(word)]
     }
     :inquire(inquiry) => notebook.answer(edit @theory, inquiry, @clues())
     :help => help.page
@@ -334,7 +303,10 @@ pub fn Game.respond(edit self, line: Str) -> Response {
     return Response { lines: [help.for_mistake(mistake)] + @status() }
   }
 
-  if command is :quit { return Response { lines: ["Bye-bye!"], should_quit: true } }
+  if command is :quit {
+    return Response { lines: [narration.goodbye], should_quit: true }
+  }
+
   lines = @run(command)
   Response { lines: lines + @status() }
 }

@@ -1,5 +1,7 @@
-// Tells the player what happens on a trip. Whatever she says is in double quotes, and comes from
-// the trip's speech. Everything else she does by gesture, so that no other word muddies the clues.
+// Tells the story, and what happens on each trip. Whatever she says on a trip is in double quotes,
+// and comes from the trip's speech. Everything else she does by gesture, so that no other word
+// muddies the clues.
+import ./child { Child, TripIndex, trip_count }
 import ./glossary { Glossary }
 import ./speech { Speech, Step }
 import ./things { Thing }
@@ -249,3 +251,54 @@ pub fn review(trip: Trip, glossary: Glossary) -> List<Text> {
 
   lines
 }
+
+pub const welcome_back = "Welcome back. Type help for the commands."
+pub const after_the_story = "You can still read the glossary, or quit."
+pub const goodbye = "Bye-bye!"
+
+// Where the trip had got to, for a player who has come back to it.
+pub fn trip_so_far(trip: Trip, glossary: Glossary, age_in_months: Int) -> List<Text> {
+  var lines = everything_seen(trip, glossary, age_in_months)
+  if trip.is_over() {
+    lines += [""] + review(trip, glossary)
+  } else if trip.phase is :understood and trip.stop().want is some(want) {
+    lines += ["", "You've worked out that she wants the {want.name}."]
+  }
+
+  lines
+}
+
+pub fn premise(girl: Child) -> List<Text> {
+  [
+    "SHE WANTS THE GAGA",
+    "",
+    "{girl.name} has just turned two. She has a lot to say, and her own rules for saying it: she drops sounds, repeats them, and makes one word do for many things. But she sticks to her rules, and only ever asks for something that she has seen today, here or further back. Work out what, before she melts down.",
+  ]
+}
+
+pub fn heading(girl: Child, index: TripIndex) -> Text {
+  "=== Trip {index + 1} of {trip_count}: {girl.name} is {child.age_in_months(index)} months old ==="
+}
+
+pub fn birthday(girl: Child, understood: Int, tantrums: Int) -> List<Text> {
+  were_tantrums: Text = match tantrums {
+    0 => "were no tantrums"
+    1 => "was just one tantrum"
+    else => "were {tantrums} tantrums"
+  }
+
+  [
+    "=== {girl.name} is three ===",
+    "",
+    "At bedtime you ask if she remembers the gaga. She gives you a pitying look. \"You mean the {girl.gaga.name},\" she says. \"Gaga is what babies say.\"",
+    "",
+    "This year you understood her {understood.with_noun("time", "times")}, and there {were_tantrums}. You are the last speaker of her first language.",
+  ]
+}
+
+pub fn glossary_page(girl: Child, take lines: List<Text>) -> List<Text> {
+  if lines.is_empty() { return ["That isn't in your glossary yet."] }
+  ["{girl.name}'s words, with her age in months:"] + lines
+}
+
+pub fn noted(word: Str) -> Text { "Noted under \"{word}\"." }

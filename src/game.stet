@@ -224,34 +224,35 @@ pub spec fn Game.keeps_glossary_of(self, earlier: Game) -> Bool {
     and (every note in earlier.glossary.notes { @glossary.notes.has(note) })
 }
 
+// What a line is read as during this trip. It's none if the line is a mistake.
+spec fn reading_of(line: Str, trip: Trip) -> Command? {
+  if commands.parse(line, trip.request()) returns command { command } else { none }
+}
+
 pub fn Game.respond(edit self, line: Str) -> Response {
+  spec before = old @trip
+  spec typed = reading_of(line, before)
+
   // No line swaps a trip that's under way for another, or takes anything out of the glossary.
-  claim if not (old @trip).is_over() {
-    @trip.speech == (old @trip).speech and @trip.stops == (old @trip).stops
+  claim if not before.is_over() {
+    @trip.speech == before.speech and @trip.stops == before.stops
   }
 
   claim @keeps_glossary_of(old self)
 
   // A note is kept as it was read, under the word that the reply names, and a lookup of that word
   // shows it. The whole glossary is shown when it's asked for.
-  claim if commands.parse(line, (old @trip).request()) returns :note(word, text) {
+  claim if typed is some(:note(word, text)) {
     result.lines.first() == "Noted under \"{word}\"."
       and any note in @glossary.notes { note.word == word and note.text == text }
   }
 
-  claim if commands.parse(line, (old @trip).request()) returns :look_up(lookup) {
-    @glossary.shows_notes_on(lookup.word, result.lines)
-  }
-
-  claim if commands.parse(line, (old @trip).request()) returns :glossary {
-    @glossary.is_shown_in(result.lines)
-  }
+  claim if typed is some(:look_up(lookup)) { @glossary.shows_notes_on(lookup.word, result.lines) }
+  claim if typed is some(:glossary) { @glossary.is_shown_in(result.lines) }
 
   // While she's asking, she's understood exactly when the line is read as the right guess.
-  spec before = old @trip
   claim if before.phase is :asking and before.stops[before.at].want is some(want) {
-    (@trip.phase is :understood)
-      == (commands.parse(line, before.request()) returns :play(move) and is_guess_of(move, want))
+    (@trip.phase is :understood) == (typed is some(:play(move)) and is_guess_of(move, want))
   }
 
   // That calms her, and no line takes any of it back before she has her answer.
@@ -260,14 +261,13 @@ pub fn Game.respond(edit self, line: Str) -> Response {
 
   // Tiredness never falls, and she goes on asking for the same thing until the player moves on.
   claim if not before.is_over() { @trip.mood.tiredness >= before.mood.tiredness }
-  claim @trip.at == before.at
-    or commands.parse(line, before.request()) returns :play(:go_on | :give_up)
+  claim @trip.at == before.at or typed is some(:play(:go_on | :give_up))
 
   // Only a move changes the trip, so looking, reading and mistakes are free.
-  claim identical(@trip, before) or commands.parse(line, before.request()) returns :play(_)
+  claim identical(@trip, before) or typed is some(:play(_))
 
   // The theory's commands change nothing but the theory, and are answered from the clues alone.
-  claim if commands.parse(line, before.request()) returns :inquire(asked) {
+  claim if typed is some(:inquire(asked)) {
     identical(self, Game { ..old self, theory: @theory })
       and any notebook.answer(kept, inquiry, clues) returned lines {
         kept == @theory
@@ -278,23 +278,20 @@ pub fn Game.respond(edit self, line: Str) -> Response {
   }
 
   // No other line is answered by the theory, so her own words never come from it.
-  claim not notebook.answer called or commands.parse(line, before.request()) returns :inquire(_)
+  claim not notebook.answer called or typed is some(:inquire(_))
 
   // Only supposing and forgetting change it, and a new trip, which drops what she has outgrown.
   claim if @index == old @index {
-    @theory == old @theory
-      or commands.parse(line, before.request()) returns :inquire(:suppose(_) | :forget(_))
+    @theory == old @theory or typed is some(:inquire(:suppose(_) | :forget(_)))
   } else {
     @theory.quirks == (old @theory).quirks.filter(quirk => not @outgrown_by(@index).has(quirk))
   }
 
   // She can always be told no.
-  claim if before.phase is :understood and commands.parse(line, none) returns :play(:say_no) {
-    @trip.phase is :settled
-  }
+  claim if before.phase is :understood and typed is some(:play(:say_no)) { @trip.phase is :settled }
 
   // Unless the player quits, the last line shows her fuss as it is now.
-  claim result.should_quit == (commands.parse(line, before.request()) returns :quit)
+  claim result.should_quit == (typed is some(:quit))
   claim if not @trip.is_over() and not @has_ended() and not result.should_quit {
     result.lines.last() is some(last) and narration.shows_fuss(last, @trip)
   }

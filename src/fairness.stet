@@ -11,8 +11,8 @@ import ./trip { Move, Trip, Wait }
 const max_plans = 100
 
 // The things that she has seen by stop `at` and would ask for with `word`.
-fn suspects_for(word: Str, speech: Lexicon, stops: [Stop], at: Size) -> List<Thing> {
-  stops[..at + 1].flat_map(stop => stop.things).filter(thing => speech.name_for(thing) == word)
+fn suspects_for(word: Str, lexicon: Lexicon, stops: [Stop], at: Size) -> List<Thing> {
+  stops[..at + 1].flat_map(stop => stop.things).filter(thing => lexicon.name_for(thing) == word)
 }
 
 // The question that splits the suspects most evenly, if any splits them.
@@ -30,7 +30,7 @@ fn careful_move(word: Str, wait: Wait, suspects: [Thing]) -> Move {
 }
 
 fn work_it_out(edit trip: Trip, word: Str) {
-  var suspects = suspects_for(word, trip.speech, trip.stops, trip.at)
+  var suspects = suspects_for(word, trip.lexicon, trip.stops, trip.at)
   while trip.phase is :asking {
     match trip.play(careful_move(word, trip.wait, suspects)) {
       :answered(feature, answer) => suspects.retain(thing => thing.has(feature) == answer)
@@ -55,11 +55,11 @@ fn gets_through(take trip: Trip) -> Bool {
 }
 
 // Every plan with the same shelves in which she'd ask with the same words.
-fn lookalikes(speech: Lexicon, stops: [Stop]) -> List<List<Stop>> {
+fn lookalikes(lexicon: Lexicon, stops: [Stop]) -> List<List<Stop>> {
   var plans: List<List<Stop>> = [[]]
   for at, stop in stops {
     choices: List<Stop> = match stop.want {
-      some(want) => suspects_for(speech.name_for(want), speech, stops, at)
+      some(want) => suspects_for(lexicon.name_for(want), lexicon, stops, at)
         .map(suspect => Stop { ..stop, want: suspect })
       none => [stop]
     }
@@ -71,18 +71,18 @@ fn lookalikes(speech: Lexicon, stops: [Stop]) -> List<List<Stop>> {
 }
 
 // Whether a careful player gets through, whichever things her words turn out to mean.
-fn is_fair(speech: Lexicon, stops: [Stop]) -> Bool {
-  lookalikes(speech, stops).all(plan => gets_through(Trip(copy speech, plan)))
+fn is_fair(lexicon: Lexicon, stops: [Stop]) -> Bool {
+  lookalikes(lexicon, stops).all(plan => gets_through(Trip(copy lexicon, plan)))
 }
 
 pub fn draw_trip(edit rng: Rng, child: Child, index: TripIndex, old_words: [Thing]) -> Trip {
-  claim result.speech == Lexicon(child.stages[index])
-  claim is_fair(result.speech, result.stops)
+  claim result.lexicon == Lexicon(child.stages[index])
+  claim is_fair(result.lexicon, result.stops)
 
-  speech = Lexicon(child.stages[index])
+  lexicon = Lexicon(child.stages[index])
   for _ in 0..max_plans {
     stops = route.plan(edit rng, child, index, old_words)
-    if is_fair(speech, stops) { return Trip(speech, stops) }
+    if is_fair(lexicon, stops) { return Trip(lexicon, stops) }
   }
 
   panic("nearly every plan is fair")

@@ -95,12 +95,12 @@ fn Game.with_any_luck(self) -> List<Game> {
     want = stop.want else continue
     seen = trip_of(self).stops[..at + 1].flat_map(passed => passed.things)
     alike = seen.filter(
-      thing => trip_of(self).speech.name_for(thing) == trip_of(self).speech.name_for(want)
+      thing => trip_of(self).lexicon.name_for(thing) == trip_of(self).lexicon.name_for(want)
     )
     games = games.flat_map(game => alike.map(thing => {
       var stops = copy trip_of(game).stops
       stops[at].want = thing
-      with_trip(game, Trip(trip_of(game).speech, stops))
+      with_trip(game, Trip(trip_of(game).lexicon, stops))
     }))
   }
 

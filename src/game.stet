@@ -50,7 +50,7 @@ pub fn Game.new(seed: u32) -> Game {
 fn Game.age(self) -> Int { age_in_months(@index) }
 
 fn Game.record_name(edit self, thing: Thing) {
-  @glossary.record(Entry { thing, form: @trip.speech.name_for(thing), age_in_months: @age() })
+  @glossary.record(Entry { thing, form: @trip.lexicon.name_for(thing), age_in_months: @age() })
 }
 
 fn Game.record_chatter(edit self) {
@@ -62,7 +62,7 @@ fn Game.record_words(edit self, reply: Reply) {
   match reply {
     :named(thing) | :pushed_away(thing) | :understood(thing) => @record_name(thing)
     :copied(thing) => {
-      form = @trip.speech.copy_of(thing)
+      form = @trip.lexicon.copy_of(thing)
       @glossary.record(Entry { thing, form, age_in_months: @age(), is_copy: true })
     }
     :moved_on => @record_chatter()
@@ -106,7 +106,7 @@ pub fn Game.recap(self) -> List<Text> {
 // What each way home so far has shown, with this trip's once it's over.
 fn Game.shown_so_far(self) -> List<Mark> {
   if not @trip.is_over() or @has_ended() { return @shown }
-  steps = @trip.asked_for().flat_map(want => @trip.speech.explain(want))
+  steps = @trip.asked_for().flat_map(want => @trip.lexicon.explain(want))
   @shown + quirks.shown_by(steps).map(quirk => Mark { quirk, age_in_months: @age() })
 }
 
@@ -193,7 +193,7 @@ pub proof fn clues_keep_secrets(one: Game, other: Game) {
   require one.trip.is_over() == other.trip.is_over()
   require if one.trip.is_over() {
     one.trip.asked_for() == other.trip.asked_for() and every want in one.trip.asked_for() {
-      one.trip.speech.explain(want) == other.trip.speech.explain(want)
+      one.trip.lexicon.explain(want) == other.trip.lexicon.explain(want)
     }
   }
 
@@ -212,9 +212,9 @@ pub proof fn clues_keep_secrets(one: Game, other: Game) {
     spec wants = one.trip.asked_for()
     flat_map_same(
       wants,
-      want => one.trip.speech.explain(want),
+      want => one.trip.lexicon.explain(want),
       wants,
-      want => other.trip.speech.explain(want),
+      want => other.trip.lexicon.explain(want),
     )
   }
 }
@@ -235,7 +235,7 @@ pub fn Game.respond(edit self, line: Str) -> Response {
 
   // No line swaps a trip that's under way for another, or takes anything out of the glossary.
   claim if not before.is_over() {
-    @trip.speech == before.speech and @trip.stops == before.stops
+    @trip.lexicon == before.lexicon and @trip.stops == before.stops
   }
 
   claim @keeps_glossary_of(old self)

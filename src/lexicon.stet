@@ -1,5 +1,6 @@
 // All of her words for one trip. They're worked out as it begins and saved with it, so that they
-// stay the same whatever a later release changes.
+// stay the same whatever a later release changes. A Speech works a word out afresh, by the running
+// release's rules, so a trip that's under way has to ask its Lexicon, and never a Speech.
 import json { Json }
 import ./speech { Speech, Step, offensive, syllable_count }
 import ./things { Thing }

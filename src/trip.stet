@@ -87,7 +87,7 @@ fn wants_are_seen(stops: [Stop]) -> Bool {
 }
 
 pub type Trip {
-  pub readonly speech: Lexicon,
+  pub readonly lexicon: Lexicon,
   pub readonly stops: List<Stop>,
   pub readonly at: Size = 0,
   pub readonly phase: Phase = :settled,
@@ -96,20 +96,21 @@ pub type Trip {
   pub readonly dollars: u8 = spare_dollars,
   pub readonly understood: List<Thing> = [],
 }
-  claim @speech.is_complete()
+  claim @lexicon.is_complete()
   claim @at < @stops.size
   claim wants_are_seen(@stops)
   claim if @phase is :asking | :understood { @stops[@at].want is not none }
   claim (@phase is :tantrum) or @mood.fuss(@phase) < fuss_limit
   // Nothing changes her words, or what she'll want, once the trip has begun.
-  claim every method { @speech == old @speech and @stops == old @stops }
+  claim every method { @lexicon == old @lexicon and @stops == old @stops }
 
-pub Trip is Json
+// Saves have called the lexicon "speech" since before a trip kept her words.
+pub Trip is Json { lexicon as "speech" }
 
-pub fn Trip.new(take speech: Lexicon, take stops: List<Stop>) -> Trip {
-  require speech.is_complete(), stops.size > 0, wants_are_seen(stops)
+pub fn Trip.new(take lexicon: Lexicon, take stops: List<Stop>) -> Trip {
+  require lexicon.is_complete(), stops.size > 0, wants_are_seen(stops)
 
-  Trip { speech, stops }
+  Trip { lexicon, stops }
 }
 
 pub fn Trip.stop(self) -> read Stop { @stops[@at] }
@@ -129,12 +130,12 @@ pub fn Trip.request(self) -> Text? {
   // It's her word for this stop's want, which she has seen.
   claim if result is some(word) {
     @stops[@at].want is some(want)
-      and word == @speech.name_for(want)
+      and word == @lexicon.name_for(want)
       and any passed in 0..=@at { @stops[passed].things.has(want) }
   }
 
   if @phase is not :asking { return none }
-  @speech.name_for(try @stop().want)
+  @lexicon.name_for(try @stop().want)
 }
 
 pub fn Trip.asked_for(self) -> List<Thing> { @stops[..@at + 1].filter_map(stop => stop.want) }
@@ -215,16 +216,16 @@ fn Trip.say(edit self, word: Str) -> Reply {
 
 // `word` isn't a name for `want`.
 fn Trip.react_to(edit self, word: Str, want: Thing) -> Reply {
-  is_her_word = word == @speech.name_for(want)
+  is_her_word = word == @lexicon.name_for(want)
   is_newly_heard = is_her_word and not @wait.was_heard
   if is_newly_heard {
     @wait = Wait { ..@wait, turns: 0, was_heard: true }
-    @wait.hints.push(:thumped(@speech.beats_for(want)))
+    @wait.hints.push(:thumped(@lexicon.beats_for(want)))
     @mood.calm(comfort)
   }
 
   // This is the word that she has stretched, or all or part of a name that she has made up.
-  meant = @speech.word_for(want)
+  meant = @lexicon.word_for(want)
   is_meant = word == meant or meant.words().has(word)
   if is_meant and not @wait.was_half_understood {
     @wait.was_half_understood = true
@@ -298,9 +299,9 @@ spec fn Trip.gives_hint(self, move: Move, want: Thing, hint: Hint) -> Bool {
     :answer(feature, is_yes) => move == :ask(feature) and is_yes == want.features.has(feature)
     :thumped(beats) => move is :say(word)
       and not is_guess_of(move, want)
-      and word == @speech.name_for(want)
+      and word == @lexicon.name_for(want)
       and not @wait.was_heard
-      and beats == @speech.beats_for(want)
+      and beats == @lexicon.beats_for(want)
   }
 }
 
@@ -340,10 +341,10 @@ pub fn Trip.play(edit self, move: Move) -> Reply {
   claim if fails :already_said {
     move is :say(word)
       and want is some(thing)
-      and if word == @speech.name_for(thing) {
+      and if word == @lexicon.name_for(thing) {
         @wait.was_heard
       } else {
-        @wait.was_half_understood and word == @speech.word_for(thing) and not word.has(' ')
+        @wait.was_half_understood and word == @lexicon.word_for(thing) and not word.has(' ')
       }
   }
 
@@ -366,7 +367,7 @@ pub fn Trip.play(edit self, move: Move) -> Reply {
   // No move gives a hint against what she wants, for a player who knows the word that she means.
   claim if want is some(thing) {
     every hint in @wait.hints {
-      (old @wait).hints.has(hint) or not hint.rules_out(thing, @speech.beats_for(thing))
+      (old @wait).hints.has(hint) or not hint.rules_out(thing, @lexicon.beats_for(thing))
     }
   }
 

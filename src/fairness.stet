@@ -12,7 +12,7 @@ const max_plans = 100
 
 // The things that she has seen by stop `at` and would ask for with `word`.
 fn suspects_for(word: Str, lexicon: Lexicon, stops: [Stop], at: Size) -> List<Thing> {
-  stops[..at + 1].flat_map(stop => stop.things).filter(thing => lexicon.name_for(thing) == word)
+  stops[..at + 1].flat_map(stop => stop.things).filter(thing => lexicon.term(thing).name == word)
 }
 
 // The question that splits the suspects most evenly, if any splits them.
@@ -59,7 +59,7 @@ fn lookalikes(lexicon: Lexicon, stops: [Stop]) -> List<List<Stop>> {
   var plans: List<List<Stop>> = [[]]
   for at, stop in stops {
     choices: List<Stop> = match stop.want {
-      some(want) => suspects_for(lexicon.name_for(want), lexicon, stops, at)
+      some(want) => suspects_for(lexicon.term(want).name, lexicon, stops, at)
         .map(suspect => Stop { ..stop, want: suspect })
       none => [stop]
     }

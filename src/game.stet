@@ -50,7 +50,7 @@ pub fn Game.new(seed: u32) -> Game {
 fn Game.age(self) -> Int { age_in_months(@index) }
 
 fn Game.record_name(edit self, thing: Thing) {
-  @glossary.record(Entry { thing, form: @trip.lexicon.name_for(thing), age_in_months: @age() })
+  @glossary.record(Entry { thing, form: @trip.lexicon.term(thing).name, age_in_months: @age() })
 }
 
 fn Game.record_chatter(edit self) {
@@ -62,7 +62,7 @@ fn Game.record_words(edit self, reply: Reply) {
   match reply {
     :named(thing) | :pushed_away(thing) | :understood(thing) => @record_name(thing)
     :copied(thing) => {
-      form = @trip.lexicon.copy_of(thing)
+      form = @trip.lexicon.term(thing).copied
       @glossary.record(Entry { thing, form, age_in_months: @age(), is_copy: true })
     }
     :moved_on => @record_chatter()
@@ -106,7 +106,7 @@ pub fn Game.recap(self) -> List<Text> {
 // What each way home so far has shown, with this trip's once it's over.
 fn Game.shown_so_far(self) -> List<Mark> {
   if not @trip.is_over() or @has_ended() { return @shown }
-  steps = @trip.asked_for().flat_map(want => @trip.lexicon.explain(want))
+  steps = @trip.asked_for().flat_map(want => @trip.lexicon.term(want).steps)
   @shown + quirks.shown_by(steps).map(quirk => Mark { quirk, age_in_months: @age() })
 }
 
@@ -193,7 +193,7 @@ pub proof fn clues_keep_secrets(one: Game, other: Game) {
   require one.trip.is_over() == other.trip.is_over()
   require if one.trip.is_over() {
     one.trip.asked_for() == other.trip.asked_for() and every want in one.trip.asked_for() {
-      one.trip.lexicon.explain(want) == other.trip.lexicon.explain(want)
+      one.trip.lexicon.term(want).steps == other.trip.lexicon.term(want).steps
     }
   }
 
@@ -212,9 +212,9 @@ pub proof fn clues_keep_secrets(one: Game, other: Game) {
     spec wants = one.trip.asked_for()
     flat_map_same(
       wants,
-      want => one.trip.lexicon.explain(want),
+      want => one.trip.lexicon.term(want).steps,
       wants,
-      want => other.trip.lexicon.explain(want),
+      want => other.trip.lexicon.term(want).steps,
     )
   }
 }

@@ -5,9 +5,14 @@ import json { Json }
 import ./speech { Speech, Step, offensive, syllable_count }
 import ./things { Thing }
 
-// When she names `thing`, she's trying to say `meant`, which has `beats` syllables, and it comes
-// out as `name`, by way of `steps`. `copied` is how she repeats the adult's name for it.
-data Term { thing: Thing, meant: Text, beats: Int, name: Text, steps: List<Step>, copied: Text }
+pub data Term {
+  thing: Thing,
+  meant: Text,        // the adult word, or words, that she's trying to say when she names it
+  beats: Int,         // the syllables in `meant`
+  name: Text,         // what she calls it
+  steps: List<Step>,  // from the adult's name for it to hers
+  copied: Text,       // what she says when she repeats the adult's name after the player
+}
 
 // A trip is copied for every move, so its copies share the terms.
 pub type Lexicon { terms: Frozen<List<Term>> }
@@ -56,20 +61,6 @@ pub fn Lexicon.is_complete(self) -> Bool {
   Thing.all.all(thing => @terms.value.any(term => term.thing == thing))
 }
 
-fn Lexicon.term(self, thing: Thing) -> read Term {
+pub fn Lexicon.term(self, thing: Thing) -> read Term {
   @terms.value.first_where(term => term.thing == thing) else panic("a trip's lexicon is complete")
 }
-
-// The adult word, or words, that she's trying to say when she names this thing.
-pub fn Lexicon.word_for(self, thing: Thing) -> Text { @term(thing).meant }
-
-pub fn Lexicon.beats_for(self, thing: Thing) -> Int { @term(thing).beats }
-
-// What she calls this thing.
-pub fn Lexicon.name_for(self, thing: Thing) -> Text { @term(thing).name }
-
-// The steps from a thing's name to what she calls it.
-pub fn Lexicon.explain(self, thing: Thing) -> List<Step> { @term(thing).steps }
-
-// What she says when she repeats this thing's name after the player.
-pub fn Lexicon.copy_of(self, thing: Thing) -> Text { @term(thing).copied }

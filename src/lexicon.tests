@@ -1,7 +1,7 @@
 test "a new trip has the words that her speech gives" (speech: Speech, thing: Thing) {
-  words = Lexicon(speech)
-  expect words.word_for(thing) == speech.word_for(thing)
-  expect words.name_for(thing) == speech.name_for(thing)
-  expect words.explain(thing) == speech.explain(thing)
-  expect words.copy_of(thing) == speech.pronounce(thing.name)
+  term = Lexicon(speech).term(thing)
+  expect term.meant == speech.word_for(thing)
+  expect term.name == speech.name_for(thing)
+  expect term.steps == speech.explain(thing)
+  expect term.copied == speech.pronounce(thing.name)
 }

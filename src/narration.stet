@@ -21,7 +21,7 @@ fn exclaim(trip: Trip, word: Str) -> Text {
   }
 }
 
-fn name_aloud(trip: Trip, thing: Thing) -> Text { exclaim(trip, trip.lexicon.name_for(thing)) }
+fn name_aloud(trip: Trip, thing: Thing) -> Text { exclaim(trip, trip.lexicon.term(thing).name) }
 
 // Takes the choices in turn as the trip goes on.
 fn vary(trip: Trip, choices: [Text], offset: Size = 0) -> Text {
@@ -128,14 +128,14 @@ pub fn arrival(trip: Trip) -> List<Text> {
 }
 
 fn thumping(trip: Trip, want: Thing) -> Text {
-  beats = trip.lexicon.beats_for(want).with_noun("beat", "beats")
+  beats = trip.lexicon.term(want).beats.with_noun("beat", "beats")
   "She thumps out the word as it sounds to her: {beats}."
 }
 
 // An older child hears the adult's word in her head, and objects to her own version of it.
 fn heard(trip: Trip, want: Thing, age_in_months: Int) -> Text {
-  word = trip.lexicon.word_for(want)
-  reaction = if age_in_months >= 30 and trip.lexicon.name_for(want) != word {
+  term = trip.lexicon.term(want)
+  reaction = if age_in_months >= 30 and term.name != term.meant {
     "She giggles, because you've said it wrong, and corrects you."
   } else {
     "She nods hard. At least you're listening."
@@ -160,7 +160,7 @@ pub fn tell(before: Trip, reply: Reply, trip: Trip, age_in_months: Int) -> List<
   var lines: List<Text> = match reply {
     :named(thing) => [
       "You point at the {thing.name}. {name_aloud(trip, thing)}"
-        + if trip.request() == trip.lexicon.name_for(thing) {
+        + if trip.request() == trip.lexicon.term(thing).name {
           " That's the word she's been using."
         } else {
           ""
@@ -176,7 +176,7 @@ pub fn tell(before: Trip, reply: Reply, trip: Trip, age_in_months: Int) -> List<
       "You try the {thing.name}. She pushes your hand away, and tells you what that is. {name_aloud(trip, thing)}",
     ]
     :copied(thing) => [
-      "{capitalized(thing.name)}? She tries the word herself. {exclaim(trip, trip.lexicon.copy_of(thing))} Then she shakes her head.",
+      "{capitalized(thing.name)}? She tries the word herself. {exclaim(trip, trip.lexicon.term(thing).copied)} Then she shakes her head.",
     ]
     :heard => [heard(trip, want else panic("she was asking"), age_in_months)]
     :half_understood => [
@@ -238,7 +238,7 @@ pub fn step_line(step: Step) -> Text { "  -> {step.form.pad_end(12)} She {step.r
 pub fn review(trip: Trip, glossary: Glossary) -> List<Text> {
   var lines: List<Text> = ["On the way home, you think it over."]
   for want in trip.asked_for() {
-    form = trip.lexicon.name_for(want)
+    form = trip.lexicon.term(want).name
     verdict = if trip.understood.has(want) { "as you worked out" } else { "and you never got it" }
     var summary = "\"{capitalized(form)}\" was the {want.name}, {verdict}."
     if glossary.earlier_name(want, form) is some(earlier) {
@@ -246,7 +246,7 @@ pub fn review(trip: Trip, glossary: Glossary) -> List<Text> {
     }
 
     lines += ["", summary]
-    lines += trip.lexicon.explain(want).map(step => step_line(step))
+    lines += trip.lexicon.term(want).steps.map(step => step_line(step))
   }
 
   lines

@@ -130,12 +130,12 @@ pub fn Trip.request(self) -> Text? {
   // It's her word for this stop's want, which she has seen.
   claim if result is some(word) {
     @stops[@at].want is some(want)
-      and word == @lexicon.name_for(want)
+      and word == @lexicon.term(want).name
       and any passed in 0..=@at { @stops[passed].things.has(want) }
   }
 
   if @phase is not :asking { return none }
-  @lexicon.name_for(try @stop().want)
+  @lexicon.term(try @stop().want).name
 }
 
 pub fn Trip.asked_for(self) -> List<Thing> { @stops[..@at + 1].filter_map(stop => stop.want) }
@@ -216,16 +216,16 @@ fn Trip.say(edit self, word: Str) -> Reply {
 
 // `word` isn't a name for `want`.
 fn Trip.react_to(edit self, word: Str, want: Thing) -> Reply {
-  is_her_word = word == @lexicon.name_for(want)
+  is_her_word = word == @lexicon.term(want).name
   is_newly_heard = is_her_word and not @wait.was_heard
   if is_newly_heard {
     @wait = Wait { ..@wait, turns: 0, was_heard: true }
-    @wait.hints.push(:thumped(@lexicon.beats_for(want)))
+    @wait.hints.push(:thumped(@lexicon.term(want).beats))
     @mood.calm(comfort)
   }
 
   // This is the word that she has stretched, or all or part of a name that she has made up.
-  meant = @lexicon.word_for(want)
+  meant = @lexicon.term(want).meant
   is_meant = word == meant or meant.words().has(word)
   if is_meant and not @wait.was_half_understood {
     @wait.was_half_understood = true
@@ -299,9 +299,9 @@ spec fn Trip.gives_hint(self, move: Move, want: Thing, hint: Hint) -> Bool {
     :answer(feature, is_yes) => move == :ask(feature) and is_yes == want.features.has(feature)
     :thumped(beats) => move is :say(word)
       and not is_guess_of(move, want)
-      and word == @lexicon.name_for(want)
+      and word == @lexicon.term(want).name
       and not @wait.was_heard
-      and beats == @lexicon.beats_for(want)
+      and beats == @lexicon.term(want).beats
   }
 }
 
@@ -341,10 +341,10 @@ pub fn Trip.play(edit self, move: Move) -> Reply {
   claim if fails :already_said {
     move is :say(word)
       and want is some(thing)
-      and if word == @lexicon.name_for(thing) {
+      and if word == @lexicon.term(thing).name {
         @wait.was_heard
       } else {
-        @wait.was_half_understood and word == @lexicon.word_for(thing) and not word.has(' ')
+        @wait.was_half_understood and word == @lexicon.term(thing).meant and not word.has(' ')
       }
   }
 
@@ -367,7 +367,7 @@ pub fn Trip.play(edit self, move: Move) -> Reply {
   // No move gives a hint against what she wants, for a player who knows the word that she means.
   claim if want is some(thing) {
     every hint in @wait.hints {
-      (old @wait).hints.has(hint) or not hint.rules_out(thing, @lexicon.beats_for(thing))
+      (old @wait).hints.has(hint) or not hint.rules_out(thing, @lexicon.term(thing).beats)
     }
   }
 

@@ -3,6 +3,7 @@
 // muddies the clues.
 import ./child { Child, TripIndex, trip_count }
 import ./glossary { Glossary }
+import ./quirks
 import ./speech { Speech, Step }
 import ./things { Thing }
 import ./trip { Refusal, Reply, Trip, fuss_limit }
@@ -91,12 +92,11 @@ pub fn everything_seen(trip: Trip, glossary: Glossary, age_in_months: Int) -> Li
 // Says what she has grown out of. Anything that she has picked up is left for the player to find.
 pub fn growth(before: Speech, now: Speech) -> Text {
   var text = "Six weeks have gone by."
-  for habit in before.habits.filter(habit => not now.habits.has(habit)) {
-    text += " She no longer {habit.description}."
-  }
-
-  for stretch in before.stretches.filter(stretch => not now.stretches.has(stretch)) {
-    text += " She has stopped saying {stretch.word.name} for {stretch.scope}."
+  for quirk in quirks.outgrown(before, now) {
+    text += match quirk {
+      :habit(habit) => " She no longer {habit.description}."
+      :stretch(stretch) => " She has stopped saying {stretch.word.name} for {stretch.scope}."
+    }
   }
 
   if before.nicknamed.is_empty() and not now.nicknamed.is_empty() {

@@ -33,16 +33,15 @@ pub fn Quirk.description(self) -> Text {
   }
 }
 
-fn Quirk.is_in(self, speech: Speech) -> Bool {
-  match self {
-    :habit(habit) => speech.habits.has(habit)
-    :stretch(stretch) => speech.stretches.has(stretch)
-  }
+fn quirks_of(speech: Speech) -> List<Quirk> {
+  speech.habits.map(habit => Quirk.habit(habit))
+    + speech.stretches.map(stretch => Quirk.stretch(stretch))
 }
 
-// What she grew out of between two trips.
+// What she grew out of between two trips, in the order that the player is told of it.
 pub fn outgrown(before: Speech, now: Speech) -> List<Quirk> {
-  all_quirks.filter(quirk => quirk.is_in(before) and not quirk.is_in(now))
+  kept = quirks_of(now)
+  quirks_of(before).filter(quirk => not kept.has(quirk))
 }
 
 // The quirks that these steps give as their reasons. A saved step has only the words, so a release

@@ -12,7 +12,7 @@ const max_plans = 100
 
 // The things that she has seen by stop `at` and would ask for with `word`.
 fn suspects_for(word: Str, lexicon: Lexicon, stops: [Stop], at: Size) -> List<Thing> {
-  stops[..at + 1].flat_map(stop => stop.things).filter(thing => lexicon.term(thing).name == word)
+  route.seen_by(stops, at).filter(thing => lexicon.term(thing).name == word)
 }
 
 // The question that splits the suspects most evenly, if any splits them.

@@ -158,7 +158,7 @@ fn Game.clues(self) -> Clues {
     shown: @shown_so_far(),
     outgrown: @outgrown(),
     words: @glossary.entries.filter(entry => entry.age_in_months == @age()),
-    seen: @trip.stops[..@trip.at + 1].flat_map(stop => stop.things),
+    seen: @trip.seen(),
     request: @trip.request(),
     hints: @trip.wait.hints,
   }
@@ -201,11 +201,10 @@ pub proof fn clues_keep_secrets(one: Game, other: Game) {
 
   claim if one.clues() returns ours and other.clues() returns theirs { ours == theirs }
 
-  spec passed = one.trip.at + 1
   flat_map_same(
-    one.trip.stops[..passed],
+    one.trip.stops_so_far(),
     stop => stop.things,
-    other.trip.stops[..passed],
+    other.trip.stops_so_far(),
     stop => stop.things,
   )
   if one.trip.is_over() {

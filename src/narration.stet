@@ -79,7 +79,7 @@ pub fn describe(thing: Thing) -> Text {
 
 // Beside each thing is her word for it, if the player has heard that today.
 pub fn everything_seen(trip: Trip, glossary: Glossary, age_in_months: Int) -> List<Text> {
-  trip.stops[..trip.at + 1].map(stop => {
+  trip.stops_so_far().map(stop => {
     labels: List<Text> = stop.things.map(thing => match glossary.latest(thing) {
       some(entry) if entry.age_in_months == age_in_months => "{thing.name} (\"{entry.form}\")"
       else => "{thing.name}"

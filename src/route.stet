@@ -7,6 +7,14 @@ import ./things { Place, Thing }
 // `chatter` is what she names of her own accord, which is the player's free evidence.
 pub data Stop { place: Place, things: List<Thing>, chatter: List<Thing>, want: Thing? }
 
+// The stops that the cart has reached when it's at stop `at`, which is one of them.
+pub fn reached(stops: [Stop], at: Size) -> [Stop] { stops[..at + 1] }
+
+// All that she has seen by then, in the order of `look`.
+pub fn seen_by(stops: [Stop], at: Size) -> List<Thing> {
+  reached(stops, at).flat_map(stop => stop.things)
+}
+
 // The first stop is the parking lot, where she wants nothing yet.
 const aisle_count = 3
 const chatter_count = 2
@@ -71,7 +79,7 @@ pub fn plan(edit rng: Rng, child: Child, trip: TripIndex, old_words: [Thing]) ->
   speech = child.stages[trip]
   var stops = draw_stops(edit rng, child, trip, old_words), wants = List<Thing>()
   for at in 1..stops.size {
-    seen = stops[..at + 1].flat_map(stop => stop.things)
+    seen = seen_by(stops, at)
     want = if trip == 0 and at == 1 {
       child.gaga
     } else {

@@ -79,7 +79,8 @@ fn Mood.unless_tantrum(self, phase: Phase) -> Phase {
   if @fuss(phase) >= fuss_limit { :tantrum } else { phase }
 }
 
-// Whether everything that she'll want is at or before the stop where she'll ask for it.
+// Whether everything that she'll want is at or before the stop where she'll ask for it. This
+// checks the planner, so it doesn't use the planner's `route.seen_by`.
 fn wants_are_seen(stops: [Stop]) -> Bool {
   every at, stop in stops {
     stop.want is not some(want) or stops[..at + 1].any(earlier => earlier.things.has(want))
@@ -117,8 +118,12 @@ pub fn Trip.stop(self) -> read Stop { @stops[@at] }
 
 pub fn Trip.is_over(self) -> Bool { @phase is :checked_out | :tantrum }
 
+pub fn Trip.stops_so_far(self) -> [Stop] { route.reached(@stops, @at) }
+
+pub fn Trip.seen(self) -> List<Thing> { route.seen_by(@stops, @at) }
+
 pub fn Trip.has_seen(self, thing: Thing) -> Bool {
-  @stops[..@at + 1].any(stop => stop.things.has(thing))
+  @stops_so_far().any(stop => stop.things.has(thing))
 }
 
 pub fn Trip.fuss(self) -> Int { @mood.fuss(@phase) }
@@ -138,7 +143,7 @@ pub fn Trip.request(self) -> Text? {
   @lexicon.term(try @stop().want).name
 }
 
-pub fn Trip.asked_for(self) -> List<Thing> { @stops[..@at + 1].filter_map(stop => stop.want) }
+pub fn Trip.asked_for(self) -> List<Thing> { @stops_so_far().filter_map(stop => stop.want) }
 
 pub fn Trip.can_give(self, thing: Thing) -> Bool {
   thing.price is :dollars(price) and price <= @dollars

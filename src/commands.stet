@@ -4,6 +4,7 @@ part headwords
 import printf
 import unicode
 import ./glossary { Lookup }
+import ./nicknames { is_made_up }
 import ./notebook { Inquiry }
 import ./quirks { Quirk, find_quirk }
 import ./things { Feature, Thing, feature_named, find_thing }

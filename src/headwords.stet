@@ -42,7 +42,7 @@ fn is_quoted_pair(first: Str, second: Str) -> Bool {
 fn headword_size(parts: [Str], request: Str?) -> Size {
   [first, second, ..] = parts else return 1
   is_quoted = is_quoted_pair(with_straight_quotes(first), with_straight_quotes(second))
-  is_hers = request is some(hers) and hers.has(' ') and hers == headword(parts[..2])
+  is_hers = request is some(hers) and is_made_up(hers) and hers == headword(parts[..2])
   if is_quoted or is_hers { 2 } else { 1 }
 }
 

@@ -48,6 +48,10 @@ pub table for_thing(thing: Thing) -> Str? {
   else        => none
 }
 
+// Only a name that she has made up has two words, both as she means it and as she says it. So the
+// player can hear which those are.
+pub fn is_made_up(name: Str) -> Bool { name.has(' ') }
+
 // The sounds of those words that aren't the names of things.
 pub const sounds: Map<Text, Text> = Map.of_pairs([
   ("baby", "bay-bee"),

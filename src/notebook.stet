@@ -4,6 +4,7 @@ import ./glossary { Entry }
 import ./habits { Habit }
 import ./hints { Hint }
 import ./narration { capitalized, list_things, step_line }
+import ./nicknames { is_made_up }
 import ./quirks { Mark, Quirk, first_age }
 import ./speech { Speech, Stretch, syllable_count }
 import ./theory { Objection, Theory, max_habits, max_stretches }
@@ -50,9 +51,6 @@ fn summary(theory: Theory) -> Text {
   stretches: List<Text> = theory.stretches().map(one => "{one.word.name} for {one.scope}")
   "Your theory: {(habits + stretches).join(", ")}."
 }
-
-// The player can hear this, since only a name that she has made up has two words.
-fn is_made_up(form: Str) -> Bool { form.has(' ') }
 
 // She doesn't stretch a word that she's copying.
 fn expected_form(speech: Speech, entry: Entry) -> Text {

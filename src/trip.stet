@@ -2,6 +2,7 @@
 import json { Json }
 import ./hints { Hint }
 import ./lexicon { Lexicon }
+import ./nicknames { is_made_up }
 import ./route { Stop }
 import ./things { Feature, Thing, find_thing }
 
@@ -239,7 +240,7 @@ fn Trip.react_to(edit self, word: Str, want: Thing) -> Reply {
   }
 
   if is_newly_heard { return :heard }
-  if is_her_word or (word == meant and not meant.has(' ')) { fail Refusal.already_said }
+  if is_her_word or (word == meant and not is_made_up(meant)) { fail Refusal.already_said }
   if word == meant { fail Refusal.whole_name(word) }
   if is_meant { fail Refusal.part_of_name(word) }
   thing = Thing.from_name(word) else fail Refusal.unknown_word

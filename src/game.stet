@@ -66,7 +66,8 @@ fn Game.record_words(edit self, reply: Reply) {
       @glossary.record(Entry { thing, form, age_in_months: @age(), is_copy: true })
     }
     :moved_on => @record_chatter()
-    :answered(_, _) | :heard | :half_understood | :given(_) | :denied(_) => {}
+    :heard(_) | :half_understood | :heard_and_half_understood(_) => {}
+    :answered(_, _) | :given(_) | :denied(_) => {}
   }
 
   if @trip.is_over() {

@@ -144,6 +144,8 @@ fn heard(trip: Trip, want: Thing, age_in_months: Int) -> Text {
   "{reaction} {name_aloud(trip, want)} {thumping(trip, want)}"
 }
 
+const lighting_up = "She lights up: that's what she's trying to say! But she's using it for something else, and looks at you, waiting."
+
 fn ending(trip: Trip) -> List<Text> {
   if trip.phase is :checked_out {
     return ["You reach the checkout with everyone still in one piece. She helps with the bags."]
@@ -156,7 +158,6 @@ fn ending(trip: Trip) -> List<Text> {
 
 // Tells of a move that took the trip from `before` to `trip`.
 pub fn tell(before: Trip, reply: Reply, trip: Trip, age_in_months: Int) -> List<Text> {
-  want = before.stop().want
   var lines: List<Text> = match reply {
     :named(thing) => [
       "You point at the {thing.name}. {name_aloud(trip, thing)}"
@@ -178,15 +179,9 @@ pub fn tell(before: Trip, reply: Reply, trip: Trip, age_in_months: Int) -> List<
     :copied(thing) => [
       "{capitalized(thing.name)}? She tries the word herself. {exclaim(trip, trip.lexicon.term(thing).copied)} Then she shakes her head.",
     ]
-    :heard => [heard(trip, want else panic("she was asking"), age_in_months)]
-    :half_understood => [
-      "She lights up: that's what she's trying to say! But she's using it for something else, and looks at you, waiting."
-        + if trip.wait.was_heard and not before.wait.was_heard {
-          " {thumping(trip, want else panic("she was asking"))}"
-        } else {
-          ""
-        },
-    ]
+    :heard(want) => [heard(trip, want, age_in_months)]
+    :half_understood => [lighting_up]
+    :heard_and_half_understood(want) => ["{lighting_up} {thumping(trip, want)}"]
     :understood(thing) => [
       "The {thing.name}! {vary(trip, ["Her whole face unclenches.", "She sags with relief.", "She beams. You are a genius."])} {name_aloud(trip, thing)}",
       if trip.can_give(thing) {

@@ -1,7 +1,7 @@
 // The rules of one shopping trip: what each move tells the player, and what it costs her.
 import json { Json }
 import ./hints { Hint }
-import ./lexicon { Lexicon }
+import ./lexicon { Lexicon, Term }
 import ./nicknames { is_made_up }
 import ./route { Stop }
 import ./things { Feature, Thing, find_thing }
@@ -33,8 +33,9 @@ pub type Reply =
   | answered(Feature, Bool)
   | pushed_away(Thing)
   | copied(Thing)
-  | heard
+  | heard(Thing)
   | half_understood
+  | heard_and_half_understood(Thing)
   | understood(Thing)
   | given(Thing)
   | denied(Thing)
@@ -220,32 +221,70 @@ fn Trip.say(edit self, word: Str) -> Reply {
   reply
 }
 
+// What's new to her in a word that isn't a name for what she wants. It can be both her own word and
+// the one that she means, if she pronounces that properly.
+type News = her_word | meant_word | both | wrong_guess(Thing)
+
+// Whether a word is the one that she has stretched, or all or part of a name that she has made up.
+fn is_meant(word: Str, term: Term) -> Bool { word == term.meant or term.meant.words().has(word) }
+
+// Why her own word, or one that she means, does nothing once she has agreed to it.
+fn refusal_of_repeat(word: Str, term: Term) -> Refusal {
+  if word == term.name { return :already_said }
+  if word != term.meant { return :part_of_name(word) }
+  if is_made_up(word) { :whole_name(word) } else { :already_said }
+}
+
+// Her own word and the one that she means are each news once in a request. A word with no news in
+// it is refused.
+fn news_in(word: Str, term: Term, wait: Wait) -> News {
+  (is_hers, is_what_she_means) = (word == term.name, is_meant(word, term))
+  if not is_hers and not is_what_she_means {
+    return :wrong_guess(Thing.from_name(word) else fail Refusal.unknown_word)
+  }
+
+  match (is_hers and not wait.was_heard, is_what_she_means and not wait.was_half_understood) {
+    (true, true) => :both
+    (true, false) => :her_word
+    (false, true) => :meant_word
+    (false, false) => fail refusal_of_repeat(word, term)
+  }
+}
+
+// Hearing her word starts her waiting afresh, and she thumps out its beats.
+fn Trip.hear(edit self, want: Thing) {
+  @wait.was_heard = true
+  @wait.turns = 0
+  @wait.hints.push(:thumped(@lexicon.term(want).beats))
+  @mood.calm(comfort)
+}
+
+fn Trip.half_understand(edit self) {
+  @wait.was_half_understood = true
+  @mood.calm(comfort)
+}
+
 // `word` isn't a name for `want`.
 fn Trip.react_to(edit self, word: Str, want: Thing) -> Reply {
-  is_her_word = word == @lexicon.term(want).name
-  is_newly_heard = is_her_word and not @wait.was_heard
-  if is_newly_heard {
-    @wait = Wait { ..@wait, turns: 0, was_heard: true }
-    @wait.hints.push(:thumped(@lexicon.term(want).beats))
-    @mood.calm(comfort)
+  match news_in(word, @lexicon.term(want), @wait) {
+    :her_word => {
+      @hear(want)
+      :heard(want)
+    }
+    :meant_word => {
+      @half_understand()
+      :half_understood
+    }
+    :both => {
+      @hear(want)
+      @half_understand()
+      :heard_and_half_understood(want)
+    }
+    :wrong_guess(thing) => {
+      @wear(wrong_guess_upset)
+      :copied(thing)
+    }
   }
-
-  // This is the word that she has stretched, or all or part of a name that she has made up.
-  meant = @lexicon.term(want).meant
-  is_meant = word == meant or meant.words().has(word)
-  if is_meant and not @wait.was_half_understood {
-    @wait.was_half_understood = true
-    @mood.calm(comfort)
-    return :half_understood
-  }
-
-  if is_newly_heard { return :heard }
-  if is_her_word or (word == meant and not is_made_up(meant)) { fail Refusal.already_said }
-  if word == meant { fail Refusal.whole_name(word) }
-  if is_meant { fail Refusal.part_of_name(word) }
-  thing = Thing.from_name(word) else fail Refusal.unknown_word
-  @wear(wrong_guess_upset)
-  :copied(thing)
 }
 
 fn Trip.say_yes(edit self) -> Reply {

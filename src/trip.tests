@@ -87,7 +87,7 @@ test "repeating a stretched word that she says properly starts her waiting afres
   var trip = Trip(Lexicon(Speech { stretches: [:ball] }), sample_trip().stops)
   _ = trip.play(:go_on)
   for _ in 0..5 { _ = trip.play(:point(:dog)) }
-  expect trip.play(:say("ball")) == :half_understood
+  expect trip.play(:say("ball")) == :heard_and_half_understood(:orange)
 
   fuss = trip.fuss()
   _ = trip.play(:point(:dog))

@@ -5,7 +5,7 @@ import ./child { Child, TripIndex, trip_count }
 import ./glossary { Glossary }
 import ./quirks
 import ./speech { Speech, Step }
-import ./things { Thing }
+import ./things { Feature, Thing }
 import ./trip { Refusal, Reply, Trip, fuss_limit }
 
 pub fn capitalized(text: Str) -> Text {
@@ -127,6 +127,32 @@ pub fn arrival(trip: Trip) -> List<Text> {
   lines
 }
 
+fn pointing(trip: Trip, thing: Thing) -> Text {
+  text = "You point at the {thing.name}. {name_aloud(trip, thing)}"
+  is_her_request = trip.request() == trip.lexicon.term(thing).name
+  if is_her_request { "{text} That's the word she's been using." } else { text }
+}
+
+fn answering(trip: Trip, feature: Feature, is_yes: Bool) -> Text {
+  answer = if is_yes {
+    vary(trip, ["She nods. Yes.", "A big nod. Yes."])
+  } else {
+    vary(trip, ["She shakes her head. No.", "She scowls. No."])
+  }
+
+  "Is it {feature.phrase}? {answer}"
+}
+
+fn pushing_away(trip: Trip, thing: Thing) -> Text {
+  name = name_aloud(trip, thing)
+  "You try the {thing.name}. She pushes your hand away, and tells you what that is. {name}"
+}
+
+fn copying(trip: Trip, thing: Thing) -> Text {
+  attempt = exclaim(trip, trip.lexicon.term(thing).copied)
+  "{capitalized(thing.name)}? She tries the word herself. {attempt} Then she shakes her head."
+}
+
 fn thumping(trip: Trip, want: Thing) -> Text {
   beats = trip.lexicon.term(want).beats.with_noun("beat", "beats")
   "She thumps out the word as it sounds to her: {beats}."
@@ -146,6 +172,29 @@ fn heard(trip: Trip, want: Thing, age_in_months: Int) -> Text {
 
 const lighting_up = "She lights up: that's what she's trying to say! But she's using it for something else, and looks at you, waiting."
 
+fn relief(trip: Trip, want: Thing) -> Text {
+  reaction = vary(trip, [
+    "Her whole face unclenches.",
+    "She sags with relief.",
+    "She beams. You are a genius.",
+  ])
+  "The {want.name}! {reaction} {name_aloud(trip, want)}"
+}
+
+fn cannot_have(thing: Thing) -> Text { "{price_tag(thing)} The answer will have to be no." }
+
+fn decision(trip: Trip, want: Thing) -> Text {
+  if trip.can_give(want) { "{price_tag(want)} Can she have it?" } else { cannot_have(want) }
+}
+
+fn denial(trip: Trip, want: Thing) -> Text {
+  reaction =
+    vary(trip, ["She sighs, but she has been heard.", "She thinks about it, and waves it goodbye."])
+  "You tell her that you know she wants the {want.name}, but not today. {reaction}"
+}
+
+const giving_up = "You tell her that you just don't know, and push on. She is heartbroken."
+
 fn ending(trip: Trip) -> List<Text> {
   if trip.phase is :checked_out {
     return ["You reach the checkout with everyone still in one piece. She helps with the bags."]
@@ -159,46 +208,18 @@ fn ending(trip: Trip) -> List<Text> {
 // Tells of a move that took the trip from `before` to `trip`.
 pub fn tell(before: Trip, reply: Reply, trip: Trip, age_in_months: Int) -> List<Text> {
   var lines: List<Text> = match reply {
-    :named(thing) => [
-      "You point at the {thing.name}. {name_aloud(trip, thing)}"
-        + if trip.request() == trip.lexicon.term(thing).name {
-          " That's the word she's been using."
-        } else {
-          ""
-        },
-    ]
-    :answered(feature, true) => [
-      "Is it {feature.phrase}? {vary(trip, ["She nods.", "A big nod."])} Yes.",
-    ]
-    :answered(feature, false) => [
-      "Is it {feature.phrase}? {vary(trip, ["She shakes her head.", "She scowls."])} No.",
-    ]
-    :pushed_away(thing) => [
-      "You try the {thing.name}. She pushes your hand away, and tells you what that is. {name_aloud(trip, thing)}",
-    ]
-    :copied(thing) => [
-      "{capitalized(thing.name)}? She tries the word herself. {exclaim(trip, trip.lexicon.term(thing).copied)} Then she shakes her head.",
-    ]
+    :named(thing) => [pointing(trip, thing)]
+    :answered(feature, is_yes) => [answering(trip, feature, is_yes)]
+    :pushed_away(thing) => [pushing_away(trip, thing)]
+    :copied(thing) => [copying(trip, thing)]
     :heard(want) => [heard(trip, want, age_in_months)]
     :half_understood => [lighting_up]
     :heard_and_half_understood(want) => ["{lighting_up} {thumping(trip, want)}"]
-    :understood(thing) => [
-      "The {thing.name}! {vary(trip, ["Her whole face unclenches.", "She sags with relief.", "She beams. You are a genius."])} {name_aloud(trip, thing)}",
-      if trip.can_give(thing) {
-        "{price_tag(thing)} Can she have it?"
-      } else {
-        "{price_tag(thing)} The answer will have to be no."
-      },
-    ]
-    :given(thing) => ["You say yes. She hugs the {thing.name}, and hums to herself."]
-    :denied(thing) => [
-      "You tell her that you know she wants the {thing.name}, but not today. {vary(trip, ["She sighs, but she has been heard.", "She thinks about it, and waves it goodbye."])}",
-    ]
-    :moved_on => if before.phase is :asking {
-      ["You tell her that you just don't know, and push on. She is heartbroken.", ""]
-    } else {
-      []
-    }
+    :understood(want) => [relief(trip, want), decision(trip, want)]
+    :given(want) => ["You say yes. She hugs the {want.name}, and hums to herself."]
+    :denied(want) => [denial(trip, want)]
+    :moved_on if before.phase is :asking => [giving_up, ""]
+    :moved_on => []
   }
 
   if trip.at != before.at { lines += arrival(trip) }
@@ -223,7 +244,7 @@ pub fn refusal(reason: Refusal) -> Text {
     :not_asking => "She isn't asking for anything just now."
     :still_asking => "She's still asking. Work out what she means, or give up."
     :needs_answer => "She's waiting for a yes or a no."
-    :cannot_have(thing) => "{price_tag(thing)} The answer will have to be no."
+    :cannot_have(thing) => cannot_have(thing)
   }
 }
 

@@ -107,7 +107,7 @@ pub fn Game.recap(self) -> List<Text> {
 // What each way home so far has shown, with this trip's once it's over.
 fn Game.shown_so_far(self) -> List<Mark> {
   if not @trip.is_over() or @has_ended() { return @shown }
-  steps = @trip.asked_for().flat_map(want => @trip.lexicon.term(want).steps)
+  steps = @trip.asked_for().flat_map(want => @trip.steps_home(want))
   @shown + quirks.shown_by(steps).map(quirk => Mark { quirk, age_in_months: @age() })
 }
 
@@ -194,7 +194,7 @@ pub proof fn clues_keep_secrets(one: Game, other: Game) {
   require one.trip.is_over() == other.trip.is_over()
   require if one.trip.is_over() {
     one.trip.asked_for() == other.trip.asked_for() and every want in one.trip.asked_for() {
-      one.trip.lexicon.term(want).steps == other.trip.lexicon.term(want).steps
+      one.trip.steps_home(want) == other.trip.steps_home(want)
     }
   }
 
@@ -212,9 +212,9 @@ pub proof fn clues_keep_secrets(one: Game, other: Game) {
     spec wants = one.trip.asked_for()
     flat_map_same(
       wants,
-      want => one.trip.lexicon.term(want).steps,
+      want => one.trip.steps_home(want),
       wants,
-      want => other.trip.lexicon.term(want).steps,
+      want => other.trip.steps_home(want),
     )
   }
 }

@@ -262,7 +262,7 @@ pub fn review(trip: Trip, glossary: Glossary) -> List<Text> {
     }
 
     lines += ["", summary]
-    lines += trip.lexicon.term(want).steps.map(step => step_line(step))
+    lines += trip.steps_home(want).map(step => step_line(step))
   }
 
   lines

@@ -4,6 +4,7 @@ import ./hints { Hint }
 import ./lexicon { Lexicon, Term }
 import ./nicknames { is_made_up }
 import ./route { Stop }
+import ./speech { Step }
 import ./things { Feature, Thing, find_thing }
 
 // She has a tantrum when her fuss reaches this.
@@ -146,6 +147,9 @@ pub fn Trip.request(self) -> Text? {
 }
 
 pub fn Trip.asked_for(self) -> List<Thing> { @stops_so_far().filter_map(stop => stop.want) }
+
+// What the way home shows of how her word for `want` came about.
+pub fn Trip.steps_home(self, want: Thing) -> List<Step> { @lexicon.term(want).steps }
 
 pub fn Trip.can_give(self, thing: Thing) -> Bool {
   thing.price is :dollars(price) and price <= @dollars

@@ -30,7 +30,7 @@ fn careful_move(word: Str, wait: Wait, suspects: [Thing]) -> Move {
 }
 
 fn work_it_out(edit trip: Trip, word: Str) {
-  var suspects = suspects_for(word, trip.lexicon, trip.stops, trip.at)
+  var suspects = suspects_for(word, trip.lexicon(), trip.stops, trip.at)
   while trip.phase is :asking {
     match trip.play(careful_move(word, trip.wait, suspects)) {
       :answered(feature, answer) => suspects.retain(thing => thing.has(feature) == answer)
@@ -76,8 +76,8 @@ fn is_fair(lexicon: Lexicon, stops: [Stop]) -> Bool {
 }
 
 pub fn draw_trip(edit rng: Rng, child: Child, index: TripIndex, old_words: [Thing]) -> Trip {
-  claim result.lexicon == Lexicon(child.stages[index])
-  claim is_fair(result.lexicon, result.stops)
+  claim result.lexicon() == Lexicon(child.stages[index])
+  claim is_fair(result.lexicon(), result.stops)
 
   lexicon = Lexicon(child.stages[index])
   for _ in 0..max_plans {

@@ -95,12 +95,12 @@ fn Game.with_any_luck(self) -> List<Game> {
     want = stop.want else continue
     seen = trip_of(self).stops[..at + 1].flat_map(passed => passed.things)
     alike = seen.filter(
-      thing => trip_of(self).lexicon.term(thing).name == trip_of(self).lexicon.term(want).name
+      thing => trip_of(self).lexicon().term(thing).name == trip_of(self).lexicon().term(want).name
     )
     games = games.flat_map(game => alike.map(thing => {
       var stops = copy trip_of(game).stops
       stops[at].want = thing
-      with_trip(game, Trip(trip_of(game).lexicon, stops))
+      with_trip(game, Trip(trip_of(game).lexicon(), stops))
     }))
   }
 

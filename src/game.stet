@@ -50,7 +50,7 @@ pub fn Game.new(seed: u32) -> Game {
 fn Game.age(self) -> Int { age_in_months(@index) }
 
 fn Game.record_name(edit self, thing: Thing) {
-  @glossary.record(Entry { thing, form: @trip.lexicon.term(thing).name, age_in_months: @age() })
+  @glossary.record(Entry { thing, form: @trip.lexicon().term(thing).name, age_in_months: @age() })
 }
 
 fn Game.record_chatter(edit self) {
@@ -62,7 +62,7 @@ fn Game.record_words(edit self, reply: Reply) {
   match reply {
     :named(thing) | :pushed_away(thing) | :understood(thing) => @record_name(thing)
     :copied(thing) => {
-      form = @trip.lexicon.term(thing).copied
+      form = @trip.lexicon().term(thing).copied
       @glossary.record(Entry { thing, form, age_in_months: @age(), is_copy: true })
     }
     :moved_on => @record_chatter()
@@ -235,7 +235,7 @@ pub fn Game.respond(edit self, line: Str) -> Response {
 
   // No line swaps a trip that's under way for another, or takes anything out of the glossary.
   claim if not before.is_over() {
-    @trip.lexicon == before.lexicon and @trip.stops == before.stops
+    @trip.lexicon() == before.lexicon() and @trip.stops == before.stops
   }
 
   claim @keeps_glossary_of(old self)

@@ -22,7 +22,7 @@ fn exclaim(trip: Trip, word: Str) -> Text {
   }
 }
 
-fn name_aloud(trip: Trip, thing: Thing) -> Text { exclaim(trip, trip.lexicon.term(thing).name) }
+fn name_aloud(trip: Trip, thing: Thing) -> Text { exclaim(trip, trip.lexicon().term(thing).name) }
 
 // Takes the choices in turn as the trip goes on.
 fn vary(trip: Trip, choices: [Text], offset: Size = 0) -> Text {
@@ -129,7 +129,7 @@ pub fn arrival(trip: Trip) -> List<Text> {
 
 fn pointing(trip: Trip, thing: Thing) -> Text {
   text = "You point at the {thing.name}. {name_aloud(trip, thing)}"
-  is_her_request = trip.request() == trip.lexicon.term(thing).name
+  is_her_request = trip.request() == trip.lexicon().term(thing).name
   if is_her_request { "{text} That's the word she's been using." } else { text }
 }
 
@@ -149,18 +149,18 @@ fn pushing_away(trip: Trip, thing: Thing) -> Text {
 }
 
 fn copying(trip: Trip, thing: Thing) -> Text {
-  attempt = exclaim(trip, trip.lexicon.term(thing).copied)
+  attempt = exclaim(trip, trip.lexicon().term(thing).copied)
   "{capitalized(thing.name)}? She tries the word herself. {attempt} Then she shakes her head."
 }
 
 fn thumping(trip: Trip, want: Thing) -> Text {
-  beats = trip.lexicon.term(want).beats.with_noun("beat", "beats")
+  beats = trip.lexicon().term(want).beats.with_noun("beat", "beats")
   "She thumps out the word as it sounds to her: {beats}."
 }
 
 // An older child hears the adult's word in her head, and objects to her own version of it.
 fn heard(trip: Trip, want: Thing, age_in_months: Int) -> Text {
-  term = trip.lexicon.term(want)
+  term = trip.lexicon().term(want)
   reaction = if age_in_months >= 30 and term.name != term.meant {
     "She giggles, because you've said it wrong, and corrects you."
   } else {
@@ -254,7 +254,7 @@ pub fn step_line(step: Step) -> Text { "  -> {step.form.pad_end(12)} She {step.r
 pub fn review(trip: Trip, glossary: Glossary) -> List<Text> {
   var lines: List<Text> = ["On the way home, you think it over."]
   for want in trip.asked_for() {
-    form = trip.lexicon.term(want).name
+    form = trip.lexicon().term(want).name
     verdict = if trip.understood.has(want) { "as you worked out" } else { "and you never got it" }
     var summary = "\"{capitalized(form)}\" was the {want.name}, {verdict}."
     if glossary.earlier_name(want, form) is some(earlier) {

@@ -335,7 +335,7 @@ test "the theory's commands reply the same, whatever her habits, unheard words a
   other =
     trip_of(game).stop().things.first_where(thing => thing != want_of(game)) else panic("it's full")
   var twin = with_other_secrets(game, other)
-  expect trip_of(twin).lexicon != trip_of(game).lexicon and want_of(twin) != want_of(game)
+  expect trip_of(twin).lexicon() != trip_of(game).lexicon() and want_of(twin) != want_of(game)
   for line in inquiries.map(line_asking) + true_suppositions(game) + ["habits", "theory"] {
     expect enter(edit twin, line) == enter(edit game, line)
   }

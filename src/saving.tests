@@ -110,6 +110,23 @@ test "a damaged save is reported and left alone" with scenarios {
   })
 }
 
+test "a save whose trip breaks a rule is reported with the saved fields that it's about"
+    with scenarios {
+  with_machine(() => {
+    _ = run_command("--save s --seed 31", input: "\n")
+    good = read_file("s/game.json") else panic("it was saved")
+    (damaged, fields) = each(
+      (without_term(good, "airplane"), `"speech"`),
+      (good.replace(`"at":1`, `"at":9`), `"stops" and "at"`),
+      (good.replace(`"want":"chocolate"`, `"want":"zebra"`), `"stops"`),
+      (good.replace(`"at":1`, `"at":0`), `"stops", "at", "phase" and "understood"`),
+      (good.replace(`"upset":0`, `"upset":99`), `"phase" and "mood"`),
+    )
+    write_file("s/game.json", damaged)
+    expect run_command("--save s").stderr.ends_with(": \"trip\": breaks a rule on {fields}\n")
+  })
+}
+
 test "a word that has been blanked in the save doesn't crash the game" with scenarios {
   with_machine(() => {
     _ = run_command("--save s")

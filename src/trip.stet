@@ -90,8 +90,10 @@ fn wants_are_seen(stops: [Stop]) -> Bool {
   }
 }
 
+// The lexicon is saved as `speech`, and all other code reads it by `lexicon()`. Renaming the field,
+// even with `as "speech"`, would lose the detail from the report of a damaged save.
 pub type Trip {
-  pub readonly lexicon: Lexicon,
+  speech: Lexicon,
   pub readonly stops: List<Stop>,
   pub readonly at: Size = 0,
   pub readonly phase: Phase = :settled,
@@ -100,22 +102,23 @@ pub type Trip {
   pub readonly dollars: u8 = spare_dollars,
   pub readonly understood: List<Thing> = [],
 }
-  claim @lexicon.is_complete()
+  claim @speech.is_complete()
   claim @at < @stops.size
   claim wants_are_seen(@stops)
   claim if @phase is :asking | :understood { @stops[@at].want is not none }
   claim (@phase is :tantrum) or @mood.fuss(@phase) < fuss_limit
   // Nothing changes her words, or what she'll want, once the trip has begun.
-  claim every method { @lexicon == old @lexicon and @stops == old @stops }
+  claim every method { @speech == old @speech and @stops == old @stops }
 
-// Saves have called the lexicon "speech" since before a trip kept her words.
-pub Trip is Json { lexicon as "speech" }
+pub Trip is Json
 
 pub fn Trip.new(take lexicon: Lexicon, take stops: List<Stop>) -> Trip {
   require lexicon.is_complete(), stops.size > 0, wants_are_seen(stops)
 
-  Trip { lexicon, stops }
+  Trip { speech: lexicon, stops }
 }
+
+pub fn Trip.lexicon(self) -> read Lexicon { @speech }
 
 pub fn Trip.stop(self) -> read Stop { @stops[@at] }
 
@@ -138,18 +141,18 @@ pub fn Trip.request(self) -> Text? {
   // It's her word for this stop's want, which she has seen.
   claim if result is some(word) {
     @stops[@at].want is some(want)
-      and word == @lexicon.term(want).name
+      and word == @lexicon().term(want).name
       and any passed in 0..=@at { @stops[passed].things.has(want) }
   }
 
   if @phase is not :asking { return none }
-  @lexicon.term(try @stop().want).name
+  @lexicon().term(try @stop().want).name
 }
 
 pub fn Trip.asked_for(self) -> List<Thing> { @stops_so_far().filter_map(stop => stop.want) }
 
 // What the way home shows of how her word for `want` came about.
-pub fn Trip.steps_home(self, want: Thing) -> List<Step> { @lexicon.term(want).steps }
+pub fn Trip.steps_home(self, want: Thing) -> List<Step> { @lexicon().term(want).steps }
 
 pub fn Trip.can_give(self, thing: Thing) -> Bool {
   thing.price is :dollars(price) and price <= @dollars
@@ -259,7 +262,7 @@ fn news_in(word: Str, term: Term, wait: Wait) -> News {
 fn Trip.hear(edit self, want: Thing) {
   @wait.was_heard = true
   @wait.turns = 0
-  @wait.hints.push(:thumped(@lexicon.term(want).beats))
+  @wait.hints.push(:thumped(@lexicon().term(want).beats))
   @mood.calm(comfort)
 }
 
@@ -270,7 +273,7 @@ fn Trip.half_understand(edit self) {
 
 // `word` isn't a name for `want`.
 fn Trip.react_to(edit self, word: Str, want: Thing) -> Reply {
-  match news_in(word, @lexicon.term(want), @wait) {
+  match news_in(word, @lexicon().term(want), @wait) {
     :her_word => {
       @hear(want)
       :heard(want)
@@ -348,9 +351,9 @@ spec fn Trip.gives_hint(self, move: Move, want: Thing, hint: Hint) -> Bool {
     :answer(feature, is_yes) => move == :ask(feature) and is_yes == want.features.has(feature)
     :thumped(beats) => move is :say(word)
       and not is_guess_of(move, want)
-      and word == @lexicon.term(want).name
+      and word == @lexicon().term(want).name
       and not @wait.was_heard
-      and beats == @lexicon.term(want).beats
+      and beats == @lexicon().term(want).beats
   }
 }
 
@@ -390,10 +393,10 @@ pub fn Trip.play(edit self, move: Move) -> Reply {
   claim if fails :already_said {
     move is :say(word)
       and want is some(thing)
-      and if word == @lexicon.term(thing).name {
+      and if word == @lexicon().term(thing).name {
         @wait.was_heard
       } else {
-        @wait.was_half_understood and word == @lexicon.term(thing).meant and not word.has(' ')
+        @wait.was_half_understood and word == @lexicon().term(thing).meant and not word.has(' ')
       }
   }
 
@@ -416,7 +419,7 @@ pub fn Trip.play(edit self, move: Move) -> Reply {
   // No move gives a hint against what she wants, for a player who knows the word that she means.
   claim if want is some(thing) {
     every hint in @wait.hints {
-      (old @wait).hints.has(hint) or not hint.rules_out(thing, @lexicon.term(thing).beats)
+      (old @wait).hints.has(hint) or not hint.rules_out(thing, @lexicon().term(thing).beats)
     }
   }
 

@@ -155,7 +155,7 @@ fn work_it_out(edit trip: Trip, player: Player, edit rng: random.Rng) {
   word = trip.request() else return
   var suspects = Thing.all.filter(thing => trip.has_seen(thing) and not trip.understood.has(thing))
   if player is :listener {
-    suspects.retain(thing => trip.lexicon.term(thing).name == word)
+    suspects.retain(thing => trip.lexicon().term(thing).name == word)
   }
 
   rng.shuffle(edit suspects)
@@ -171,7 +171,7 @@ fn work_it_out(edit trip: Trip, player: Player, edit rng: random.Rng) {
     } else {
       thing = suspects.remove(0)
       if player is :pointer { _ = trip.play(:point(thing)) }
-      is_worth_offering = player is not :pointer or trip.lexicon.term(thing).name == word
+      is_worth_offering = player is not :pointer or trip.lexicon().term(thing).name == word
       if is_worth_offering and trip.phase is :asking { _ = trip.play(:offer(thing)) }
     }
   }

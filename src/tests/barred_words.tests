@@ -90,24 +90,24 @@ test "a child who once said something offensive no longer does, even on the way 
 }
 
 fn Game.forms_towards(self, thing: Thing) -> List<Text> {
-  trip_of(self).lexicon.term(thing).steps.map(step => step.form)
+  trip_of(self).lexicon().term(thing).steps.map(step => step.form)
 }
 
 test "she doesn't call the hammer mammie" {
-  expect trip_of(game_on_trip(672, 2)).lexicon.term(:hammer).name == "hammie"
+  expect trip_of(game_on_trip(672, 2)).lexicon().term(:hammer).name == "hammie"
 }
 
 test "she doesn't say bussie, even in a made-up name or on the way home" {
-  expect trip_of(game_on_trip(23, 5)).lexicon.term(:bus).name == "bus"
+  expect trip_of(game_on_trip(23, 5)).lexicon().term(:bus).name == "bus"
 
   game = game_on_trip(11, 6)
-  expect trip_of(game).lexicon.term(:airplane).name == "thkyie buth"
+  expect trip_of(game).lexicon().term(:airplane).name == "thkyie buth"
   expect game.forms_towards(:airplane) == ["sky bus", "skyie bus", "thkyie buth"]
 }
 
 test "she doesn't call the motorcycle an owd ike" {
   game = game_on_trip(192, 5)
-  expect trip_of(game).lexicon.term(:motorcycle).name == "owd bike"
+  expect trip_of(game).lexicon().term(:motorcycle).name == "owd bike"
   expect game.forms_towards(:motorcycle) == ["loud bike", "owd bike"]
 }
 
@@ -124,7 +124,7 @@ test "no trip of a new game has a rude name, copy or step" (seed: u32) {
   var game = Game(seed)
   while not has_ended(game) {
     forms = Thing.all.flat_map(thing => {
-      [trip_of(game).lexicon.term(thing).name, trip_of(game).lexicon.term(thing).copied]
+      [trip_of(game).lexicon().term(thing).name, trip_of(game).lexicon().term(thing).copied]
         + game.forms_towards(thing)
     })
 

@@ -174,14 +174,14 @@ fn Game.meanings_by_hand(edit self, word: Str, turns: [(Text, Text)]) -> Text {
 // Any move but the right guess, and most often one about a thing that she calls by the same word.
 fn Game.probing_line(edit self, word: Str, edit rng: random.Rng) -> Text {
   others = shelves(self).filter(thing => thing != want_of(self))
-  alike = others.filter(thing => trip_of(self).lexicon.term(thing).name == word)
+  alike = others.filter(thing => trip_of(self).lexicon().term(thing).name == word)
   thing = rng.choice(alike + others[..1]) else panic("she has seen something else")
   match rng.below(7) {
     0 => "point {thing.name}"
     1 => "offer {thing.name}"
     2 => "say {thing.name}"
     3 => "say {word}"
-    4 => "say {trip_of(self).lexicon.term(thing).meant}"
+    4 => "say {trip_of(self).lexicon().term(thing).meant}"
     5 => "ask {thing.features[rng.below(thing.features.size)].name}"
     else => "ask {Feature.all[rng.below(Feature.all.size)].name}"
   }

@@ -83,7 +83,7 @@ fn trip_saved_with(speech: Speech) -> Trip {
 fn words_of(trip: Trip) -> Text {
   Thing.all
     .map(thing => {
-      term = trip.lexicon.term(thing)
+      term = trip.lexicon().term(thing)
       steps = term.steps.map(step => "{step.form}: {step.reason}").join("; ")
       "{thing.name}, {term.meant}, {term.beats}, {term.name}, {term.copied}, {steps}\n"
     })
@@ -138,15 +138,15 @@ test "the steps that an earlier release saved are still known for what they show
     :stretch(stretch) => Speech { stretches: [stretch], nicknamed: [:moon] }
   })
 
-  expect quirks.shown_by(Thing.all.flat_map(thing => trip.lexicon.term(thing).steps)) == [quirk]
+  expect quirks.shown_by(Thing.all.flat_map(thing => trip.lexicon().term(thing).steps)) == [quirk]
 }
 
 test "after a trip that was saved with bussie she stops saying it, but the glossary keeps it" {
   var game = json.decode_saved<Game>(save_v1)
   expect finish_trip(edit game).contains(`"Bussie" was the bus`)
   expect enter(edit game, "").contains("Trip 6 of 8")
-  expect trip_of(game).lexicon.term(:bus).name == "bus"
-    and trip_of(game).lexicon.term(:bus).copied == "bus"
+  expect trip_of(game).lexicon().term(:bus).name == "bus"
+    and trip_of(game).lexicon().term(:bus).copied == "bus"
   expect enter(edit game, "glossary bus").contains("bus: buh (25) -> bussie (28-30)")
 }
 
@@ -158,7 +158,7 @@ test "a trip that was saved with gaybo keeps it to its end, and the glossary for
   expect enter(edit game, "point bagel").starts_with(`You point at the bagel. "GAYBO!"`)
   _ = finish_trip(edit game)
   expect enter(edit game, "").contains("Trip 6 of 8")
-  expect trip_of(game).lexicon.term(:bagel).name != "gaybo"
+  expect trip_of(game).lexicon().term(:bagel).name != "gaybo"
   expect enter(edit game, "glossary bagel").contains("bagel: gaybo (30)")
 }
 

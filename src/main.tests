@@ -98,7 +98,7 @@ test "after the story, a later run prints the whole glossary, however it wraps" 
   })
 }
 
-test "the example in README.md runs as it's shown" with scenarios {
+test "the first example in README.md runs as it's shown" with scenarios {
   with_machine(() => {
     printed = run_command("--save rosa --seed 31", input: "\nis it sweet?\nsay chocolate\n").stdout
     expect printed.contains("""
@@ -116,6 +116,20 @@ test "the example in README.md runs as it's shown" with scenarios {
 
       The chocolate! She beams. You are a genius. "Gaga!"
       It costs $2. Can she have it?
+
+      [##......................] cheerful | $6 | Yes or no?
+      """)
+  })
+}
+
+test "the example of crossing off in README.md runs as it's shown" with scenarios {
+  with_machine(() => {
+    typed = "\nsuppose harmony\nsuppose doubling\nsuppose voicing\nsay taxi\ntheory\n"
+    expect run_command("--save other --seed 31", input: typed).stdout.contains("""
+      Your theory: harmony, doubling, voicing.
+      Fits 5 of 5 from this trip.
+      By your theory, "gaga" could be: chocolate, cracker.
+      Ruled out: taxi.
       """)
   })
 }
